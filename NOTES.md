@@ -1,0 +1,19 @@
+# Notes
+
+## Open questions about the spec
+- **What is a value's size?** The spec doesn't say. Here each alternative and each number in the
+  value counts 1, so `nil` has size 1 and `cons(7, nil)` has size 3. It isn't the depth.
+- **What does the budget measure?** Here it's runs of the property, over all sizes together, so
+  that a report is the same on every machine.
+- **Does a search stop at its first failure?** The spec counts failed values in completed sizes, so
+  here it finishes that size, if the budget allows, and starts no larger one.
+
+## Rules that must always hold
+1. No counterexample is smaller than the one I'm shown.
+2. The counterexample is a whole value of my type, and my property really fails on it.
+3. In each completed size, the passed, failed and discarded counts add up to the number of values
+   of that size, and each is what trying those values one by one would give.
+4. A size that the budget cut short is never called covered.
+5. My property is never run more often than my budget allows.
+6. Only the parts that my property inspects are filled in, so values that differ only elsewhere
+   cost one run between them.
