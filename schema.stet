@@ -1,0 +1,120 @@
+// The description of the type to search, and the checks that it has to pass.
+
+// One of the forms that a type's values can take. Each field is its name and its type's name.
+pub data Alternative { name: Text, fields: List<(Text, Text)> }
+
+// A range of numbers includes both of its ends.
+pub type Form = alternatives(List<Alternative>) | numbers(Int, Int)
+
+// One type, as the user writes it. It may name itself, and types that are defined after it.
+pub data Definition { name: Text, form: Form }
+
+// Why a description was refused. The first Text of each case is the name of a type.
+pub type SchemaError =
+  | unknown_type(Text)
+  | repeated_type(Text)
+  | repeated_alternative(Text, Text)
+  | repeated_field(Text, Text)
+  | no_values(Text)
+
+pub SchemaError is Shown {
+  fn text(self) -> Text {
+    match self {
+      :unknown_type(name) => "the type {name} isn't defined"
+      :repeated_type(name) => "the type {name} is defined twice"
+      :repeated_alternative(name, alternative) => "{name} has two alternatives named {alternative}"
+      :repeated_field(name, field) => "an alternative of {name} has two fields named {field}"
+      :no_values(name) => "{name} has no finite values"
+    }
+  }
+}
+
+// A position in a Schema's types.
+internal type TypeId = Size
+
+// These mirror the types above, with each type's name looked up.
+internal data Field { name: Text, type_id: TypeId }
+internal data Case { name: Text, fields: List<Field> }
+internal type Shape = cases(List<Case>) | numbers(Int, Int)
+internal data Type { name: Text, shape: Shape }
+
+// A description that has been checked. `root` is the type whose values are searched.
+pub type Schema { internal types: List<Type>, internal root: TypeId }
+
+// Checks the definitions, and chooses the type named `root` as the one to search.
+pub fn Schema.new(root: Str, definitions: [Definition]) -> Schema fails SchemaError {
+  var ids = Map<Text, TypeId>()
+  for id, definition in definitions {
+    if ids.has(definition.name) { fail :repeated_type(definition.name) }
+    ids[definition.name] = id
+  }
+
+  types = definitions.map(definition => resolve(definition, ids))
+
+  // Such a type is a slip, like a recursion with no base case. It would silently drop every value
+  // that needs it from the search, and a property could pass without being tried.
+  if find_empty(types) is some(id) { fail :no_values(types[id].name) }
+
+  Schema { types, root: look_up(root, ids) }
+}
+
+fn look_up(name: Str, ids: Map<Text, TypeId>) -> TypeId fails SchemaError {
+  ids.get(name) else fail :unknown_type(name)
+}
+
+fn resolve(definition: Definition, ids: Map<Text, TypeId>) -> Type fails SchemaError {
+  name = definition.name
+  match definition.form {
+    :numbers(low, high) => Type { name, shape: :numbers(low, high) }
+    :alternatives(alternatives) => {
+      if first_repeat(alternatives.map(alternative => alternative.name)) is some(repeat) {
+        fail :repeated_alternative(name, repeat)
+      }
+
+      Type { name, shape: :cases(alternatives.map(each => resolve_alternative(name, each, ids))) }
+    }
+  }
+}
+
+fn resolve_alternative(owner: Str, alternative: Alternative, ids: Map<Text, TypeId>) -> Case
+    fails SchemaError {
+  fields = alternative.fields.map(((name, kind)) => Field { name, type_id: look_up(kind, ids) })
+  if first_repeat(fields.map(field => field.name)) is some(repeat) {
+    fail :repeated_field(owner, repeat)
+  }
+
+  Case { name: alternative.name, fields }
+}
+
+fn first_repeat(names: [Text]) -> Text? {
+  var seen = Set<Text>()
+  for name in names {
+    if seen.has(name) { return name }
+    seen.add(name)
+  }
+
+  none
+}
+
+// Returns the first type that has no finite value, if there is one.
+fn find_empty(types: [Type]) -> TypeId? {
+  var has_value = List.filled(types.size, false)
+  loop {
+    var has_grown = false
+    for id, each in types {
+      if not has_value[id] and each.shape.can_be_built(has_value) {
+        has_value[id] = true
+        has_grown = true
+      }
+    }
+
+    if not has_grown { return has_value.find(false) }
+  }
+}
+
+fn Shape.can_be_built(self, has_value: [Bool]) -> Bool {
+  match self {
+    :numbers(low, high) => low <= high
+    :cases(cases) => cases.any(case => case.fields.all(field => has_value[field.type_id]))
+  }
+}
