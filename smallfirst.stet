@@ -2,14 +2,16 @@
 
 pub module
 
-import ./schema
+import big { Nat }
+import ./census { Census }
+import ./schema as description
 
-pub type Form = schema.Form
+pub type Form = description.Form
 
-pub type Alternative = schema.Alternative
-pub type Definition = schema.Definition
-pub type Schema = schema.Schema
-pub type SchemaError = schema.SchemaError
+pub type Alternative = description.Alternative
+pub type Definition = description.Definition
+pub type Schema = description.Schema
+pub type SchemaError = description.SchemaError
 
 // Defines a type whose values each take one of these alternatives. They're tried in this order.
 pub fn choice(name: Str, alternatives: [Alternative]) -> Definition {
@@ -34,4 +36,12 @@ pub fn list_of(name: Str, item: Str) -> Definition {
 // Defines the whole numbers from `low` to `high`, including both. Each of them has size 1.
 pub fn numbers(name: Str, low: Int, high: Int) -> Definition {
   Definition { name, form: :numbers(low, high) }
+}
+
+// Returns how many values have exactly this size, without building any. A value's size is the
+// number of alternatives and numbers in it, so `cons(7, nil)` has size 3.
+pub fn count(schema: Schema, size: Size) -> Nat {
+  var census = Census.new(schema)
+  while census.size < size { census.grow() }
+  census.value_count()
 }
