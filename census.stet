@@ -125,6 +125,13 @@ internal fn Census.ways(self, bag: BagId, room: Int) -> Nat {
   @bags[bag].ways.at(room)
 }
 
+// Says whether `ways` is more than 0, without copying the number.
+internal fn Census.can_fill(self, bag: BagId, room: Int) -> Bool {
+  require room <= @size
+
+  @bags[bag].ways.terms.get(room) is some(ways) and not ways.is_zero()
+}
+
 // Returns the bag that also has a hole for each of a case's fields.
 internal fn Census.with_fields(edit self, bag: BagId, case: Case) -> BagId {
   var grown = bag
@@ -142,6 +149,20 @@ internal fn Census.with_hole(edit self, bag: BagId, type_id: TypeId) -> BagId {
   @bags[bag].larger[type_id] = larger
   @bags[larger].smaller[type_id] = bag
   larger
+}
+
+// Returns the bag that has one hole fewer of a type.
+internal fn Census.without_hole(edit self, bag: BagId, type_id: TypeId) -> BagId {
+  if @bags[bag].smaller[type_id] is some(known) { return known }
+
+  var holes = copy @bags[bag].holes, smaller = no_holes
+  holes[type_id] -= 1
+  for each_type, count in holes {
+    for _ in 0..count { smaller = @with_hole(smaller, each_type) }
+  }
+
+  @bags[bag].smaller[type_id] = smaller
+  smaller
 }
 
 fn Census.add_bag(edit self, take holes: List<Size>, earlier: BagId, type_id: TypeId) -> BagId {

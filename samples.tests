@@ -1,6 +1,6 @@
-// Types that several files of tests use.
+// Types and properties that several files of tests use.
 
-import ./smallfirst { Schema, alternative, choice, list_of, numbers }
+import ./smallfirst { Input, Part, Schema, alternative, choice, list_of, numbers }
 
 // Lists of the numbers from 0 to `high`. One with n items has size 2n + 1.
 pub fn lists(high: Int) -> Schema {
@@ -11,4 +11,17 @@ pub fn lists(high: Int) -> Schema {
 pub fn trees() -> Schema {
   fork = alternative("fork", [("left", "Tree"), ("right", "Tree")])
   Schema.new("Tree", [choice("Tree", [alternative("leaf"), fork])])
+}
+
+// Stops at the first item that's out of order, and leaves the rest of the list as a hole.
+pub fn is_sorted(edit input: Input, list: Part) -> Bool {
+  var rest = list, previous = Int.min_value()
+  while input.is_a(rest, "cons") {
+    item = input.number(input.field(rest, "head"))
+    if item < previous { return false }
+    previous = item
+    rest = input.field(rest, "tail")
+  }
+
+  true
 }

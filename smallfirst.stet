@@ -4,6 +4,9 @@ pub module
 
 import big { Nat }
 import ./census { Census }
+import ./input as partial
+import ./report as results
+import ./search
 import ./schema as description
 
 pub type Form = description.Form
@@ -12,6 +15,15 @@ pub type Alternative = description.Alternative
 pub type Definition = description.Definition
 pub type Schema = description.Schema
 pub type SchemaError = description.SchemaError
+
+pub type Input = partial.Input
+pub type Part = partial.Part
+
+pub type Limits = search.Limits
+
+pub type CoveredSize = results.CoveredSize
+pub type Report = results.Report
+pub type Verdict = results.Verdict
 
 // Defines a type whose values each take one of these alternatives. They're tried in this order.
 pub fn choice(name: Str, alternatives: [Alternative]) -> Definition {
@@ -44,4 +56,17 @@ pub fn count(schema: Schema, size: Size) -> Nat {
   var census = Census.new(schema)
   while census.size < size { census.grow() }
   census.value_count()
+}
+
+// Checks a property on every value of the schema, one size after another.
+//
+// The property gets an Input and the Part that stands for the whole value. Its verdict settles
+// every value of the current size that agrees with the parts that it inspected, so it has to depend
+// on nothing else. If the property itself fails, so does this call.
+pub fn explore<E>(
+  schema: Schema,
+  limits: Limits,
+  property: fn(edit Input, Part) -> Verdict fails E,
+) -> Report fails E {
+  search.run(schema, limits, property)
 }

@@ -1,0 +1,33 @@
+// What a property says of a value, and what a search says of the property.
+
+import big { Nat }
+
+// A value is discarded if the property doesn't apply to it, as when a precondition is false.
+pub type Verdict = passed | failed | discarded
+
+// Returns `:passed` if the condition is true, and otherwise `:failed`.
+pub fn Verdict.of(condition: Bool) -> Verdict {
+  if condition { :passed } else { :failed }
+}
+
+// A size in which every value got a verdict. The Nats count values, and `runs` counts the calls of
+// the property that settled them.
+pub data CoveredSize { size: Int, values: Nat, passed: Nat, failed: Nat, discarded: Nat, runs: Int }
+
+pub type Report {
+  // The sizes that were completed, in order from 1.
+  pub readonly covered: List<CoveredSize>,
+  // How many times the property was called.
+  pub readonly runs: Int,
+}
+
+internal fn Report.new(take covered: List<CoveredSize>, runs: Int) -> Report {
+  Report { covered, runs }
+}
+
+// Returns the exact number of values in the completed sizes, including those that were discarded.
+pub fn Report.values_covered(self) -> Nat {
+  var total = Nat.zero()
+  for each in @covered { total = total.add(each.values) }
+  total
+}

@@ -1,0 +1,67 @@
+import ./samples { is_sorted, lists, trees }
+import ./smallfirst { explore, numbers, record }
+
+// Lists each size that has values, as "size: passed+failed+discarded in runs".
+fn tallies(report: Report) -> List<Text> {
+  report.covered
+    .filter(each => not each.values.is_zero())
+    .map(each => "{each.size}: {each.passed}+{each.failed}+{each.discarded} in {each.runs}")
+}
+
+fn sorted_only(edit input: Input, list: Part) -> Verdict {
+  if is_sorted(edit input, list) { :passed } else { :discarded }
+}
+
+test "a property that inspects nothing settles each size in one run" {
+  report = explore(lists(9), Limits { max_size: 5 }, (_, _) => :passed)
+  expect report.covered.map(each => each.size) == [1, 2, 3, 4, 5]
+  expect tallies(report) == ["1: 1+0+0 in 1", "3: 10+0+0 in 1", "5: 100+0+0 in 1"]
+  expect report.runs == 3 and "{report.values_covered()}" == "111"
+}
+
+test "a list's tail is left alone once the list is out of order" {
+  report = explore(lists(1), Limits { max_size: 9 }, sorted_only)
+  expect tallies(report) == [
+    "1: 1+0+0 in 1",
+    "3: 2+0+0 in 2",
+    "5: 3+0+1 in 4",
+    "7: 4+0+4 in 7",
+    "9: 5+0+11 in 11",
+  ]
+}
+
+test "counts stay exact beyond 64 bits" {
+  report = explore(lists(1), Limits { max_size: 201 }, sorted_only)
+  expect tallies(report).last() == "201: 101+0+1267650600228229401496703205275 in 5051"
+  expect "{report.values_covered()}" == "2535301200456458802993406410751"
+}
+
+test "a later field can be inspected while an earlier one stays a hole" {
+  report = explore(trees(), Limits { max_size: 9 }, (edit input, tree) => {
+    if input.name(tree) == "leaf" { return :discarded }
+    if input.is_a(input.field(tree, "right"), "leaf") { :passed } else { :discarded }
+  })
+
+  expect tallies(report)[2..] == ["5: 1+0+1 in 2", "7: 2+0+3 in 2", "9: 5+0+9 in 2"]
+}
+
+test "naming a field doesn't fill it, and asking twice gives one answer" {
+  pair = record("Pair", [("wide", "Wide"), ("top", "Top")])
+  wide = numbers("Wide", Int.min_value(), Int.max_value())
+  top = numbers("Top", Int.max_value() - 1, Int.max_value())
+  report = explore(Schema.new("Pair", [pair, wide, top]), Limits { max_size: 3 }, (input, root) => {
+    _ = input.field(root, "wide")
+    Verdict.of(input.number(input.field(root, "top")) == input.number(input.field(root, "top")))
+  })
+
+  expect tallies(report) == ["3: 36893488147419103232+0+0 in 2"]
+}
+
+data Stopped {}
+
+test "a property's own failure reaches the caller" {
+  expect explore(trees(), Limits { max_size: 5 }, (edit input, tree) => {
+    if input.is_a(tree, "fork") { fail Stopped {} }
+    :passed
+  }) fails Stopped {}
+}
