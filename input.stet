@@ -8,7 +8,9 @@
 
 import big { Nat }
 import ./census { BagId, Census, no_holes }
+import ./report { Counterexample }
 import ./schema { Case, Schema, TypeId }
+import ./value { Value }
 
 // A place in the value, which may still be a hole. It's a check so that a property can't keep it
 // for a later run, where it would stand for some other place.
@@ -74,6 +76,22 @@ pub fn Input.number(edit self, part: Part) -> Int {
   number
 }
 
+// Returns all of a part. That inspects everything in it, so each of its values then takes a run.
+pub fn Input.value(edit self, part: Part) -> Value {
+  @inspect(part.node)
+  node = @nodes[part.node]
+  match node.content {
+    :hole => panic("inspect fills a hole")
+    :number(number) => :number(number)
+    :case(_, first_field) => {
+      case = case_of(@schema, node)
+      var fields = List<Value>()
+      for at in 0..case.fields.size { fields.push(@value(Part { node: first_field + at })) }
+      :alternative(case.name, fields)
+    }
+  }
+}
+
 fn case_of(schema: Schema, node: Node) -> read Case {
   from schema
 
@@ -102,6 +120,37 @@ internal fn Input.root(self) -> Part { Part { node: 0 } }
 
 // Returns how many values of the current size agree with what has been filled in.
 internal fn Input.family_size(self) -> Nat { @census.ways(@holes, @room()) }
+
+// Describes the current family and its first value, for a run that has just failed.
+internal fn Input.counterexample(edit self) -> Counterexample {
+  var pattern = ""
+  @write_pattern(0, edit pattern)
+
+  // The property didn't ask for the fills that complete the value, so they're undone, or they'd
+  // split its family.
+  (fills, nodes, holes) = (copy @fills, copy @nodes, @holes)
+  value = @value(@root())
+  (@fills, @nodes, @holes) = (fills, nodes, holes)
+
+  Counterexample { value, size: @census.size, pattern, family_size: @family_size() }
+}
+
+fn Input.write_pattern(self, id: NodeId, edit out: Text) {
+  match @nodes[id].content {
+    :hole => out.add("_")
+    :number(number) => out.add_int(number)
+    :case(_, first_field) => {
+      case = case_of(@schema, @nodes[id])
+      out.add(case.name)
+      for position in 0..case.fields.size {
+        out.add(if position == 0 { "(" } else { ", " })
+        @write_pattern(first_field + position, edit out)
+      }
+
+      if not case.fields.is_empty() { out.add(")") }
+    }
+  }
+}
 
 // Moves on to the next family, or returns false if this size has no more.
 internal fn Input.next_family(edit self) -> Bool {

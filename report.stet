@@ -1,6 +1,7 @@
 // What a property says of a value, and what a search says of the property.
 
 import big { Nat }
+import ./value { Value }
 
 // A value is discarded if the property doesn't apply to it, as when a precondition is false.
 pub type Verdict = passed | failed | discarded
@@ -14,15 +15,37 @@ pub fn Verdict.of(condition: Bool) -> Verdict {
 // the property that settled them.
 pub data CoveredSize { size: Int, values: Nat, passed: Nat, failed: Nat, discarded: Nat, runs: Int }
 
+pub data Counterexample {
+  value: Value,
+  size: Int,
+  // The parts of the value that the property inspected, with `_` for each that it didn't.
+  pattern: Text,
+  // How many values of this size fit the pattern. They all fail.
+  family_size: Nat,
+}
+
+pub type Outcome =
+  // This value fails, and no smaller one does.
+  | refuted(Counterexample)
+  // Every size was covered. No value failed, and at least one passed.
+  | held
+  // Every size was covered, but each value was discarded, or there were none. It shows nothing.
+  | vacuous
+
 pub type Report {
+  pub readonly outcome: Outcome,
   // The sizes that were completed, in order from 1.
   pub readonly covered: List<CoveredSize>,
   // How many times the property was called.
   pub readonly runs: Int,
 }
 
-internal fn Report.new(take covered: List<CoveredSize>, runs: Int) -> Report {
-  Report { covered, runs }
+internal fn Report.new(
+  take outcome: Outcome,
+  take covered: List<CoveredSize>,
+  runs: Int,
+) -> Report {
+  Report { outcome, covered, runs }
 }
 
 // Returns the exact number of values in the completed sizes, including those that were discarded.

@@ -2,7 +2,7 @@
 
 import big { Nat }
 import ./input { Input, Part }
-import ./report { CoveredSize, Report, Verdict }
+import ./report { Counterexample, CoveredSize, Report, Verdict }
 import ./schema { Schema }
 
 pub data Limits {
@@ -16,6 +16,7 @@ type Tally {
   failed: Nat = Nat.zero(),
   discarded: Nat = Nat.zero(),
   runs: Int = 0,
+  first_failure: Counterexample? = none,
 }
 
 fn Tally.add(edit self, verdict: Verdict, family_size: Nat) {
@@ -46,17 +47,29 @@ internal fn run<E>(
   var input = Input.new(schema), covered = List<CoveredSize>(), runs = 0
   for size in 1..=limits.max_size {
     values = input.start_next_size()
-    var tally = Tally {}, has_family = not values.is_zero()
-    while has_family {
-      root = input.root()
-      verdict = property(edit input, root)
-      tally.add(verdict, input.family_size())
-      has_family = input.next_family()
-    }
-
+    tally = if values.is_zero() { Tally {} } else { run_size(edit input, property) }
     runs += tally.runs
     covered.push(tally.cover(size, values))
+    if tally.first_failure is some(found) { return Report.new(:refuted(found), covered, runs) }
   }
 
-  Report.new(covered, runs)
+  has_passed = covered.any(each => not each.passed.is_zero())
+  Report.new(if has_passed { :held } else { :vacuous }, covered, runs)
+}
+
+// Runs the property on each family of a size that has some values. It carries on after a failure,
+// so that the failures are counted.
+fn run_size<E>(edit input: Input, property: fn(edit Input, Part) -> Verdict fails E) -> Tally
+    fails E {
+  var tally = Tally {}
+  loop {
+    root = input.root()
+    verdict = property(edit input, root)
+    tally.add(verdict, input.family_size())
+    if verdict == :failed and tally.first_failure is none {
+      tally.first_failure = input.counterexample()
+    }
+
+    if not input.next_family() { return tally }
+  }
 }

@@ -57,6 +57,49 @@ test "naming a field doesn't fill it, and asking twice gives one answer" {
   expect tallies(report) == ["3: 36893488147419103232+0+0 in 2"]
 }
 
+fn always_sorted(edit input: Input, list: Part) -> Verdict {
+  Verdict.of(is_sorted(edit input, list))
+}
+
+test "the first size with a failure is finished, and is the last" {
+  report = explore(lists(2), Limits { max_size: 99 }, always_sorted)
+  expect report.outcome is :refuted(found)
+    and "{found.value}" == "cons(1, cons(0, nil))"
+    and found.size == 5
+  expect tallies(report) == ["1: 1+0+0 in 1", "3: 3+0+0 in 3", "5: 6+3+0 in 9"]
+  expect report.covered.size == 5
+}
+
+test "a counterexample is completed without splitting its family" {
+  report = explore(lists(9), Limits { max_size: 99 }, (edit input, list) => {
+    if input.is_a(list, "nil") { return :discarded }
+    tail = input.field(list, "tail")
+    Verdict.of(input.is_a(tail, "nil") or input.number(input.field(tail, "head")) != 7)
+  })
+
+  :refuted(found) = report.outcome else panic("the second item can be 7")
+  expect "{found.value}" == "cons(0, cons(7, nil))"
+  expect found.pattern == "cons(_, cons(7, _))" and "{found.family_size}" == "10"
+  expect tallies(report).last() == "5: 90+10+0 in 10"
+}
+
+test "a property can take each value whole" {
+  var seen = List<Text>()
+  _ = explore(trees(), Limits { max_size: 5 }, (edit input, tree) => {
+    seen.push("{input.value(tree)}")
+    :passed
+  })
+
+  expect seen
+    == ["leaf", "fork(leaf, leaf)", "fork(leaf, fork(leaf, leaf))", "fork(fork(leaf, leaf), leaf)"]
+}
+
+test "a property only holds if some value passed" {
+  expect explore(lists(1), Limits { max_size: 9 }, sorted_only).outcome == :held
+  expect explore(lists(1), Limits { max_size: 9 }, (_, _) => :discarded).outcome == :vacuous
+  expect explore(lists(1), Limits { max_size: 0 }, (_, _) => :failed).outcome == :vacuous
+}
+
 data Stopped {}
 
 test "a property's own failure reaches the caller" {

@@ -8,6 +8,7 @@ import ./input as partial
 import ./report as results
 import ./search
 import ./schema as description
+import ./value
 
 pub type Form = description.Form
 
@@ -18,10 +19,13 @@ pub type SchemaError = description.SchemaError
 
 pub type Input = partial.Input
 pub type Part = partial.Part
+pub type Value = value.Value
 
 pub type Limits = search.Limits
 
+pub type Counterexample = results.Counterexample
 pub type CoveredSize = results.CoveredSize
+pub type Outcome = results.Outcome
 pub type Report = results.Report
 pub type Verdict = results.Verdict
 
@@ -58,7 +62,8 @@ pub fn count(schema: Schema, size: Size) -> Nat {
   census.value_count()
 }
 
-// Checks a property on every value of the schema, one size after another.
+// Checks a property on every value of the schema, one size after another, and stops after the
+// first size in which a value fails.
 //
 // The property gets an Input and the Part that stands for the whole value. Its verdict settles
 // every value of the current size that agrees with the parts that it inspected, so it has to depend
