@@ -31,21 +31,26 @@ pub type Outcome =
   | held
   // Every size was covered, but each value was discarded, or there were none. It shows nothing.
   | vacuous
+  // The budget ran out before any value failed. Only the report's completed sizes are covered.
+  | out_of_budget
 
 pub type Report {
   pub readonly outcome: Outcome,
   // The sizes that were completed, in order from 1.
   pub readonly covered: List<CoveredSize>,
-  // How many times the property was called.
+  // The size that the budget ran out in. It isn't covered, even if it has the counterexample.
+  pub readonly cut_short: Int?,
+  // How many times the property was called, including in a size that was cut short.
   pub readonly runs: Int,
 }
 
 internal fn Report.new(
   take outcome: Outcome,
   take covered: List<CoveredSize>,
+  cut_short: Int?,
   runs: Int,
 ) -> Report {
-  Report { outcome, covered, runs }
+  Report { outcome, covered, cut_short, runs }
 }
 
 // Returns the exact number of values in the completed sizes, including those that were discarded.

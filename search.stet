@@ -8,6 +8,8 @@ import ./schema { Schema }
 pub data Limits {
   // The largest size to check.
   max_size: Size,
+  // The budget, which is the most times that the property may be called, over all sizes.
+  max_runs: Size? = none,
 }
 
 // The verdicts so far in one size.
@@ -17,6 +19,7 @@ type Tally {
   discarded: Nat = Nat.zero(),
   runs: Int = 0,
   first_failure: Counterexample? = none,
+  is_cut_short: Bool = false,
 }
 
 fn Tally.add(edit self, verdict: Verdict, family_size: Nat) {
@@ -47,22 +50,36 @@ internal fn run<E>(
   var input = Input.new(schema), covered = List<CoveredSize>(), runs = 0
   for size in 1..=limits.max_size {
     values = input.start_next_size()
-    tally = if values.is_zero() { Tally {} } else { run_size(edit input, property) }
+    runs_left = limits.max_runs.map(budget => budget - runs)
+    tally = if values.is_zero() { Tally {} } else { run_size(edit input, runs_left, property) }
     runs += tally.runs
-    covered.push(tally.cover(size, values))
-    if tally.first_failure is some(found) { return Report.new(:refuted(found), covered, runs) }
+
+    cut_short = if tally.is_cut_short { some(size) } else { none }
+    if cut_short is none { covered.push(tally.cover(size, values)) }
+
+    // A failure in a size that was cut short is still a smallest one.
+    if tally.first_failure is some(found) {
+      return Report.new(:refuted(found), covered, cut_short, runs)
+    }
+
+    if cut_short is not none { return Report.new(:out_of_budget, covered, cut_short, runs) }
   }
 
   has_passed = covered.any(each => not each.passed.is_zero())
-  Report.new(if has_passed { :held } else { :vacuous }, covered, runs)
+  Report.new(if has_passed { :held } else { :vacuous }, covered, none, runs)
 }
 
 // Runs the property on each family of a size that has some values. It carries on after a failure,
 // so that the failures are counted.
-fn run_size<E>(edit input: Input, property: fn(edit Input, Part) -> Verdict fails E) -> Tally
-    fails E {
+fn run_size<E>(
+  edit input: Input,
+  runs_left: Int?,
+  property: fn(edit Input, Part) -> Verdict fails E,
+) -> Tally fails E {
   var tally = Tally {}
   loop {
+    if runs_left == tally.runs { return Tally { ..tally, is_cut_short: true } }
+
     root = input.root()
     verdict = property(edit input, root)
     tally.add(verdict, input.family_size())

@@ -100,6 +100,32 @@ test "a property only holds if some value passed" {
   expect explore(lists(1), Limits { max_size: 0 }, (_, _) => :failed).outcome == :vacuous
 }
 
+test "a size is covered by exactly the runs that it needs, and not by one fewer" {
+  enough = explore(lists(1), Limits { max_size: 5, max_runs: 7 }, sorted_only)
+  expect enough.outcome == :held and enough.cut_short is none and enough.runs == 7
+  expect "{enough.values_covered()}" == "7"
+
+  short = explore(lists(1), Limits { max_size: 5, max_runs: 6 }, sorted_only)
+  expect short.outcome == :out_of_budget and short.cut_short == 5 and short.runs == 6
+  expect short.covered.size == 4 and "{short.values_covered()}" == "3"
+}
+
+test "with no budget at all, the property is never called" {
+  report = explore(lists(1), Limits { max_size: 5, max_runs: 0 }, (_, _) => panic("it was called"))
+  expect report.outcome == :out_of_budget and report.cut_short == 1 and report.covered.is_empty()
+}
+
+test "a size with no values needs no budget" {
+  report = explore(lists(1), Limits { max_size: 4, max_runs: 3 }, sorted_only)
+  expect report.outcome == :held and report.covered.size == 4
+}
+
+test "a counterexample is kept when the budget cuts its size short" {
+  report = explore(lists(2), Limits { max_size: 99, max_runs: 8 }, always_sorted)
+  expect report.outcome is :refuted(found) and "{found.value}" == "cons(1, cons(0, nil))"
+  expect report.cut_short == 5 and report.covered.size == 4
+}
+
 data Stopped {}
 
 test "a property's own failure reaches the caller" {
