@@ -27,9 +27,9 @@ pub data Counterexample {
 pub type Outcome =
   // This value fails, and no smaller one does.
   | refuted(Counterexample)
-  // Every size was covered. No value failed, and at least one passed.
+  // Every size up to the limit was covered. No value failed, and at least one passed.
   | held
-  // Every size was covered, but each value was discarded, or there were none. It shows nothing.
+  // Every size up to the limit was covered, but they had no values or all were discarded.
   | vacuous
   // The budget ran out before any value failed. Only the report's completed sizes are covered.
   | out_of_budget
@@ -40,6 +40,8 @@ pub type Report {
   pub readonly covered: List<CoveredSize>,
   // The size that the budget ran out in. It isn't covered, even if it has the counterexample.
   pub readonly cut_short: Int?,
+  // True if the type has no value beyond the completed sizes.
+  pub readonly is_exhaustive: Bool,
   // How many times the property was called, including in a size that was cut short.
   pub readonly runs: Int,
 }
@@ -49,8 +51,10 @@ internal fn Report.new(
   take covered: List<CoveredSize>,
   cut_short: Int?,
   runs: Int,
+  largest_size: Int?,
 ) -> Report {
-  Report { outcome, covered, cut_short, runs }
+  is_exhaustive = largest_size == covered.size
+  Report { outcome, covered, cut_short, is_exhaustive, runs }
 }
 
 // Returns the exact number of values in the completed sizes, including those that were discarded.

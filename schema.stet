@@ -118,3 +118,34 @@ fn Shape.can_be_built(self, has_value: [Bool]) -> Bool {
     :cases(cases) => cases.any(case => case.fields.all(field => has_value[field.type_id]))
   }
 }
+
+// Returns the size of the root type's largest value. It's none if the values go on forever, or if
+// that size is too large for an Int, and so beyond any search.
+internal fn Schema.largest_size(self) -> Int? {
+  var largest = List<Int?>.filled(@types.size, none)
+  loop {
+    var has_grown = false
+    for id, each in @types {
+      if largest[id] is none and each.shape.largest_size(largest) is some(size) {
+        largest[id] = size
+        has_grown = true
+      }
+    }
+
+    // A type that leads to a cycle waits forever for its fields. Every type has a value, so the
+    // cycle can always be taken once more.
+    if not has_grown { return largest[@root] }
+  }
+}
+
+fn Shape.largest_size(self, known: [Int?]) -> Int? {
+  :cases(cases) = self else return 1
+  var largest = 0
+  for case in cases {
+    var size = 1
+    for field in case.fields { size = try size.checked_add(try known[field.type_id]) }
+    largest = max(largest, size)
+  }
+
+  largest
+}

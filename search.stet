@@ -6,7 +6,7 @@ import ./report { Counterexample, CoveredSize, Report, Verdict }
 import ./schema { Schema }
 
 pub data Limits {
-  // The largest size to check.
+  // The largest size to check. The search ends sooner if the type has no values that large.
   max_size: Size,
   // The budget, which is the most times that the property may be called, over all sizes.
   max_runs: Size? = none,
@@ -47,8 +47,12 @@ internal fn run<E>(
   limits: Limits,
   property: fn(edit Input, Part) -> Verdict fails E,
 ) -> Report fails E {
+  // Sizes with no values use up no budget, so a finite type has to end the search by itself.
+  largest_size = schema.largest_size()
+  last_size = min(limits.max_size, largest_size else limits.max_size)
+
   var input = Input.new(schema), covered = List<CoveredSize>(), runs = 0
-  for size in 1..=limits.max_size {
+  for size in 1..=last_size {
     values = input.start_next_size()
     runs_left = limits.max_runs.map(budget => budget - runs)
     tally = if values.is_zero() { Tally {} } else { run_size(edit input, runs_left, property) }
@@ -59,14 +63,16 @@ internal fn run<E>(
 
     // A failure in a size that was cut short is still a smallest one.
     if tally.first_failure is some(found) {
-      return Report.new(:refuted(found), covered, cut_short, runs)
+      return Report.new(:refuted(found), covered, cut_short, runs, largest_size)
     }
 
-    if cut_short is not none { return Report.new(:out_of_budget, covered, cut_short, runs) }
+    if cut_short is not none {
+      return Report.new(:out_of_budget, covered, cut_short, runs, largest_size)
+    }
   }
 
   has_passed = covered.any(each => not each.passed.is_zero())
-  Report.new(if has_passed { :held } else { :vacuous }, covered, none, runs)
+  Report.new(if has_passed { :held } else { :vacuous }, covered, none, runs, largest_size)
 }
 
 // Runs the property on each family of a size that has some values. It carries on after a failure,

@@ -1,5 +1,5 @@
 import ./samples { is_sorted, lists, trees }
-import ./smallfirst { explore, numbers, record }
+import ./smallfirst { alternative, choice, count, explore, list_of, numbers, record }
 
 // Lists each size that has values, as "size: passed+failed+discarded in runs".
 fn tallies(report: Report) -> List<Text> {
@@ -124,6 +124,30 @@ test "a counterexample is kept when the budget cuts its size short" {
   report = explore(lists(2), Limits { max_size: 99, max_runs: 8 }, always_sorted)
   expect report.outcome is :refuted(found) and "{found.value}" == "cons(1, cons(0, nil))"
   expect report.cut_short == 5 and report.covered.size == 4
+}
+
+test "a finite type ends the search at its largest value" {
+  // The list can't be reached from the root, so it doesn't matter that it's endless.
+  schema = Schema.new("Maybe", [
+    choice("Maybe", [alternative("both", [("x", "Bit"), ("y", "Bit")]), alternative("neither")]),
+    numbers("Bit", 0, 1),
+    list_of("Bits", "Bit"),
+  ])
+
+  report = explore(schema, Limits { max_size: 1 << 56, max_runs: 9 }, (_, _) => :passed)
+  expect report.outcome == :held and report.is_exhaustive and report.covered.size == 3
+  expect count(schema, 1 << 56).is_zero()
+
+  expect not explore(schema, Limits { max_size: 2 }, (_, _) => :passed).is_exhaustive
+  expect not explore(schema, Limits { max_size: 3, max_runs: 1 }, (_, _) => :passed).is_exhaustive
+  expect not explore(lists(0), Limits { max_size: 9 }, (_, _) => :passed).is_exhaustive
+}
+
+test "a type whose only value is too large for an Int to measure has no small ones" {
+  var definitions = List.filled_by(70, n => record("T{n}", [("x", "T{n + 1}"), ("y", "T{n + 1}")]))
+  definitions.push(numbers("T70", 0, 0))
+  report = explore(Schema.new("T0", definitions), Limits { max_size: 9 }, (_, _) => :failed)
+  expect report.outcome == :vacuous and not report.is_exhaustive
 }
 
 data Stopped {}

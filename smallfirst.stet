@@ -57,6 +57,8 @@ pub fn numbers(name: Str, low: Int, high: Int) -> Definition {
 // Returns how many values have exactly this size, without building any. A value's size is the
 // number of alternatives and numbers in it, so `cons(7, nil)` has size 3.
 pub fn count(schema: Schema, size: Size) -> Nat {
+  if schema.largest_size() is some(largest) and size > largest { return Nat.zero() }
+
   var census = Census.new(schema)
   while census.size < size { census.grow() }
   census.value_count()
