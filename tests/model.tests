@@ -1,0 +1,246 @@
+// Compares the package with a plain search, which builds every value and tries each one. It does so
+// for random types and random properties, and uses only what a user of the package can.
+
+import random
+import smallfirst { Input, Limits, Outcome, Part, Schema, Value, Verdict }
+
+// A type's name is its position, as are an alternative's and a field's. The first type is the root.
+type Sketch = range(Int, Int) | choice(List<List<Int>>)
+
+fn random_types(edit rng: random.Rng) -> List<Sketch> {
+  total = 1 + rng.below(4)
+  var types = List<Sketch>()
+  for id in 0..total {
+    if id > 0 and rng.below(3) == 0 {
+      low = rng.below(3) - 1
+      types.push(:range(low, low + rng.below(3)))
+      continue
+    }
+
+    // One alternative uses only later types, so that every type has a value.
+    later = total - id - 1
+    base_fields = if later == 0 { 0 } else { rng.below(3) }
+    var alternatives: List<List<Int>> = [
+      List.filled_by(base_fields, _ => id + 1 + rng.below(later)),
+    ]
+    for _ in 0..rng.below(4) {
+      fields = rng.below(4)
+      alternatives.push(List.filled_by(fields, _ => rng.below(total)))
+    }
+
+    rng.shuffle(edit alternatives)
+    types.push(:choice(alternatives))
+  }
+
+  types
+}
+
+fn to_schema(types: [Sketch]) -> Schema {
+  Schema.new("0", List.filled_by(types.size, id => match types[id] {
+    :range(low, high) => smallfirst.numbers("{id}", low, high)
+    :choice(alternatives) => smallfirst.choice("{id}", List.filled_by(alternatives.size, index => {
+      fields = alternatives[index]
+      smallfirst.Alternative {
+        name: "a{index}",
+        fields: List.filled_by(fields.size, at => ("{at}", "{fields[at]}")),
+      }
+    }))
+  }))
+}
+
+fn all_values(types: [Sketch], id: Int, size: Int) -> List<Value> {
+  var values = List<Value>()
+  match types[id] {
+    :range(low, high) => if size == 1 {
+      for number in low..=high { values.push(:number(number)) }
+    }
+    :choice(alternatives) => for index, fields in alternatives {
+      for row in all_rows(types, fields, size - 1) { values.push(:alternative("a{index}", row)) }
+    }
+  }
+
+  values
+}
+
+// Every way to give the fields values whose sizes add up to `size`.
+fn all_rows(types: [Sketch], fields: [Int], size: Int) -> List<List<Value>> {
+  var rows = List<List<Value>>()
+  if fields.is_empty() and size == 0 { rows.push([]) }
+  first = fields.first() else return rows
+  for first_size in 1..=size {
+    rests = all_rows(types, fields[1..], size - first_size)
+    if rests.is_empty() { continue }
+    for value in all_values(types, first, first_size) {
+      for rest in rests { rows.push([value].list() + rest) }
+    }
+  }
+
+  rows
+}
+
+// A place in a value: the fields that lead to it, and its type.
+data Place { path: List<Int>, type_id: Int }
+
+// What a property saw, as a number or an alternative's position for each place, and what it said.
+data Trial { seen: List<(List<Int>, Int)>, verdict: Verdict }
+
+// A random property. What it has seen decides where it looks next, when it stops and what it says.
+fn random_property(types: [Sketch], seed: u64, look: fn(Place) -> Int) -> Trial {
+  var rng = random.new(seed), seen = List<(List<Int>, Int)>()
+  var unseen: List<Place> = [Place { path: [], type_id: 0 }]
+  (patience, leniency) = (3 + rng.below(20), 2 + rng.below(150))
+  while not unseen.is_empty() and rng.below(patience) > 0 {
+    place = unseen.remove(rng.below(unseen.size))
+    answer = look(place)
+    seen.push((place.path, answer))
+    rng = random.new(u64(rng.below(1 << 40) * 8 + answer + 1))
+    if types[place.type_id] is :choice(alternatives) {
+      for at, type_id in alternatives[answer] {
+        unseen.push(Place { path: place.path + [at], type_id })
+      }
+    }
+  }
+
+  if rng.below(leniency) == 0 { return Trial { seen, verdict: :failed } }
+  Trial { seen, verdict: if rng.below(3) == 0 { :discarded } else { :passed } }
+}
+
+fn position_in(name: Str) -> Int {
+  name[1..].to_int() else panic("a name is a letter and a number")
+}
+
+fn look_in_value(value: Value, path: [Int]) -> Int {
+  match value {
+    :number(number) => number
+    :alternative(name, fields) => {
+      if path.is_empty() { position_in(name) } else { look_in_value(fields[path[0]], path[1..]) }
+    }
+  }
+}
+
+fn look_in_input(edit input: Input, root: Part, types: [Sketch], place: Place) -> Int {
+  var part = root
+  for at in place.path { part = input.field(part, "{at}") }
+  if types[place.type_id] is :range(_, _) {
+    input.number(part)
+  } else {
+    position_in(input.name(part))
+  }
+}
+
+fn pattern_of(value: Value, path: [Int], trial: Trial) -> Text {
+  if not trial.seen.any(((place, _)) => place == path) { return "_" }
+  match value {
+    :number(number) => "{number}"
+    :alternative(name, []) => name
+    :alternative(name, fields) => {
+      parts = List.filled_by(fields.size, at => pattern_of(fields[at], path + [at], trial))
+      "{name}({parts.join(", ")})"
+    }
+  }
+}
+
+// Every value of one size, and how the property did on each.
+data Level { values: List<Value>, trials: List<Trial> }
+
+fn Level.count(self, verdict: Verdict) -> Int { @trials.count(trial => trial.verdict == verdict) }
+
+// Values that look the same to the property should share one run.
+fn Level.families(self) -> Int { Set.of(@trials.map(trial => trial.seen)).size }
+
+// Tries each size in turn, until one has a failure or they get too large to try one by one.
+fn plain_search(types: [Sketch], seed: u64) -> List<Level> {
+  var levels = List<Level>()
+  for size in 1..=9 {
+    values = all_values(types, 0, size)
+    trials = values.map(value => random_property(types, seed, at => look_in_value(value, at.path)))
+    levels.push(Level { values, trials })
+    if values.size > 100 or trials.any(trial => trial.verdict == :failed) { break }
+  }
+
+  levels
+}
+
+// Expects that the package agrees with the plain search, under a budget or none.
+fn compare(types: [Sketch], seed: u64, levels: [Level], max_runs: Size?) -> Outcome {
+  schema = to_schema(types)
+  var calls = 0, has_failed = false
+  limits = Limits { max_size: levels.size, max_runs }
+  report = smallfirst.explore(schema, limits, (edit input, root) => {
+    calls += 1
+    trial = random_property(types, seed, place => look_in_input(edit input, root, types, place))
+    if trial.verdict == :failed { has_failed = true }
+    trial.verdict
+  })
+
+  var needed = 0, total = 0, cut_short: Int? = none
+  for index, level in levels {
+    needed += level.families()
+    if max_runs is some(budget) and needed > budget {
+      cut_short = index + 1
+      break
+    }
+
+    total += level.values.size
+    expect "{smallfirst.count(schema, index + 1)}" == "{level.values.size}"
+    if index >= report.covered.size {
+      expect report.is_exhaustive and level.values.is_empty()
+      continue
+    }
+
+    covered = report.covered[index]
+    expect covered.size == index + 1 and covered.runs == level.families()
+    expect "{covered.values}" == "{level.values.size}"
+    expect "{covered.passed}" == "{level.count(:passed)}"
+    expect "{covered.failed}" == "{level.count(:failed)}"
+    expect "{covered.discarded}" == "{level.count(:discarded)}"
+  }
+
+  expect report.cut_short == cut_short and report.covered.size < (cut_short else levels.size + 1)
+  expect "{report.values_covered()}" == "{total}"
+  expect report.runs == calls and calls == min(needed, max_runs else needed)
+  if report.is_exhaustive {
+    for extra in 1..=3 {
+      expect all_values(types, 0, report.covered.size + extra).is_empty()
+    }
+  }
+
+  if has_failed {
+    :refuted(found) = report.outcome else panic("a failure wasn't reported")
+    level = levels[levels.size - 1]
+    trial = level.trials[level.values.find(found.value) else panic("it isn't a smallest value")]
+    expect found.size == levels.size and trial.verdict == :failed
+    expect found.pattern == pattern_of(found.value, [], trial)
+    expect "{found.family_size}" == "{level.trials.count(other => other.seen == trial.seen)}"
+  } else if cut_short is not none {
+    expect report.outcome == :out_of_budget
+  } else {
+    has_passed = levels.any(level => level.count(:passed) > 0)
+    expect report.outcome == if has_passed { Outcome.held } else { :vacuous }
+  }
+
+  report.outcome
+}
+
+// Compares them with no budget, and with budgets around what's needed. Returns the outcomes.
+fn compare_for_seed(seed: u64) -> List<Outcome> {
+  var rng = random.new(seed)
+  types = random_types(edit rng)
+  property = u64(rng.below(1 << 40))
+  levels = plain_search(types, property)
+  needed = levels.sum(level => level.families())
+  budgets: List<Size?> = [none, needed, max(needed - 1, 0), rng.below(needed + 1)]
+  budgets.map(budget => compare(types, property, levels, budget))
+}
+
+test "the package agrees with a plain search" (seed: u64) {
+  set_time_limit(120s)
+  expect compare_for_seed(seed).size == 4
+}
+
+test "they agree on some fixed cases, which reach every outcome" {
+  set_time_limit(120s)
+  outcomes = List.filled_by(300, seed => compare_for_seed(u64(seed))).flat_map(each => each)
+  expect outcomes.count(outcome => outcome is :refuted(found) and found.size >= 5) >= 20
+  expect outcomes.has(:held) and outcomes.has(:vacuous) and outcomes.has(:out_of_budget)
+}
