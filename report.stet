@@ -63,3 +63,37 @@ pub fn Report.values_covered(self) -> Nat {
   for each in @covered { total = total.add(each.values) }
   total
 }
+
+// Prints a line for each completed size that has values, and then the outcome.
+pub Report is Shown {
+  fn text(self) -> Text {
+    var out = ""
+    for each in @covered {
+      if each.values.is_zero() { continue }
+      out.add("size {each.size}: {each.passed} passed, {each.failed} failed, ")
+      out.add("{each.discarded} discarded, in {each.runs.with_noun("run", "runs")}\n")
+    }
+
+    if @cut_short is some(size) {
+      out.add("size {size}: cut short by the budget, not covered\n")
+    }
+
+    out + @conclusion()
+  }
+}
+
+fn Report.conclusion(self) -> Text {
+  total = @values_covered()
+  values = if total.to_u64() == 1 { "1 value" } else { "{total} values" }
+  extent = if @is_exhaustive { "the whole type" } else { "up to size {@covered.size}" }
+  match @outcome {
+    :held => "Held. Covered {values}, {extent}."
+    :vacuous => "Nothing was tested, as no value passed or failed. Covered {values}, {extent}."
+    :out_of_budget => "Out of budget. Covered {values}, {extent}."
+    :refuted(found) => {
+      smallest = "Refuted by {found.value}, of size {found.size}."
+      if found.pattern == "{found.value}" { return smallest }
+      "{smallest} Only {found.pattern} was inspected."
+    }
+  }
+}
