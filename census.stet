@@ -1,8 +1,8 @@
 // Counts values without building them.
 //
 // The number of ways to complete a partial value depends only on the types of its holes, and on
-// how much of its size is left for them. Call those types, in no order, a *bag*. A search meets the
-// same few bags over and over, so each bag's counts are worked out once and then looked up.
+// how much of its size is left for them. Call those types, in no order, a *bag*. A search usually
+// meets the same few bags over and over, so each bag's counts are kept and looked up.
 
 import big { Nat }
 import ./schema { Case, Schema, Shape, TypeId }
@@ -55,6 +55,10 @@ fn Bag.new(take holes: List<Size>, origin: (BagId, TypeId)?, take ways: Series) 
   Bag { holes, origin, ways, larger: unknown, smaller: unknown }
 }
 
+fn Bag.empty(type_count: Size) -> Bag {
+  Bag.new(List.filled(type_count, 0), none, Series { terms: [Nat.from_u64(1)] })
+}
+
 internal type Census {
   schema: read Schema,
   // Every series is known up to and including this size.
@@ -67,13 +71,13 @@ internal type Census {
 
 // Starts at size 0, which no value has.
 internal fn Census.new(schema: Schema) -> Census {
-  holes = List<Size>.filled(schema.types.size, 0)
+  empty = Bag.empty(schema.types.size)
   Census {
     schema,
     size: 0,
     values: List.filled(schema.types.size, Series {}),
-    bags: [Bag.new(holes, none, Series { terms: [Nat.from_u64(1)] })],
-    ids: Map.of_pairs([(holes, no_holes)]),
+    ids: Map.of_pairs([(empty.holes, no_holes)]),
+    bags: [empty],
   }
 }
 
@@ -155,14 +159,32 @@ internal fn Census.with_hole(edit self, bag: BagId, type_id: TypeId) -> BagId {
 internal fn Census.without_hole(edit self, bag: BagId, type_id: TypeId) -> BagId {
   if @bags[bag].smaller[type_id] is some(known) { return known }
 
-  var holes = copy @bags[bag].holes, smaller = no_holes
+  var holes = copy @bags[bag].holes
   holes[type_id] -= 1
-  for each_type, count in holes {
-    for _ in 0..count { smaller = @with_hole(smaller, each_type) }
-  }
-
+  smaller = @bag_of(holes)
   @bags[bag].smaller[type_id] = smaller
   smaller
+}
+
+internal fn Census.bag_count(self) -> Size { @bags.size }
+
+// Frees the bags that aren't needed for those in `kept`, and returns the new ids of those. Every
+// other id that was given out is then void.
+internal fn Census.keep_only(edit self, kept: [BagId]) -> List<BagId> {
+  contents = kept.map(bag => @bags[bag].holes)
+  empty = Bag.empty(@values.size)
+  @ids = Map.of_pairs([(empty.holes, no_holes)])
+  @bags = [empty]
+  contents.map(holes => @bag_of(holes))
+}
+
+fn Census.bag_of(edit self, holes: [Size]) -> BagId {
+  var bag = no_holes
+  for type_id, count in holes {
+    for _ in 0..count { bag = @with_hole(bag, type_id) }
+  }
+
+  bag
 }
 
 fn Census.add_bag(edit self, take holes: List<Size>, earlier: BagId, type_id: TypeId) -> BagId {

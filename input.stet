@@ -35,6 +35,8 @@ pub unique type Input {
   // In the order that they were made. Each uses up 1 of the size.
   fills: List<Fill>,
   holes: BagId,
+  // The census's bags are cleared out when it has more than this many.
+  max_bags: Int,
 }
 
 // Says whether a part takes the named alternative. A name that its type doesn't have is a panic,
@@ -103,8 +105,8 @@ fn case_of(schema: Schema, node: Node) -> read Case {
 }
 
 // Starts at size 0, which has no values.
-internal fn Input.new(schema: Schema) -> Input {
-  Input { schema, census: Census.new(schema), nodes: [], fills: [], holes: no_holes }
+internal fn Input.new(schema: Schema, max_bags: Size) -> Input {
+  Input { schema, census: Census.new(schema), nodes: [], fills: [], holes: no_holes, max_bags }
 }
 
 // Moves on to the next size, with nothing filled in, and returns how many values it has.
@@ -154,6 +156,8 @@ fn Input.write_pattern(self, id: NodeId, edit out: Text) {
 
 // Moves on to the next family, or returns false if this size has no more.
 internal fn Input.next_family(edit self) -> Bool {
+  if @census.bag_count() > @max_bags { @clear_out_bags() }
+
   while @fills.pop() is some(fill) {
     @nodes.truncate(fill.nodes_before)
     if @fill_with_next_choice(fill) { return true }
@@ -161,6 +165,17 @@ internal fn Input.next_family(edit self) -> Bool {
   }
 
   false
+}
+
+// With many types, such as a record of optional fields, nearly every run can meet a new bag, and
+// keeping them all would use memory in proportion to the runs.
+fn Input.clear_out_bags(edit self) {
+  ids = @census.keep_only(@fills.map(fill => fill.other_holes) + [@holes])
+  for position, edit fill in @fills { fill.other_holes = ids[position] }
+  @holes = ids[@fills.size]
+
+  // If the bags in use nearly fill the cache, it would otherwise be cleared after every run.
+  @max_bags = max(@max_bags, 2 * @census.bag_count())
 }
 
 // How much of the size is left for the holes.

@@ -10,6 +10,9 @@ pub data Limits {
   max_size: Size,
   // The budget, which is the most times that the property may be called, over all sizes.
   max_runs: Size? = none,
+  // About how many combinations of holes to remember the counts of. It trades memory for speed, and
+  // never changes a report.
+  cache_size: Size = 1 << 15,
 }
 
 // The verdicts so far in one size.
@@ -51,7 +54,7 @@ internal fn run<E>(
   largest_size = schema.largest_size()
   last_size = min(limits.max_size, largest_size else limits.max_size)
 
-  var input = Input.new(schema), covered = List<CoveredSize>(), runs = 0
+  var input = Input.new(schema, limits.cache_size), covered = List<CoveredSize>(), runs = 0
   for size in 1..=last_size {
     values = input.start_next_size()
     runs_left = limits.max_runs.map(budget => budget - runs)

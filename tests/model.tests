@@ -161,11 +161,10 @@ fn plain_search(types: [Sketch], seed: u64) -> List<Level> {
   levels
 }
 
-// Expects that the package agrees with the plain search, under a budget or none.
-fn compare(types: [Sketch], seed: u64, levels: [Level], max_runs: Size?) -> Outcome {
+// Expects that the package agrees with the plain search.
+fn compare(types: [Sketch], seed: u64, levels: [Level], limits: Limits) -> Outcome {
   schema = to_schema(types)
   var calls = 0, has_failed = false
-  limits = Limits { max_size: levels.size, max_runs }
   report = smallfirst.explore(schema, limits, (edit input, root) => {
     calls += 1
     trial = random_property(types, seed, place => look_in_input(edit input, root, types, place))
@@ -176,7 +175,7 @@ fn compare(types: [Sketch], seed: u64, levels: [Level], max_runs: Size?) -> Outc
   var needed = 0, total = 0, cut_short: Int? = none
   for index, level in levels {
     needed += level.families()
-    if max_runs is some(budget) and needed > budget {
+    if limits.max_runs is some(budget) and needed > budget {
       cut_short = index + 1
       break
     }
@@ -198,7 +197,7 @@ fn compare(types: [Sketch], seed: u64, levels: [Level], max_runs: Size?) -> Outc
 
   expect report.cut_short == cut_short and report.covered.size < (cut_short else levels.size + 1)
   expect "{report.values_covered()}" == "{total}"
-  expect report.runs == calls and calls == min(needed, max_runs else needed)
+  expect report.runs == calls and calls == min(needed, limits.max_runs else needed)
   if report.is_exhaustive {
     for extra in 1..=3 {
       expect all_values(types, 0, report.covered.size + extra).is_empty()
@@ -222,7 +221,8 @@ fn compare(types: [Sketch], seed: u64, levels: [Level], max_runs: Size?) -> Outc
   report.outcome
 }
 
-// Compares them with no budget, and with budgets around what's needed. Returns the outcomes.
+// Compares them with no budget, with budgets around what's needed, and with the smallest cache.
+// Returns the outcomes.
 fn compare_for_seed(seed: u64) -> List<Outcome> {
   var rng = random.new(seed)
   types = random_types(edit rng)
@@ -230,12 +230,14 @@ fn compare_for_seed(seed: u64) -> List<Outcome> {
   levels = plain_search(types, property)
   needed = levels.sum(level => level.families())
   budgets: List<Size?> = [none, needed, max(needed - 1, 0), rng.below(needed + 1)]
-  budgets.map(budget => compare(types, property, levels, budget))
+  var limits = budgets.map(max_runs => Limits { max_size: levels.size, max_runs })
+  limits.push(Limits { max_size: levels.size, cache_size: 0 })
+  limits.map(each => compare(types, property, levels, each))
 }
 
 test "the package agrees with a plain search" (seed: u64) {
   set_time_limit(120s)
-  expect compare_for_seed(seed).size == 4
+  expect compare_for_seed(seed).size == 5
 }
 
 test "they agree on some fixed cases, which reach every outcome" {
