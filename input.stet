@@ -79,6 +79,8 @@ pub fn Input.number(edit self, part: Part) -> Int {
 }
 
 // Returns all of a part. That inspects everything in it, so each of its values then takes a run.
+// allow(may-not-terminate): Each level is a filled node, and there are no more of those than the
+// current size.
 pub fn Input.value(edit self, part: Part) -> Value {
   @inspect(part.node)
   node = @nodes[part.node]
@@ -124,7 +126,9 @@ internal fn Input.root(self) -> Part { Part { node: 0 } }
 internal fn Input.family_size(self) -> Nat { @census.ways(@holes, @room()) }
 
 // Describes the current family and its first value, for a run that has just failed.
-internal fn Input.counterexample(edit self) -> Counterexample {
+internal fn Input.counterexample(edit self, size: Int) -> Counterexample {
+  require size == @census.size
+
   var pattern = ""
   @write_pattern(0, edit pattern)
 
@@ -134,9 +138,11 @@ internal fn Input.counterexample(edit self) -> Counterexample {
   value = @value(@root())
   (@fills, @nodes, @holes) = (fills, nodes, holes)
 
-  Counterexample { value, size: @census.size, pattern, family_size: @family_size() }
+  Counterexample { value, size, pattern, family_size: @family_size() }
 }
 
+// allow(may-not-terminate): Each level is a filled node, and there are no more of those than the
+// current size.
 fn Input.write_pattern(self, id: NodeId, edit out: Text) {
   match @nodes[id].content {
     :hole => out.add("_")

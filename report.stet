@@ -45,6 +45,36 @@ pub type Report {
   // How many times the property was called, including in a size that was cut short.
   pub readonly runs: Int,
 }
+  claim are_in_order_and_add_up(@covered)
+  // A size that was cut short is the one after the completed sizes, and so isn't among them.
+  claim if @cut_short is some(size) { size == @covered.size + 1 }
+  claim is_backed_by(@outcome, @covered, @cut_short)
+
+internal spec fn are_in_order_and_add_up(covered: [CoveredSize]) -> Bool {
+  every index, each in covered {
+    each.size == index + 1
+      and each.passed.value() + each.failed.value() + each.discarded.value() == each.values.value()
+  }
+}
+
+internal spec fn has_no_failure(covered: [CoveredSize]) -> Bool {
+  every each in covered { each.failed.value() == 0 }
+}
+
+internal spec fn is_backed_by(outcome: Outcome, covered: [CoveredSize], cut_short: Int?) -> Bool {
+  match outcome {
+    // Every smaller size was completed with no failure, and no larger one was begun.
+    :refuted(found) => found.size == (cut_short else covered.size)
+      and every each in covered { each.size == found.size or each.failed.value() == 0 }
+    :held => cut_short is none
+      and has_no_failure(covered)
+      and any each in covered { each.passed.value() > 0 }
+    :vacuous => cut_short is none
+      and has_no_failure(covered)
+      and every each in covered { each.passed.value() == 0 }
+    :out_of_budget => cut_short is not none and has_no_failure(covered)
+  }
+}
 
 internal fn Report.new(
   take outcome: Outcome,
@@ -53,6 +83,9 @@ internal fn Report.new(
   runs: Int,
   largest_size: Int?,
 ) -> Report {
+  proved require are_in_order_and_add_up(covered) and is_backed_by(outcome, covered, cut_short)
+  proved require if cut_short is some(size) { size == covered.size + 1 }
+
   is_exhaustive = largest_size == covered.size
   Report { outcome, covered, cut_short, is_exhaustive, runs }
 }

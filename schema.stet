@@ -120,9 +120,9 @@ fn Shape.can_be_built(self, has_value: [Bool]) -> Bool {
 }
 
 // Returns the size of the root type's largest value. It's none if the values go on forever, or if
-// that size is too large for an Int, and so beyond any search.
-internal fn Schema.largest_size(self) -> Int? {
-  var largest = List<Int?>.filled(@types.size, none)
+// that size is too large for a Size, and so beyond any search.
+internal fn Schema.largest_size(self) -> Size? {
+  var largest = List<Size?>.filled(@types.size, none)
   loop {
     var has_grown = false
     for id, each in @types {
@@ -138,12 +138,12 @@ internal fn Schema.largest_size(self) -> Int? {
   }
 }
 
-fn Shape.largest_size(self, known: [Int?]) -> Int? {
+fn Shape.largest_size(self, known: [Size?]) -> Size? {
   :cases(cases) = self else return 1
-  var largest = 0
+  var largest: Size = 0
   for case in cases {
-    var size = 1
-    for field in case.fields { size = try size.checked_add(try known[field.type_id]) }
+    var size: Size = 1
+    for field in case.fields { size = try Size.of(size + try known[field.type_id]) }
     largest = max(largest, size)
   }
 

@@ -2,7 +2,9 @@
 
 import big { Nat }
 import ./input { Input, Part }
-import ./report { Counterexample, CoveredSize, Report, Verdict }
+import ./report {
+  Counterexample, CoveredSize, Report, Verdict, are_in_order_and_add_up, has_no_failure,
+}
 import ./schema { Schema }
 
 pub data Limits {
@@ -50,15 +52,38 @@ internal fn run<E>(
   limits: Limits,
   property: fn(edit Input, Part) -> Verdict fails E,
 ) -> Report fails E {
+  claim if limits.max_runs is some(budget) { run_once.calls.size <= budget }
+  claim if succeeds { result.runs == run_once.calls.size }
+
+  // No failure goes unreported, and none is made up.
+  claim if succeeds { (result.outcome is :refuted(_)) == run_once returned :failed }
+
+  // It only stops early for a reason: a failure, a budget that's used up, or the end of the type.
+  claim if succeeds and result.cut_short is not none { result.runs == limits.max_runs }
+  claim if succeeds and result.outcome is :held | :vacuous {
+    result.covered.size == limits.max_size or result.is_exhaustive
+  }
+
   // Sizes with no values use up no budget, so a finite type has to end the search by itself.
   largest_size = schema.largest_size()
   last_size = min(limits.max_size, largest_size else limits.max_size)
 
   var input = Input.new(schema, limits.cache_size), covered = List<CoveredSize>(), runs = 0
-  for size in 1..=last_size {
+  for sizes_done in 0..last_size {
+    invariant covered.size == sizes_done
+    invariant are_in_order_and_add_up(covered) and has_no_failure(covered)
+    invariant runs == run_once.calls.size and not run_once returned :failed
+    invariant if limits.max_runs is some(budget) { runs <= budget }
+
+    size = sizes_done + 1
     values = input.start_next_size()
-    runs_left = limits.max_runs.map(budget => budget - runs)
-    tally = if values.is_zero() { Tally {} } else { run_size(edit input, runs_left, property) }
+    runs_left = limits.max_runs.map(budget => Size(budget - runs))
+    tally = if values.is_zero() {
+      Tally {}
+    } else {
+      run_size(edit input, size, runs_left, property)
+    }
+
     runs += tally.runs
 
     cut_short = if tally.is_cut_short { some(size) } else { none }
@@ -82,20 +107,38 @@ internal fn run<E>(
 // so that the failures are counted.
 fn run_size<E>(
   edit input: Input,
-  runs_left: Int?,
+  size: Int,
+  runs_left: Size?,
   property: fn(edit Input, Part) -> Verdict fails E,
 ) -> Tally fails E {
+  claim if runs_left is some(most) { run_once.calls.size <= most }
+  claim if succeeds { result.runs == run_once.calls.size }
+  claim if succeeds and result.is_cut_short { result.runs == runs_left }
+  claim if succeeds and not result.is_cut_short { last Input.next_family returned false }
+  claim if succeeds {
+    (result.first_failure is not none) == run_once returned :failed
+  }
+
+  claim if succeeds and result.first_failure is some(found) { found.size == size }
+  claim if succeeds and result.first_failure is none { result.failed.value() == 0 }
+
   var tally = Tally {}
   loop {
     if runs_left == tally.runs { return Tally { ..tally, is_cut_short: true } }
 
-    root = input.root()
-    verdict = property(edit input, root)
+    verdict = run_once(edit input, property)
     tally.add(verdict, input.family_size())
     if verdict == :failed and tally.first_failure is none {
-      tally.first_failure = input.counterexample()
+      tally.first_failure = input.counterexample(size)
     }
 
     if not input.next_family() { return tally }
   }
+}
+
+// The property is only ever called here, so that claims can count its calls.
+fn run_once<E>(edit input: Input, property: fn(edit Input, Part) -> Verdict fails E) -> Verdict
+    fails E {
+  root = input.root()
+  property(edit input, root)
 }

@@ -75,5 +75,11 @@ pub fn explore<E>(
   limits: Limits,
   property: fn(edit Input, Part) -> Verdict fails E,
 ) -> Report fails E {
+  claim if succeeds and limits.max_runs is some(budget) { result.runs <= budget }
+  claim if succeeds and result.cut_short is not none { result.runs == limits.max_runs }
+  claim if succeeds and result.outcome is :held | :vacuous {
+    result.covered.size == limits.max_size or result.is_exhaustive
+  }
+
   search.run(schema, limits, property)
 }
