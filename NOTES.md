@@ -17,3 +17,12 @@
 5. My property is never run more often than my budget allows.
 6. Only the parts that my property inspects are filled in, so values that differ only elsewhere
    cost one run between them.
+
+## Other rules
+- Of several smallest counterexamples, the first found is reported. Alternatives are tried in the
+  order written and numbers from low to high, in the order that the property inspects them.
+- A counterexample's uninspected parts get the first choices that give it the right size.
+- A size with no values is covered without a run, so it needs no budget.
+- A search of a finite type ends at its largest value, and lists no sizes beyond that.
+- Every definition is checked, even one that the root type never uses.
+- Without `max_runs`, there's no budget.
