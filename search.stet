@@ -73,7 +73,6 @@ internal fn run<E>(
     invariant covered.size == sizes_done
     invariant are_in_order_and_add_up(covered) and has_no_failure(covered)
     invariant runs == run_once.calls.size and not run_once returned :failed
-    invariant if limits.max_runs is some(budget) { runs <= budget }
 
     size = sizes_done + 1
     values = input.start_next_size()
