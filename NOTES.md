@@ -7,6 +7,9 @@
   that a report is the same on every machine.
 - **Does a search stop at its first failure?** The spec counts failed values in completed sizes, so
   here it finishes that size, if the budget allows, and starts no larger one.
+- **May the package use `Random`?** Here it doesn't, since every importer would have to grant that,
+  and pure code couldn't search. The price is the exception in rule 7, which a random
+  `first_stamp` would remove.
 
 ## Rules that must always hold
 1. No counterexample is smaller than the one I'm shown.
@@ -17,6 +20,8 @@
 5. My property is never run more often than my budget allows.
 6. Only the parts that my property inspects are filled in, so values that differ only elsewhere
    cost one run between them.
+7. A Part that I give to another search's Input is refused, unless the two searches have the same
+   schema and limits and are at the same run.
 
 ## Other rules
 - Of several smallest counterexamples, the first found is reported. Alternatives are tried in the

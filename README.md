@@ -64,7 +64,10 @@ or `:discarded` (it doesn't apply to this value).
 - **Return as soon as you know the answer.** Each thing that you leave uninspected saves runs.
 - **The verdict has to depend only on what you inspected,** and not on a clock or an earlier run,
   because it's applied to values that were never built. Nothing checks this.
-- Use a Part only with the Input that it came from.
+- A property may run a search of its own, but a Part only works with the Input that it came from,
+  and it's a panic to give it to another. Two searches with the same schema and the same limits can't
+  be told apart while they're at the same run, such as their first. So give an inner search
+  different limits, if only another `cache_size`.
 - A misspelled alternative or field is a panic. A panic or a failure in the property ends the search
   with no report, so catch a failure and return `:failed` if it should be a counterexample.
 

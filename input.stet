@@ -14,7 +14,11 @@ import ./value { Value }
 
 // A place in the value, which may still be a hole. It's a check so that a property can't keep it
 // for a later run, where it would stand for some other place.
-pub check Part { node: NodeId }
+pub check Part { stamp: Stamp, node: NodeId }
+
+// Stands for one run of one search, so that an Input can tell its own Parts from those of a search
+// that runs inside or around it. It goes up from one run to the next.
+internal type Stamp = u64
 
 // A position in an Input's nodes.
 type NodeId = Size
@@ -28,6 +32,7 @@ type Fill { node: NodeId, nodes_before: Size, other_holes: BagId }
 
 // The value under test. It's unique because a copy could be inspected without that being recorded.
 pub unique type Input {
+  stamp: Stamp,
   schema: read Schema,
   census: Census,
   // The first node is the whole value.
@@ -54,24 +59,24 @@ pub fn Input.is_a(edit self, part: Part, alternative: Str) -> Bool {
 
 // Returns the name of the alternative that a part takes. Its fields are left as holes.
 pub fn Input.name(edit self, part: Part) -> Str {
-  @inspect(part.node)
+  @inspect(part)
   case_of(@schema, @nodes[part.node]).name
 }
 
 // Returns a field of the alternative that a part takes, without inspecting that field. It's a panic
 // if that alternative has no such field.
 pub fn Input.field(edit self, part: Part, name: Str) -> Part {
-  @inspect(part.node)
+  @inspect(part)
   case = case_of(@schema, @nodes[part.node])
   position = case.fields.find_where(field => field.name == name)
     else panic("{case.name} has no field named {name}")
   :case(_, first_field) = @nodes[part.node].content else panic("case_of found a case here")
-  Part { node: first_field + position }
+  @part_at(first_field + position)
 }
 
 // Returns the number that a part is. It's a panic if its type wasn't defined by `numbers`.
 pub fn Input.number(edit self, part: Part) -> Int {
-  @inspect(part.node)
+  @inspect(part)
   node = @nodes[part.node]
   described = @schema.types[node.type_id]
   :number(number) = node.content else panic("{described.name} isn't a number")
@@ -82,7 +87,7 @@ pub fn Input.number(edit self, part: Part) -> Int {
 // allow(may-not-terminate): Each level is a filled node, and there are no more of those than the
 // current size.
 pub fn Input.value(edit self, part: Part) -> Value {
-  @inspect(part.node)
+  @inspect(part)
   node = @nodes[part.node]
   match node.content {
     :hole => panic("inspect fills a hole")
@@ -90,7 +95,7 @@ pub fn Input.value(edit self, part: Part) -> Value {
     :case(_, first_field) => {
       case = case_of(@schema, node)
       var fields = List<Value>()
-      for at in 0..case.fields.size { fields.push(@value(Part { node: first_field + at })) }
+      for at in 0..case.fields.size { fields.push(@value(@part_at(first_field + at))) }
       :alternative(case.name, fields)
     }
   }
@@ -107,12 +112,14 @@ fn case_of(schema: Schema, node: Node) -> read Case {
 }
 
 // Starts at size 0, which has no values.
-internal fn Input.new(schema: Schema, max_bags: Size) -> Input {
-  Input { schema, census: Census.new(schema), nodes: [], fills: [], holes: no_holes, max_bags }
+internal fn Input.new(stamp: Stamp, schema: Schema, max_bags: Size) -> Input {
+  census = Census.new(schema)
+  Input { stamp, schema, census, nodes: [], fills: [], holes: no_holes, max_bags }
 }
 
 // Moves on to the next size, with nothing filled in, and returns how many values it has.
 internal fn Input.start_next_size(edit self) -> Nat {
+  @stamp +%= 1
   @census.grow()
   @nodes = [Node { type_id: @schema.root }]
   @fills.clear()
@@ -120,7 +127,9 @@ internal fn Input.start_next_size(edit self) -> Nat {
   @census.value_count()
 }
 
-internal fn Input.root(self) -> Part { Part { node: 0 } }
+internal fn Input.root(self) -> Part { @part_at(0) }
+
+fn Input.part_at(self, node: NodeId) -> Part { Part { stamp: @stamp, node } }
 
 // Returns how many values of the current size agree with what has been filled in.
 internal fn Input.family_size(self) -> Nat { @census.ways(@holes, @room()) }
@@ -162,6 +171,7 @@ fn Input.write_pattern(self, id: NodeId, edit out: Text) {
 
 // Moves on to the next family, or returns false if this size has no more.
 internal fn Input.next_family(edit self) -> Bool {
+  @stamp +%= 1
   if @census.bag_count() > @max_bags { @clear_out_bags() }
 
   while @fills.pop() is some(fill) {
@@ -187,8 +197,13 @@ fn Input.clear_out_bags(edit self) {
 // How much of the size is left for the holes.
 fn Input.room(self) -> Int { @census.size - @fills.size }
 
-// Fills a node if it's a hole.
-fn Input.inspect(edit self, id: NodeId) {
+// Fills a part if it's a hole.
+fn Input.inspect(edit self, part: Part) {
+  // Its own search wouldn't know that it was inspected, and would give one verdict to values that
+  // were never tried.
+  if part.stamp != @stamp { panic("this Part belongs to another search's Input") }
+
+  id = part.node
   if @nodes[id].content is not :hole { return }
 
   other_holes = @census.without_hole(@holes, @nodes[id].type_id)

@@ -2,7 +2,7 @@ import runtime
 import sim
 import tasks
 import ./samples { lists }
-import ./smallfirst { Limits, explore }
+import ./smallfirst { Limits, Verdict, explore, numbers }
 
 type Misuse = misspelled_alternative | field_of_nil | number_of_list | name_of_number
 
@@ -16,15 +16,19 @@ fn commit_misuse(misuse: Misuse, edit input: Input, list: Part) {
 }
 
 // Returns the message as it's written in the source, since a stop's details hold no values.
-fn panic_message(misuse: Misuse) -> Text? {
-  _ = tasks.isolated(() => explore(lists(1), Limits { max_size: 3 }, (edit input, list) => {
-    commit_misuse(misuse, edit input, list)
-    :passed
-  })) catch _ {
+fn panic_of(schema: Schema, property: concurrent fn(edit Input, Part) -> Verdict) -> Text? {
+  _ = tasks.isolated(() => explore(schema, Limits { max_size: 3 }, property)) catch _ {
     return runtime.last_stop()?.message
   }
 
   none
+}
+
+fn panic_message(misuse: Misuse) -> Text? {
+  panic_of(lists(1), (edit input, list) => {
+    commit_misuse(misuse, edit input, list)
+    :passed
+  })
 }
 
 test "a question that doesn't fit the type is a panic, and never a verdict" {
@@ -35,4 +39,70 @@ test "a question that doesn't fit the type is a panic, and never a verdict" {
   expect panic_message(:number_of_list) == `{described.name} isn't a number`
   expect panic_message(:name_of_number)
     == `{described.name} is a number, and has no alternatives or fields`
+}
+
+const foreign_part = "this Part belongs to another search's Input"
+
+fn up_to(high: Int) -> Schema { Schema.new("N", [numbers("N", 0, high)]) }
+
+fn holds(schema: Schema, property: fn(edit Input, Part) -> Verdict) -> Verdict {
+  Verdict.of(explore(schema, Limits { max_size: 3 }, property).outcome == :held)
+}
+
+// This was once reported as "Held. Covered 10 values, the whole type."
+test "an outer search's Part can't be read by an inner search's Input" {
+  sim.allow_panics(1)
+  expect panic_of(up_to(9), (_, digit) => {
+    holds(up_to(1), (edit inner, _) => Verdict.of(inner.number(digit) < 5))
+  }) == foreign_part
+}
+
+test "an inner search's Part can't be read by an outer search's Input" {
+  sim.allow_panics(1)
+  expect panic_of(up_to(1), (edit outer, _) => {
+    holds(up_to(9), (_, digit) => Verdict.of(outer.number(digit) < 5))
+  }) == foreign_part
+}
+
+type Question = is_a | name | field | value
+
+// Both searches are in their first run of one type, and only their limits differ.
+test "every kind of question refuses another search's Part" {
+  sim.allow_panics(1)
+  question = each(Question.all)
+  one_run = Limits { max_size: 3, max_runs: 1 }
+  expect panic_of(lists(1), (edit outer, list) => {
+    if not outer.is_a(list, "nil") { return :passed }
+    _ = explore(lists(1), one_run, (edit inner, _) => {
+      match question {
+        :is_a => _ = inner.is_a(list, "nil")
+        :name => _ = inner.name(list)
+        :field => _ = inner.field(list, "head")
+        :value => _ = inner.value(list)
+      }
+
+      :passed
+    })
+
+    :passed
+  }) == foreign_part
+}
+
+test "searches with the same type and limits are told apart by how far they've got" {
+  sim.allow_panics(1)
+
+  // The second run is in the same size for numbers, and in the next one for these lists.
+  schema = if each(true, false) { up_to(9) } else { lists(0) }
+  expect panic_of(schema, (_, outer_value) => {
+    holds(schema, (edit inner, own) => Verdict.of(inner.value(outer_value) == inner.value(own)))
+  }) == foreign_part
+}
+
+test "an inner search may inspect the outer value, through the outer Input" {
+  report = explore(up_to(9), Limits { max_size: 1 }, (edit outer, digit) => {
+    holds(up_to(1), (edit inner, bit) => Verdict.of(outer.number(digit) + inner.number(bit) < 5))
+  })
+
+  expect report.outcome is :refuted(found) and found.value == :number(4)
+  expect "{report.covered[0].failed}" == "6"
 }

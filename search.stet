@@ -1,7 +1,7 @@
 // Runs a property on each family of each size, and adds up its verdicts.
 
 import big { Nat }
-import ./input { Input, Part }
+import ./input { Input, Part, Stamp }
 import ./report {
   Counterexample, CoveredSize, Report, Verdict, are_in_order_and_add_up, has_no_failure,
 }
@@ -68,7 +68,8 @@ internal fn run<E>(
   largest_size = schema.largest_size()
   last_size = min(limits.max_size, largest_size else limits.max_size)
 
-  var input = Input.new(schema, limits.cache_size), covered = List<CoveredSize>(), runs = 0
+  var input = Input.new(first_stamp(schema, limits), schema, limits.cache_size)
+  var covered = List<CoveredSize>(), runs = 0
   for sizes_done in 0..last_size {
     invariant covered.size == sizes_done
     invariant are_in_order_and_add_up(covered) and has_no_failure(covered)
@@ -100,6 +101,17 @@ internal fn run<E>(
 
   has_passed = covered.any(each => not each.passed.is_zero())
   Report.new(if has_passed { :held } else { :vacuous }, covered, none, runs, largest_size)
+}
+
+// Hashes all that a search is given, by FNV-1a. A random stamp would tell even identical searches
+// apart, but then every importer would have to grant `Random`, and pure code couldn't search.
+fn first_stamp(schema: Schema, limits: Limits) -> Stamp {
+  var hash: u64 = 0xcbf2_9ce4_8422_2325
+  for byte in "{schema.root} {schema.types} {limits}".bytes {
+    hash = (hash ^ u64(byte)) *% 0x100_0000_01b3
+  }
+
+  hash
 }
 
 // Runs the property on each family of a size that has some values. It carries on after a failure,
