@@ -2,7 +2,7 @@
 // for random types and random properties, and uses only what a user of the package can.
 
 import random
-import smallfirst { Input, Limits, Outcome, Part, Schema, Value, Verdict }
+import smallfirst { Input, Limits, Outcome, Part, Report, Schema, Value, Verdict }
 
 // A type's name is its position, as are an alternative's and a field's. The first type is the root.
 type Sketch = range(Int, Int) | choice(List<List<Int>>)
@@ -78,11 +78,28 @@ fn all_rows(types: [Sketch], fields: [Int], size: Int) -> List<List<Value>> {
   rows
 }
 
+// Returns the size of a type's largest value, or none if they go on forever. Every type has a
+// value, so they do if its fields lead back to a type that's on the way here.
+fn largest_size(types: [Sketch], id: Int, on_the_way: [Int] = []) -> Int? {
+  if on_the_way.has(id) { return none }
+  :choice(alternatives) = types[id] else return 1
+  var largest = 0
+  for fields in alternatives {
+    var size = 1
+    for field in fields { size += try largest_size(types, field, on_the_way + [id]) }
+    largest = max(largest, size)
+  }
+
+  largest
+}
+
 // A place in a value: the fields that lead to it, and its type.
 data Place { path: List<Int>, type_id: Int }
 
 // What a property saw, as a number or an alternative's position for each place, and what it said.
 data Trial { seen: List<(List<Int>, Int)>, verdict: Verdict }
+
+fn Trial.answers(self) -> List<Int> { @seen.map(((_, answer)) => answer) }
 
 // A random property. What it has seen decides where it looks next, when it stops and what it says.
 fn random_property(types: [Sketch], seed: u64, look: fn(Place) -> Int) -> Trial {
@@ -118,6 +135,14 @@ fn look_in_value(value: Value, path: [Int]) -> Int {
   }
 }
 
+// Lists a value's numbers and the positions of its alternatives, as they're written.
+fn choices_in(value: Value) -> List<Int> {
+  match value {
+    :number(number) => [number]
+    :alternative(name, fields) => [position_in(name)].list() + fields.flat_map(choices_in)
+  }
+}
+
 fn look_in_input(edit input: Input, root: Part, types: [Sketch], place: Place) -> Int {
   var part = root
   for at in place.path { part = input.field(part, "{at}") }
@@ -145,8 +170,21 @@ data Level { values: List<Value>, trials: List<Trial> }
 
 fn Level.count(self, verdict: Verdict) -> Int { @trials.count(trial => trial.verdict == verdict) }
 
-// Values that look the same to the property should share one run.
-fn Level.families(self) -> Int { Set.of(@trials.map(trial => trial.seen)).size }
+// Values that look the same to the property should share one run, and the runs should go from the
+// lowest answers to the highest.
+fn Level.runs(self) -> List<Trial> { Set.of(@trials).keys().sorted_by(trial => trial.answers()) }
+
+fn Level.families(self) -> Int { Set.of(@trials).size }
+
+// Returns the values that a run stands for.
+fn Level.family(self, run: Trial) -> List<Value> {
+  var family = List<Value>()
+  for at, value in @values {
+    if @trials[at] == run { family.push(value) }
+  }
+
+  family
+}
 
 // Tries each size in turn, until one has a failure or they get too large to try one by one.
 fn plain_search(types: [Sketch], seed: u64) -> List<Level> {
@@ -162,15 +200,18 @@ fn plain_search(types: [Sketch], seed: u64) -> List<Level> {
 }
 
 // Expects that the package agrees with the plain search.
-fn compare(types: [Sketch], seed: u64, levels: [Level], limits: Limits) -> Outcome {
+fn compare(types: [Sketch], seed: u64, levels: [Level], limits: Limits) -> Report {
   schema = to_schema(types)
-  var calls = 0, has_failed = false
+  var calls = List<Trial>()
   report = smallfirst.explore(schema, limits, (edit input, root) => {
-    calls += 1
     trial = random_property(types, seed, place => look_in_input(edit input, root, types, place))
-    if trial.verdict == :failed { has_failed = true }
+    calls.push(trial)
     trial.verdict
   })
+
+  var runs = levels.flat_map(level => level.runs())
+  if limits.max_runs is some(budget) { runs.truncate(budget) }
+  expect calls == runs and report.runs == runs.size
 
   var needed = 0, total = 0, cut_short: Int? = none
   for index, level in levels {
@@ -197,20 +238,27 @@ fn compare(types: [Sketch], seed: u64, levels: [Level], limits: Limits) -> Outco
 
   expect report.cut_short == cut_short and report.covered.size < (cut_short else levels.size + 1)
   expect "{report.values_covered()}" == "{total}"
-  expect report.runs == calls and calls == min(needed, limits.max_runs else needed)
+
+  largest = largest_size(types, 0)
+  last_size = if cut_short is some(size) {
+    size - 1
+  } else {
+    min(levels.size, largest else levels.size)
+  }
+
+  expect report.covered.size == last_size and report.is_exhaustive == (largest == last_size)
   if report.is_exhaustive {
     for extra in 1..=3 {
       expect all_values(types, 0, report.covered.size + extra).is_empty()
     }
   }
 
-  if has_failed {
+  if runs.first_where(run => run.verdict == :failed) is some(first_failure) {
     :refuted(found) = report.outcome else panic("a failure wasn't reported")
-    level = levels[levels.size - 1]
-    trial = level.trials[level.values.find(found.value) else panic("it isn't a smallest value")]
-    expect found.size == levels.size and trial.verdict == :failed
-    expect found.pattern == pattern_of(found.value, [], trial)
-    expect "{found.family_size}" == "{level.trials.count(other => other.seen == trial.seen)}"
+    family = levels[levels.size - 1].family(first_failure)
+    expect found.size == levels.size and family.min_by(choices_in) == found.value
+    expect found.pattern == pattern_of(found.value, [], first_failure)
+    expect "{found.family_size}" == "{family.size}"
   } else if cut_short is not none {
     expect report.outcome == :out_of_budget
   } else {
@@ -218,12 +266,12 @@ fn compare(types: [Sketch], seed: u64, levels: [Level], limits: Limits) -> Outco
     expect report.outcome == if has_passed { Outcome.held } else { :vacuous }
   }
 
-  report.outcome
+  report
 }
 
 // Compares them with no budget, with budgets around what's needed, and with the smallest cache.
-// Returns the outcomes.
-fn compare_for_seed(seed: u64) -> List<Outcome> {
+// Returns the reports.
+fn compare_for_seed(seed: u64) -> List<Report> {
   var rng = random.new(seed)
   types = random_types(edit rng)
   property = u64(rng.below(1 << 40))
@@ -242,7 +290,13 @@ test "the package agrees with a plain search" (seed: u64) {
 
 test "they agree on some fixed cases, which reach every outcome" {
   set_time_limit(120s)
-  outcomes = List.filled_by(300, seed => compare_for_seed(u64(seed))).flat_map(each => each)
+  reports = List.filled_by(300, seed => compare_for_seed(u64(seed))).flat_map(each => each)
+  outcomes = reports.map(report => report.outcome)
   expect outcomes.count(outcome => outcome is :refuted(found) and found.size >= 5) >= 20
   expect outcomes.has(:held) and outcomes.has(:vacuous) and outcomes.has(:out_of_budget)
+
+  // A search can be refuted at its type's last size, or before it, or by a family of many values.
+  refuted = reports.filter(report => report.outcome is :refuted(_))
+  expect refuted.any(each => each.is_exhaustive) and refuted.any(each => not each.is_exhaustive)
+  expect outcomes.count(each => each is :refuted(found) and found.family_size.to_u64() != 1) >= 20
 }
