@@ -1,0 +1,152 @@
+// Checks searches whose values are far too many to try one by one.
+//
+// Runs that got different answers from the input share no value. So if the runs of a size all
+// differ, and a separate count of their families adds up to the whole size, they reached every
+// value exactly once.
+
+import big { Nat }
+import random
+import smallfirst { Limits, Report, Value, Verdict }
+import ./sketches {
+  Sketch, Trial, choices_in, look_in_input, look_in_value, pattern_of, random_property,
+  random_types, to_schema,
+}
+
+const max_size = 40
+
+// A count for each size from 0 to `max_size`.
+type Counts = List<Nat>
+
+fn only_at(size: Int, count: Int) -> Counts {
+  List.filled_by(max_size + 1, each => Nat.from_u64(if each == size { u64(count) } else { 0 }))
+}
+
+// Counts the rows that have one value for each of these types, by their total size.
+fn count_rows(values: [Counts], row: [Int]) -> Counts {
+  var rows = only_at(0, 1)
+  for id in row {
+    var longer = only_at(0, 0)
+    for a, left in rows {
+      if left.is_zero() { continue }
+      for b in 0..=max_size - a { longer[a + b] = longer[a + b].add(left.mul(values[id][b])) }
+    }
+
+    rows = longer
+  }
+
+  rows
+}
+
+// Counts each type's values. Each pass finds those that are one level deeper.
+fn count_values(types: [Sketch]) -> List<Counts> {
+  var values = List.filled(types.size, only_at(0, 0))
+  loop {
+    deeper = types.map(sketch => match sketch {
+      :range(low, high) => only_at(1, high - low + 1)
+      :choice(alternatives) => {
+        var total = only_at(0, 0)
+        for fields in alternatives {
+          rows = count_rows(values, fields)
+          for size in 1..=max_size { total[size] = total[size].add(rows[size - 1]) }
+        }
+
+        total
+      }
+    })
+
+    if deeper == values { return values }
+    values = deeper
+  }
+}
+
+// Returns the types of the places that a run didn't look at, at or below `path`.
+fn holes_in(types: [Sketch], run: Trial, id: Int = 0, path: [Int] = []) -> List<Int> {
+  (_, answer) = run.seen.first_where(((place, _)) => place == path) else return [id]
+  var holes = List<Int>()
+  if types[id] is :choice(alternatives) {
+    for at, field in alternatives[answer] { holes.append(holes_in(types, run, field, path + [at])) }
+  }
+
+  holes
+}
+
+fn has_type(types: [Sketch], id: Int, value: Value) -> Bool {
+  choice = choices_in(value)[0]
+  match (types[id], value) {
+    (:range(low, high), :number(_)) => low <= choice <= high
+    (:choice(alternatives), :alternative(_, fields)) => {
+      if fields.size != alternatives[choice].size { return false }
+      for at, field in fields {
+        if not has_type(types, alternatives[choice][at], field) { return false }
+      }
+
+      true
+    }
+    else => false
+  }
+}
+
+fn check_large_search(seed: u64) -> Report {
+  var rng = random.new(seed)
+  types = random_types(edit rng)
+  (property, max_looks) = (u64(rng.below(1 << 40)), rng.below(7))
+  limits = Limits { max_size, max_runs: 500, cache_size: if rng.below(2) == 0 { 0 } else { 99 } }
+
+  // The early failures are held back, or few searches would get far.
+  lenient_runs = rng.below(500)
+  var runs = List<Trial>()
+  report = smallfirst.explore(to_schema(types), limits, (edit input, root) => {
+    var run =
+      random_property(types, property, at => look_in_input(edit input, root, types, at), max_looks)
+    if run.verdict == :failed and runs.size < lenient_runs { run.verdict = :discarded }
+    if runs.size == lenient_runs { run.verdict = :failed }
+    runs.push(run)
+    run.verdict
+  })
+
+  values = count_values(types)
+  var rows = Map<List<Int>, Counts>(), done = 0
+  for run in runs {
+    holes = holes_in(types, run)
+    _ = rows.get_or_insert_by(holes, () => count_rows(values, holes))
+  }
+
+  for covered in report.covered {
+    own = runs[done..done + covered.runs]
+    done += covered.runs
+    for at in 1..own.size { expect own[at - 1].answers() < own[at].answers() }
+
+    var totals = List.filled(Verdict.all.size, Nat.zero())
+    for run in own {
+      family_size = rows[holes_in(types, run)][covered.size - run.seen.size]
+      expect not family_size.is_zero()
+      totals[Int(run.verdict)] = totals[Int(run.verdict)].add(family_size)
+    }
+
+    expect totals == [covered.passed, covered.failed, covered.discarded]
+    expect covered.values == values[0][covered.size]
+    expect totals[0].add(totals[1]).add(totals[2]) == covered.values
+  }
+
+  if runs.first_where(run => run.verdict == :failed) is some(run) {
+    :refuted(found) = report.outcome else panic("a failure wasn't reported")
+    expect has_type(types, 0, found.value) and choices_in(found.value).size == found.size
+    expect run.seen.all(((path, answer)) => look_in_value(found.value, path) == answer)
+    expect found.pattern == pattern_of(found.value, [], run)
+    expect found.family_size == rows[holes_in(types, run)][found.size - run.seen.size]
+  }
+
+  report
+}
+
+test "the runs of a large size reach each of its values once, and are counted rightly" (seed: u64) {
+  set_time_limit(120s)
+  expect check_large_search(seed).covered.size <= max_size
+}
+
+test "that holds in some fixed cases, which reach large sizes and counts beyond 64 bits" {
+  set_time_limit(120s)
+  reports = List.filled_by(300, seed => check_large_search(u64(seed)))
+  expect reports.count(report => report.values_covered().to_u64() is none) >= 3
+  expect reports.count(report => report.outcome is :refuted(found) and found.size >= 20) >= 10
+}
