@@ -1,7 +1,7 @@
 import runtime
 import sim
 import tasks
-import ./samples { lists }
+import ./samples { count_set, lists, settings }
 import ./smallfirst { Limits, Verdict, explore, numbers }
 
 type Misuse = misspelled_alternative | field_of_nil | number_of_list | name_of_number
@@ -105,4 +105,45 @@ test "an inner search may inspect the outer value, through the outer Input" {
 
   expect report.outcome is :refuted(found) and found.value == :number(4)
   expect "{report.covered[0].failed}" == "6"
+}
+
+// Returns how many bags the census holds at the end of each run.
+fn bag_counts(options: Size, limits: Limits) -> List<Size> {
+  var counts = List<Size>()
+  _ = explore(settings(options), limits, (edit input, root) => {
+    _ = count_set(edit input, root, options)
+    counts.push(input.census.bag_count())
+    :passed
+  })
+
+  counts
+}
+
+fn times_cleared(counts: [Size]) -> Int {
+  var times = 0
+  for at in 1..counts.size {
+    if counts[at] < counts[at - 1] { times += 1 }
+  }
+
+  times
+}
+
+test "the cache stays near its size, however many runs there are" {
+  // A run here fills 11 holes, and each fill can need a bag for each of the other 10.
+  one_run = 110
+  expect bag_counts(10, Limits { max_size: 99 }).max() is some(most) and most > 2000
+  expect bag_counts(10, Limits { max_size: 99, cache_size: 500 }).max() is some(most)
+    and 500 < most <= 500 + one_run
+}
+
+test "a cache that's too small for one run stays small, but isn't cleared after every run" {
+  counts = bag_counts(10, Limits { max_size: 99, cache_size: 0 })
+  expect counts.size == 1024 and counts.all(count => count < 300)
+  expect times_cleared(counts) < counts.size / 4
+}
+
+test "the cache is cleared with the default limits too" {
+  set_time_limit(120s)
+  counts = bag_counts(14, Limits { max_size: 99 })
+  expect times_cleared(counts) > 0 and counts.all(count => count < 40_000)
 }

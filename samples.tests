@@ -1,6 +1,8 @@
 // Types and properties that several files of tests use.
 
-import ./smallfirst { Input, Part, Schema, alternative, choice, list_of, numbers }
+import ./smallfirst {
+  Definition, Input, Part, Schema, alternative, choice, list_of, numbers, record,
+}
 
 // Lists of the numbers from 0 to `high`. One with n items has size 2n + 1.
 pub fn lists(high: Int) -> Schema {
@@ -24,4 +26,26 @@ pub fn is_sorted(edit input: Input, list: Part) -> Bool {
   }
 
   true
+}
+
+// A record of optional fields that all have different types, so that most runs meet a new bag.
+pub fn settings(options: Size) -> Schema {
+  names = List.filled_by(options, n => "Option{n}")
+  var definitions: List<Definition> = [record("Settings", names.map(name => (name[..], name[..])))]
+  for n, name in names {
+    definitions.push(choice(name, [alternative("unset"), alternative("set", [("to", "Level{n}")])]))
+    definitions.push(numbers("Level{n}", 0, n))
+  }
+
+  Schema.new("Settings", definitions)
+}
+
+// Looks at whether each of the settings is set, but not at its level.
+pub fn count_set(edit input: Input, root: Part, options: Size) -> Int {
+  var set = 0
+  for n in 0..options {
+    if input.is_a(input.field(root, "Option{n}"), "set") { set += 1 }
+  }
+
+  set
 }

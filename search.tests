@@ -1,5 +1,5 @@
-import ./samples { is_sorted, lists, trees }
-import ./smallfirst { Definition, alternative, choice, count, explore, list_of, numbers, record }
+import ./samples { count_set, is_sorted, lists, settings, trees }
+import ./smallfirst { alternative, choice, count, explore, list_of, numbers, record }
 
 // Lists each size that has values, as "size: passed+failed+discarded in runs".
 fn tallies(report: Report) -> List<Text> {
@@ -151,18 +151,9 @@ test "a type whose only value is too large for an Int to measure has no small on
 }
 
 test "clearing out the cache again and again doesn't change a report" {
-  names = List.filled_by(8, n => "Option{n}")
-  var definitions: List<Definition> = [record("Settings", names.map(name => (name[..], name[..])))]
-  for n, name in names {
-    definitions.push(choice(name, [alternative("unset"), alternative("set", [("to", "Level{n}")])]))
-    definitions.push(numbers("Level{n}", 0, n))
-  }
-
-  schema = Schema.new("Settings", definitions)
   limits = Limits { max_size: 99, cache_size: each(0, 40, 1 << 15) }
-  report = explore(schema, limits, (edit input, settings) => {
-    set = names.count(name => input.is_a(input.field(settings, name), "set"))
-    if set % 2 == 0 { :passed } else { :discarded }
+  report = explore(settings(8), limits, (edit input, record) => {
+    if count_set(edit input, record, 8) % 2 == 0 { :passed } else { :discarded }
   })
 
   // Option n has n + 2 values, so there are 9! in all.
