@@ -35,6 +35,62 @@ test "a type with no finite value is refused" {
   expect Schema.new("Egg", cycle) fails :no_values("Hen")
 }
 
+test "a definition is checked even if nothing names it" {
+  bit = numbers("Bit", 0, 1)
+  (unused, problem) = each(
+    (choice("Void", []), SchemaError.no_values("Void")),
+    (numbers("Empty", 1, 0), SchemaError.no_values("Empty")),
+    (record("Loop", [("again", "Loop")]), SchemaError.no_values("Loop")),
+    (list_of("List", "Digit"), SchemaError.unknown_type("Digit")),
+    (
+      choice("Coin", [alternative("up"), alternative("up")]),
+      SchemaError.repeated_alternative("Coin", "up"),
+    ),
+    (record("Pair", [("x", "Bit"), ("x", "Bit")]), SchemaError.repeated_field("Pair", "x")),
+  )
+
+  expect refusal("Bit", [bit, unused]) == problem and refusal("Bit", [unused, bit]) == problem
+}
+
+fn refusal(root: Str, definitions: [Definition]) -> SchemaError? {
+  _ = Schema.new(root, definitions) catch problem { return problem }
+  none
+}
+
+// A type's alternatives, as the types of their fields. One of three types names the others by
+// these.
+type Name = a | b | c
+type Draft = List<List<Name>>
+
+// If a type has a value, it has one in which no type is inside itself.
+fn has_a_value(drafts: [Draft], name: Name, outer: [Name] = []) -> Bool {
+  not outer.has(name) and drafts[Int(name)].any(fields => {
+    fields.all(field => has_a_value(drafts, field, outer + [name]))
+  })
+}
+
+fn define(name: Name, draft: Draft) -> Definition {
+  choice(name.name, List.filled_by(draft.size, index => Alternative {
+    name: "{index}",
+    fields: List.filled_by(draft[index].size, at => ("{at}", copy draft[index][at].name)),
+  }))
+}
+
+test "well-named types are accepted exactly when each has a value, whichever is the root" {
+  forms: List<Draft> = [[], [[]], [[:a]], [[:b]], [[:c]], [[:b, :c]], [[:a], [:c]], [[:b, :a], []]]
+  root = each(Name.all)
+  for a in forms {
+    for b in forms {
+      for c in forms {
+        drafts = [a, b, c]
+        empty = Name.all.first_where(name => not has_a_value(drafts, name))
+        expect refusal(root.name, Name.all.map(name => define(name, drafts[Int(name)])))
+          == empty.map(name => SchemaError.no_values(name.name))
+      }
+    }
+  }
+}
+
 test "a refusal says what's wrong" {
   expect "{SchemaError.unknown_type("Digit")}" == "the type Digit isn't defined"
   expect "{SchemaError.repeated_type("Bit")}" == "the type Bit is defined twice"
