@@ -54,6 +54,7 @@ internal fn run<E>(
 ) -> Report fails E {
   claim if limits.max_runs is some(budget) { run_once.calls.size <= budget }
   claim if succeeds { result.runs == run_once.calls.size }
+  claim if succeeds and limits.max_runs is some(budget) { result.runs <= budget }
 
   // No failure goes unreported, and none is made up.
   claim if succeeds { (result.outcome is :refuted(_)) == run_once returned :failed }
@@ -73,6 +74,7 @@ internal fn run<E>(
   for sizes_done in 0..last_size {
     invariant covered.size == sizes_done
     invariant are_in_order_and_add_up(covered) and has_no_failure(covered)
+    invariant if limits.max_runs is some(budget) { runs <= budget }
     invariant runs == run_once.calls.size and not run_once returned :failed
 
     size = sizes_done + 1
@@ -124,6 +126,7 @@ fn run_size<E>(
 ) -> Tally fails E {
   claim if runs_left is some(most) { run_once.calls.size <= most }
   claim if succeeds { result.runs == run_once.calls.size }
+  claim if succeeds and runs_left is some(most) { result.runs <= most }
   claim if succeeds and result.is_cut_short { result.runs == runs_left }
   claim if succeeds and not result.is_cut_short { last Input.next_family returned false }
   claim if succeeds {
@@ -148,8 +151,10 @@ fn run_size<E>(
 }
 
 // The property is only ever called here, so that claims can count its calls.
-fn run_once<E>(edit input: Input, property: fn(edit Input, Part) -> Verdict fails E) -> Verdict
-    fails E {
+internal fn run_once<E>(
+  edit input: Input,
+  property: fn(edit Input, Part) -> Verdict fails E,
+) -> Verdict fails E {
   root = input.root()
   property(edit input, root)
 }
