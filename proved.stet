@@ -46,20 +46,17 @@ pub fn run_once_watched(edit input: Input) -> Verdict {
   search.run_once(edit input, any_property)
 }
 
-// The property is never called in any other way. This returns the report, how many calls the
-// property counted for itself, and whether any of them returned `:failed`.
-pub fn explore_watched(schema: Schema, limits: Limits) -> (Report, Int, Bool) {
+// The property is never called in any other way. This returns the report, and how many calls the
+// property counted for itself.
+pub fn explore_watched(schema: Schema, limits: Limits) -> (Report, Int) {
   claim if succeeds { result.0.runs == result.1 }
   claim if succeeds and limits.max_runs is some(budget) { result.1 <= budget }
-  claim if succeeds { (result.0.outcome is :refuted(_)) == result.2 }
 
-  var calls = 0, has_failed = false
+  var calls = 0
   report = explore(schema, limits, (edit input, root) => {
     calls += 1
-    verdict = any_property(edit input, root)
-    if verdict == :failed { has_failed = true }
-    verdict
+    any_property(edit input, root)
   })
 
-  (report, calls, has_failed)
+  (report, calls)
 }

@@ -1,5 +1,11 @@
 // The description of the type to search, and the checks that it has to pass.
 
+part proofs/schema
+
+import ./meaning {
+  Tree, field_types, first_choice, has_a_value, has_none_larger, has_type, size_of,
+}
+
 // One of the forms that a type's values can take. Each field is its name and its type's name.
 pub data Alternative { name: Text, fields: List<(Text, Text)> }
 
@@ -39,7 +45,9 @@ internal type Shape = cases(List<Case>) | numbers(Int, Int)
 internal data Type { name: Text, shape: Shape }
 
 // A description that has been checked. `root` is the type whose values are searched.
-pub type Schema { internal types: List<Type>, internal root: TypeId }
+pub type Schema { internal readonly types: List<Type>, internal readonly root: TypeId }
+  // This includes the types that the root never uses.
+  claim every id in 0..@types.size { has_a_value(@types, id) }
 
 // Checks the definitions, and chooses the type named `root` as the one to search.
 pub fn Schema.new(root: Str, definitions: [Definition]) -> Schema fails SchemaError {
@@ -98,11 +106,20 @@ fn first_repeat(names: [Text]) -> Text? {
 
 // Returns the first type that has no finite value, if there is one.
 fn find_empty(types: [Type]) -> TypeId? {
+  claim if result is none {
+    every id in 0..types.size { has_a_value(types, id) }
+  }
+
   var has_value = List.filled(types.size, false)
   loop {
+    invariant marks_only_types_with_values(types, has_value)
+
     var has_grown = false
     for id, each in types {
+      invariant marks_only_types_with_values(types, has_value)
+
       if not has_value[id] and each.shape.can_be_built(has_value) {
+        proof built_type_has_a_value(types, id, has_value)
         has_value[id] = true
         has_grown = true
       }
@@ -113,6 +130,8 @@ fn find_empty(types: [Type]) -> TypeId? {
 }
 
 fn Shape.can_be_built(self, has_value: [Bool]) -> Bool {
+  claim if result { has_marked_choice(self, has_value) }
+
   match self {
     :numbers(low, high) => low <= high
     :cases(cases) => cases.any(case => case.fields.all(field => has_value[field.type_id]))
@@ -122,11 +141,18 @@ fn Shape.can_be_built(self, has_value: [Bool]) -> Bool {
 // Returns the size of the root type's largest value. It's none if the values go on forever, or if
 // that size is too large for a Size, and so beyond any search.
 internal fn Schema.largest_size(self) -> Size? {
+  claim if result is some(size) { has_none_larger(@types, @root, size) }
+
   var largest = List<Size?>.filled(@types.size, none)
   loop {
+    invariant are_limits(@types, largest)
+
     var has_grown = false
     for id, each in @types {
+      invariant are_limits(@types, largest)
+
       if largest[id] is none and each.shape.largest_size(largest) is some(size) {
+        proof limits_of_fields_limit_a_type(@types, id, largest, size)
         largest[id] = size
         has_grown = true
       }
@@ -139,11 +165,21 @@ internal fn Schema.largest_size(self) -> Size? {
 }
 
 fn Shape.largest_size(self, known: [Size?]) -> Size? {
+  claim if result is some(size) { fits_within(self, known, size) }
+
   :cases(cases) = self else return 1
   var largest: Size = 0
-  for case in cases {
+  for index, case in cases {
+    invariant every earlier in 0..index { case_fits_within(cases[earlier], known, largest) }
+
     var size: Size = 1
-    for field in case.fields { size = try Size.of(size + try known[field.type_id]) }
+    for at, field in case.fields {
+      invariant size == 1 + case.fields[..at].sum(done => limit_of(done, known))
+      invariant every done in 0..at { has_limit(case.fields[done], known) }
+
+      size = try Size.of(size + try known[field.type_id])
+    }
+
     largest = max(largest, size)
   }
 

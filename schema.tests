@@ -63,9 +63,9 @@ type Name = a | b | c
 type Draft = List<List<Name>>
 
 // If a type has a value, it has one in which no type is inside itself.
-fn has_a_value(drafts: [Draft], name: Name, outer: [Name] = []) -> Bool {
+fn can_be_finished(drafts: [Draft], name: Name, outer: [Name] = []) -> Bool {
   not outer.has(name) and drafts[Int(name)].any(fields => {
-    fields.all(field => has_a_value(drafts, field, outer + [name]))
+    fields.all(field => can_be_finished(drafts, field, outer + [name]))
   })
 }
 
@@ -83,7 +83,7 @@ test "well-named types are accepted exactly when each has a value, whichever is 
     for b in forms {
       for c in forms {
         drafts = [a, b, c]
-        empty = Name.all.first_where(name => not has_a_value(drafts, name))
+        empty = Name.all.first_where(name => not can_be_finished(drafts, name))
         expect refusal(root.name, Name.all.map(name => define(name, drafts[Int(name)])))
           == empty.map(name => SchemaError.no_values(name.name))
       }

@@ -2,6 +2,7 @@
 
 import big { Nat }
 import ./input { Input, Part, Stamp }
+import ./meaning { has_none_larger }
 import ./report {
   Counterexample, CoveredSize, Report, Verdict, are_in_order_and_add_up, has_no_failure,
 }
@@ -63,6 +64,10 @@ internal fn run<E>(
   claim if succeeds and result.cut_short is not none { result.runs == limits.max_runs }
   claim if succeeds and result.outcome is :held | :vacuous {
     result.covered.size == limits.max_size or result.is_exhaustive
+  }
+
+  claim if succeeds and result.is_exhaustive {
+    has_none_larger(schema.types, schema.root, result.covered.size)
   }
 
   // Sizes with no values use up no budget, so a finite type has to end the search by itself.

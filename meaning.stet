@@ -1,0 +1,54 @@
+// What the claims mean by a value and its size. None of this is built, and none of it uses the code
+// that counts or searches.
+
+import ./schema { Type }
+
+// A value. Its choice is a number, or the position of an alternative.
+internal spec data Tree { choice: Int, fields: List<Tree> }
+
+internal spec fn size_of(tree: Tree) -> Int {
+  claim result >= 1
+
+  1 + tree.fields.sum(field => size_of(field))
+}
+
+// A type's choices run from the first of these to the last, including both.
+internal spec fn first_choice(types: [Type], id: Int) -> Int {
+  if types.get(id) is some(each) and each.shape is :numbers(low, _) { low } else { 0 }
+}
+
+internal spec fn last_choice(types: [Type], id: Int) -> Int {
+  each = types.get(id) else return -1
+  match each.shape {
+    :numbers(_, high) => high
+    :cases(cases) => cases.size - 1
+  }
+}
+
+internal spec fn is_choice(types: [Type], id: Int, choice: Int) -> Bool {
+  first_choice(types, id) <= choice <= last_choice(types, id)
+}
+
+internal spec fn field_types(types: [Type], id: Int, choice: Int) -> [Int] {
+  each = types.get(id) else return []
+  :cases(cases) = each.shape else return []
+  case = cases.get(choice) else return []
+  case.fields.map(field => Int(field.type_id))
+}
+
+internal spec fn has_type(types: [Type], id: Int, tree: Tree) -> Bool {
+  wanted = field_types(types, id, tree.choice)
+  is_choice(types, id, tree.choice)
+    and tree.fields.size == wanted.size
+    and every at in 0..wanted.size { has_type(types, wanted[at], tree.fields[at]) }
+}
+
+internal spec fn has_a_value(types: [Type], id: Int) -> Bool {
+  any tree: Tree { has_type(types, id, tree) }
+}
+
+internal spec fn has_none_larger(types: [Type], id: Int, size: Int) -> Bool {
+  every tree: Tree {
+    if has_type(types, id, tree) { size_of(tree) <= size }
+  }
+}
