@@ -4,18 +4,37 @@
 // how much of its size is left for them. Call those types, in no order, a *bag*. A search usually
 // meets the same few bags over and over, so each bag's counts are kept and looked up.
 
+part proofs/census
+
 import big { Nat }
-import ./schema { Case, Schema, Shape, TypeId }
+import ./meaning { case_types, ways_to_fill }
+import ./schema { Case, Schema, Type, TypeId }
 
 // A count for each size, from 0. Zeros at the end aren't stored, so that the work on a type with
 // few values doesn't grow with the size.
 type Series { terms: List<Nat> = [] }
 
-fn Series.at(self, size: Int) -> Nat { @terms.get(size) else Nat.zero() }
+fn Series.at(self, size: Int) -> Nat {
+  claim result.value() == @term(size)
+
+  @terms.get(size) else Nat.zero()
+}
+
+spec fn Series.term(self, size: Int) -> Int {
+  if 0 <= size < @terms.size { @terms[size].value() } else { 0 }
+}
+
+// True if a series has the ways to fill some holes, for each size up to `last_size` and no further.
+spec fn Series.counts(self, types: [Type], holes: [Int], last_size: Int) -> Bool {
+  @terms.size <= last_size + 1
+    and every size in 0..last_size + 1 { @term(size) == ways_to_fill(types, holes, size) }
+}
 
 // Sets the count of a size that's larger than any set before.
 fn Series.add_term(edit self, size: Size, take count: Nat) {
   require size >= @terms.size
+  claim @terms.size <= size + 1 and @term(size) == count.value()
+  claim every earlier in 0..size { @term(earlier) == (old self).term(earlier) }
 
   if count.is_zero() { return }
   @terms.grow_to(size, Nat.zero())
@@ -24,8 +43,16 @@ fn Series.add_term(edit self, size: Size, take count: Nat) {
 
 // Counts the pairs of one thing from each series whose sizes add up to `size`.
 fn count_pairs(left: Series, right: Series, size: Size) -> Nat {
+  claim result.value() == pairs_below(left, right, size, size + 1)
+
   var total = Nat.zero()
-  for left_size in max(0, size + 1 - right.terms.size)..min(size + 1, left.terms.size) {
+  start = max(0, size + 1 - right.terms.size)
+  end = max(start, min(size + 1, left.terms.size))
+  proof zero_terms_add_no_pairs(left, right, size, 0, start)
+  proof zero_terms_add_no_pairs(left, right, size, end, size + 1)
+  for left_size in start..end {
+    invariant total.value() == pairs_below(left, right, size, left_size)
+
     (a, b) = (left.terms[left_size], right.terms[size - left_size])
     if not a.is_zero() and not b.is_zero() { total = total.add(a.mul(b)) }
   }
@@ -60,7 +87,7 @@ fn Bag.empty(type_count: Size) -> Bag {
 }
 
 internal type Census {
-  schema: read Schema,
+  internal readonly schema: read Schema,
   // Every series is known up to and including this size.
   internal readonly size: Size,
   // The values of each type, by size.
@@ -68,9 +95,38 @@ internal type Census {
   bags: List<Bag>,
   ids: Map<List<Size>, BagId>,
 }
+  // No count is ever wrong or out of date, and no link leads to the wrong bag.
+  claim counts_each_type(@values, @schema.types, @size)
+  claim every bag in @bags { bag.ways.counts(@schema.types, spread(bag.holes), @size) }
+  claim are_well_linked(@bags, @schema.types.size)
+  claim every holes, id in @ids { id < @bags.size and @bags[id].holes == holes }
+  claim every method { identical(@schema, old @schema) }
+  claim every method except [grow] { @size == old @size }
+  // An id goes on meaning the same holes until the bags are cleared out.
+  claim every method except [keep_only] { @keeps_bags_of(old self) }
+
+// Returns the types of a bag's holes.
+internal spec fn Census.holes_in(self, bag: Int) -> [Int] {
+  if 0 <= bag < @bags.size { spread(@bags[bag].holes) } else { [] }
+}
+
+internal spec fn Census.has_bag(self, bag: Int) -> Bool { 0 <= bag < @bags.size }
+
+// True if a bag has just these holes, in any order.
+internal spec fn Census.is_bag_of(self, bag: Int, holes: [Int]) -> Bool {
+  @has_bag(bag) and is_permutation(@holes_in(bag), holes)
+}
+
+internal spec fn Census.keeps_bags_of(self, earlier: Census) -> Bool {
+  @bags.size >= earlier.bags.size
+    and every id in 0..earlier.bags.size { @bags[id].holes == earlier.bags[id].holes }
+}
 
 // Starts at size 0, which no value has.
 internal fn Census.new(schema: Schema) -> Census {
+  claim result.size == 0 and identical(result.schema, schema)
+
+  proof no_counts_spread_to_nothing(List.filled(schema.types.size, 0))
   empty = Bag.empty(schema.types.size)
   Census {
     schema,
@@ -83,48 +139,131 @@ internal fn Census.new(schema: Schema) -> Census {
 
 // Extends every count to the next size.
 internal fn Census.grow(edit self) {
+  claim @size == old @size + 1
+
   size = @size + 1
 
   // A value's fields are smaller than it is, so this only needs the sizes that are known.
-  types = @schema.types[..]
-  counts = types.map(each => @count_next_size(each.shape))
-  for id, count in take counts { @values[id].add_term(size, count) }
+  var counts = List<Nat>()
+  for id in 0..@values.size {
+    invariant counts.size == id and @size == size - 1 and @keeps_bags_of(old self)
+    invariant identical(@schema, old @schema)
+    invariant every done in 0..id {
+      counts[done].value() == ways_to_fill(@schema.types, [done], size)
+    }
 
-  // A bag comes after its origin, which has therefore been extended already.
-  for id in 0..@bags.size {
-    (earlier, type_id) = @bags[id].origin else continue
-    ways = count_pairs(@bags[earlier].ways, @values[type_id], size)
-    @bags[id].ways.add_term(size, ways)
+    counts.push(@count_next_size(id))
   }
 
+  extend_values(edit @values, counts, size, proof_only(@schema.types))
+  extend_bags(edit @bags, @values, size, proof_only(@schema.types))
   @size = size
 }
 
-fn Census.count_next_size(edit self, shape: Shape) -> Nat {
-  match shape {
-    :numbers(low, high) => if @size == 0 { count_range(low, high) } else { Nat.zero() }
+fn extend_values(
+  edit values: List<Series>,
+  counts: [Nat],
+  size: Size,
+  types: ProofOnly<List<Type>>,
+) {
+  proved require counts_each_type(values, types, size - 1) and counts.size == types.size
+  proved require every id in 0..types.size { counts[id].value() == ways_to_fill(types, [id], size) }
+  claim counts_each_type(values, types, size)
+
+  for id, count in counts {
+    invariant values.size == types.size
+    invariant every done in 0..id { values[done].counts(types, [done], size) }
+    invariant every left in id..types.size { values[left].counts(types, [left], size - 1) }
+
+    values[id].add_term(size, count)
+  }
+}
+
+// A bag comes after its origin, which has therefore been extended already.
+fn extend_bags(edit bags: List<Bag>, values: [Series], size: Size, types: ProofOnly<List<Type>>) {
+  proved require size >= 1
+    and counts_each_type(values, types, size)
+    and are_well_linked(bags, types.size)
+  proved require every bag in bags { bag.ways.counts(types, spread(bag.holes), size - 1) }
+  claim every bag in bags { bag.ways.counts(types, spread(bag.holes), size) }
+  claim differ_only_in_ways(bags, old bags) and are_well_linked(bags, types.size)
+
+  for id in 0..bags.size {
+    invariant differ_only_in_ways(bags, old bags)
+    invariant every done in 0..id {
+      bags[done].ways.counts(types, spread(bags[done].holes), size)
+    }
+
+    invariant every left in id..bags.size {
+      bags[left].ways.counts(types, spread(bags[left].holes), size - 1)
+    }
+
+    prove is_well_linked(old bags, id, types.size)
+    proof if bags[id].origin is none { no_counts_spread_to_nothing(bags[id].holes) }
+    (earlier, type_id) = bags[id].origin else continue
+    ways = count_pairs(bags[earlier].ways, values[type_id], size)
+    proof pairs_count_a_larger_bag(
+      types,
+      bags[earlier],
+      values[type_id],
+      type_id,
+      bags[id].holes,
+      size,
+      size,
+    )
+    bags[id].ways.add_term(size, ways)
+  }
+
+  proof links_ignore_ways(bags, old bags, types.size)
+}
+
+fn Census.count_next_size(edit self, id: TypeId) -> Nat {
+  claim result.value() == ways_to_fill(@schema.types, [id], @size + 1)
+
+  types = @schema.types[..]
+  match types[id].shape {
+    :numbers(low, high) => {
+      prove meaning.has_a_value(types, id)
+      proof meaning.numbers_multiply_the_ways(types, id, [], @size + 1)
+      if @size == 0 { count_range(low, high) } else { Nat.zero() }
+    }
     :cases(cases) => {
       var total = Nat.zero()
-      for case in cases {
+      for index, case in cases {
+        invariant @size == old @size
+          and identical(@schema, old @schema)
+          and @keeps_bags_of(old self)
+        invariant total.value() == ways_below_choice(types, id, index, @size)
+
+        proof first_bag_is_empty(self)
         fields = @with_fields(no_holes, case)
+        proof meaning.order_of_holes_is_ignored(types, @holes_in(fields), case_types(case), @size)
         total = total.add(@ways(fields, @size))
       }
 
+      proof cases_add_up(types, id, @size)
       total
     }
   }
 }
 
 fn count_range(low: Int, high: Int) -> Nat {
+  claim if low <= high { result.value() == high - low + 1 }
+
   big.Integer.from_int(high).sub_int(low).add_int(1).magnitude
 }
 
 // Returns how many values of the schema's root type have the current size.
-internal fn Census.value_count(self) -> Nat { @values[@schema.root].at(@size) }
+internal fn Census.value_count(self) -> Nat {
+  claim result.value() == ways_to_fill(@schema.types, [@schema.root], @size)
+
+  @values[@schema.root].at(@size)
+}
 
 // Returns how many ways there are to fill a bag's holes with values whose sizes add up to `room`.
 internal fn Census.ways(self, bag: BagId, room: Int) -> Nat {
   require room <= @size
+  claim result.value() == ways_to_fill(@schema.types, @holes_in(bag), room)
 
   @bags[bag].ways.at(room)
 }
@@ -132,19 +271,35 @@ internal fn Census.ways(self, bag: BagId, room: Int) -> Nat {
 // Says whether `ways` is more than 0, without copying the number.
 internal fn Census.can_fill(self, bag: BagId, room: Int) -> Bool {
   require room <= @size
+  claim result == (ways_to_fill(@schema.types, @holes_in(bag), room) > 0)
 
   @bags[bag].ways.terms.get(room) is some(ways) and not ways.is_zero()
 }
 
 // Returns the bag that also has a hole for each of a case's fields.
 internal fn Census.with_fields(edit self, bag: BagId, case: Case) -> BagId {
+  require bag < @bags.size
+  claim @is_bag_of(result, (old self).holes_in(bag) + case_types(case))
+
   var grown = bag
-  for field in case.fields { grown = @with_hole(grown, field.type_id) }
+  for at, field in case.fields {
+    invariant @size == old @size and identical(@schema, old @schema) and @keeps_bags_of(old self)
+    invariant @is_bag_of(grown, (old self).holes_in(bag) + case_types(case)[..at])
+
+    grown = @with_hole(grown, field.type_id)
+  }
+
   grown
 }
 
 // Returns the bag that has one more hole of a type.
 internal fn Census.with_hole(edit self, bag: BagId, type_id: TypeId) -> BagId {
+  claim bag < @bags.size and result < @bags.size
+  claim has_one_more(@bags[result].holes, @bags[bag].holes, type_id)
+  claim @is_bag_of(result, (old self).holes_in(bag) + [type_id]) by {
+    one_more_count_is_one_more_hole(@bags[result].holes, @bags[bag].holes, type_id)
+  }
+
   if @bags[bag].larger[type_id] is some(known) { return known }
 
   var holes = copy @bags[bag].holes
@@ -157,6 +312,12 @@ internal fn Census.with_hole(edit self, bag: BagId, type_id: TypeId) -> BagId {
 
 // Returns the bag that has one hole fewer of a type.
 internal fn Census.without_hole(edit self, bag: BagId, type_id: TypeId) -> BagId {
+  claim bag < @bags.size and result < @bags.size
+  claim has_one_more(@bags[bag].holes, @bags[result].holes, type_id)
+  claim @has_bag(result) and (old self).is_bag_of(bag, @holes_in(result) + [type_id]) by {
+    one_more_count_is_one_more_hole(@bags[bag].holes, @bags[result].holes, type_id)
+  }
+
   if @bags[bag].smaller[type_id] is some(known) { return known }
 
   var holes = copy @bags[bag].holes
@@ -171,25 +332,67 @@ internal fn Census.bag_count(self) -> Size { @bags.size }
 // Frees the bags that aren't needed for those in `kept`, and returns the new ids of those. Every
 // other id that was given out is then void.
 internal fn Census.keep_only(edit self, kept: [BagId]) -> List<BagId> {
+  claim result.size == kept.size
+  claim every at in 0..kept.size {
+    @has_bag(result[at]) and @holes_in(result[at]) == (old self).holes_in(kept[at])
+  }
+
   contents = kept.map(bag => @bags[bag].holes)
+  proof no_counts_spread_to_nothing(List.filled(@values.size, 0))
   empty = Bag.empty(@values.size)
   @ids = Map.of_pairs([(empty.holes, no_holes)])
   @bags = [empty]
-  contents.map(holes => @bag_of(holes))
+
+  var ids = List<BagId>()
+  for at, holes in contents {
+    invariant @size == old @size and identical(@schema, old @schema) and ids.size == at
+    invariant every done in 0..at {
+      ids[done] < @bags.size and @bags[ids[done]].holes == contents[done]
+    }
+
+    ids.push(@bag_of(holes))
+  }
+
+  ids
 }
 
 fn Census.bag_of(edit self, holes: [Size]) -> BagId {
+  proved require holes.size == @schema.types.size
+  claim result < @bags.size and @bags[result].holes == holes
+
   var bag = no_holes
   for type_id, count in holes {
-    for _ in 0..count { bag = @with_hole(bag, type_id) }
+    invariant @size == old @size and identical(@schema, old @schema) and @keeps_bags_of(old self)
+    invariant bag < @bags.size and has_part_of(@bags[bag].holes, holes, type_id, 0)
+
+    for added in 0..count {
+      invariant @size == old @size and identical(@schema, old @schema) and @keeps_bags_of(old self)
+      invariant bag < @bags.size and has_part_of(@bags[bag].holes, holes, type_id, added)
+
+      bag = @with_hole(bag, type_id)
+    }
   }
 
   bag
 }
 
 fn Census.add_bag(edit self, take holes: List<Size>, earlier: BagId, type_id: TypeId) -> BagId {
+  proved require earlier < @bags.size and has_one_more(holes, @bags[earlier].holes, type_id)
+  claim result < @bags.size and @bags[result].holes == holes
+
   var ways = Series {}
-  for size in 0..=@size {
+  for size in 0..@size + 1 {
+    invariant ways.counts(@schema.types, spread(holes), size - 1)
+
+    proof pairs_count_a_larger_bag(
+      @schema.types,
+      @bags[earlier],
+      @values[type_id],
+      type_id,
+      holes,
+      @size,
+      size,
+    )
     ways.add_term(size, count_pairs(@bags[earlier].ways, @values[type_id], size))
   }
 

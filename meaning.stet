@@ -1,7 +1,9 @@
 // What the claims mean by a value and its size. None of this is built, and none of it uses the code
 // that counts or searches.
 
-import ./schema { Type }
+part proofs/meaning
+
+import ./schema { Case, Type }
 
 // A value. Its choice is a number, or the position of an alternative.
 internal spec data Tree { choice: Int, fields: List<Tree> }
@@ -33,8 +35,10 @@ internal spec fn field_types(types: [Type], id: Int, choice: Int) -> [Int] {
   each = types.get(id) else return []
   :cases(cases) = each.shape else return []
   case = cases.get(choice) else return []
-  case.fields.map(field => Int(field.type_id))
+  case_types(case)
 }
+
+internal spec fn case_types(case: Case) -> [Int] { case.fields.map(field => Int(field.type_id)) }
 
 internal spec fn has_type(types: [Type], id: Int, tree: Tree) -> Bool {
   wanted = field_types(types, id, tree.choice)
@@ -51,4 +55,19 @@ internal spec fn has_none_larger(types: [Type], id: Int, size: Int) -> Bool {
   every tree: Tree {
     if has_type(types, id, tree) { size_of(tree) <= size }
   }
+}
+
+// Counts the ways to give each hole a value of its type, with sizes that add up to `room`. The
+// first hole takes one of its choices, which uses up 1 of the room and has a hole for each of its
+// fields.
+internal spec fn ways_to_fill(types: [Type], holes: [Int], room: Int) -> Int {
+  decreases room
+  claim result >= 0
+
+  if holes.size == 0 or room <= 0 {
+    return if holes.size == 0 and room == 0 { 1 } else { 0 }
+  }
+
+  range_list(first_choice(types, holes[0]), last_choice(types, holes[0]) + 1)
+    .sum(choice => ways_to_fill(types, field_types(types, holes[0], choice) + holes[1..], room - 1))
 }
