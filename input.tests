@@ -112,7 +112,7 @@ fn bag_counts(options: Size, limits: Limits) -> List<Size> {
   var counts = List<Size>()
   _ = explore(settings(options), limits, (edit input, root) => {
     _ = count_set(edit input, root, options)
-    counts.push(input.census.bag_count())
+    counts.push(input.family.census.bag_count())
     :passed
   })
 
