@@ -6,9 +6,16 @@
 // further choice, and undoing those after it. The families therefore never overlap, and leave
 // nothing out.
 
+part proofs/family
+
 import big { Nat }
-import ./census { BagId, Census, no_holes }
-import ./schema { Schema, TypeId }
+import ./census { BagId, Census, first_bag_is_empty, no_holes }
+import ./meaning { Tree, case_types, field_types, is_choice, ways_to_fill }
+import ./schema { Field, Schema, Type, TypeId }
+import ./trail as trails {
+  Slot, Step, are_unused, choice_at, holes_beside, holes_of, is_hole, is_trail, is_value,
+  leads_to_values, slots_of, standing, ways_to_finish,
+}
 
 // A position in a Family's nodes.
 internal type NodeId = Size
@@ -30,27 +37,59 @@ internal type Family {
   holes: BagId,
   // The census's bags are cleared out when it has more than this many.
   max_bags: Int,
+  // The choice that each fill made.
+  internal readonly trail: ProofOnly<List<Step>> = proof_only([]),
+}
+  claim is_trail(@census.schema, @trail) and leads_to_values(@census.schema, @census.size, @trail)
+  claim show_slots(@census.schema.types, @nodes, slots_of(@census.schema, @trail))
+  claim follow_trail(@census, @fills, @trail)
+  claim every method { identical(@census.schema, old @census.schema) }
+  claim every method except [start_next_size] { @census.size == old @census.size }
+
+// This is only false partway through a change.
+internal spec fn Family.knows_its_holes(self) -> Bool {
+  @census.is_bag_of(@holes, holes_of(slots_of(@census.schema, @trail)))
+}
+
+// True of each value of the current size.
+internal spec fn Family.is_about(self, tree: Tree) -> Bool {
+  is_value(@census.schema, @census.size, tree)
 }
 
 // Starts at size 0, which has no values.
 internal fn Family.new(schema: Schema, max_bags: Size) -> Family {
+  claim identical(result.census.schema, schema) and result.census.size == 0
+  claim result.knows_its_holes() and result.trail == []
+
   var census = Census.new(schema)
+  proof root_is_the_only_hole(census)
   holes = census.with_hole(no_holes, schema.root)
   Family { census, nodes: [Node { type_id: schema.root }], fills: [], holes, max_bags }
 }
 
 // Moves on to the next size, with nothing filled in, and returns how many values it has.
 internal fn Family.start_next_size(edit self) -> Nat {
+  claim @knows_its_holes() and @trail == [] and @census.size == old @census.size + 1
+  claim result.value() == ways_to_fill(@census.schema.types, [@census.schema.root], @census.size)
+
   root = @census.schema.root
   @census.grow()
   @nodes = [Node { type_id: root }]
   @fills.clear()
+  @trail = proof_only([])
+  proof root_is_the_only_hole(@census)
   @holes = @census.with_hole(no_holes, root)
   @census.value_count()
 }
 
 // Returns how many values of the current size agree with what has been filled in.
-internal fn Family.count(self) -> Nat { @census.ways(@holes, @room()) }
+internal fn Family.count(self) -> Nat {
+  proved require @knows_its_holes()
+  claim result.value() == ways_to_finish(@census.schema, @census.size, @trail)
+
+  proof bag_counts_the_family(@census, @holes, @trail)
+  @census.ways(@holes, @room())
+}
 
 internal fn Family.fill_count(self) -> Size { @fills.size }
 
@@ -59,9 +98,40 @@ fn Family.room(self) -> Int { @census.size - @fills.size }
 
 // Fills a node if it's a hole.
 internal fn Family.inspect(edit self, id: NodeId) {
+  proved require @knows_its_holes()
+  claim @knows_its_holes() and id < @nodes.size and @nodes[id].content is not :hole
+
+  // Nothing else is filled in.
+  claim if old @nodes[id].content is :hole {
+    @trail.size == old @trail.size + 1
+      and @trail[..@trail.size - 1] == old @trail
+      and @trail[@trail.size - 1].node == id
+  } else {
+    @trail == old @trail
+  }
+
+  // The values that this takes out of the family are all still to come.
+  claim every tree: Tree {
+    if @is_about(tree) {
+      (standing(tree, @trail) is :behind) == (standing(tree, old @trail) is :behind)
+    }
+  }
+
   if @nodes[id].content is not :hole { return }
 
   other_holes = @census.without_hole(@holes, @nodes[id].type_id)
+  proof {
+    kept_bags_follow_the_trail(@census, old @census, @fills, @trail)
+    trails.hole_is_among_the_holes(slots_of(@census.schema, @trail), id)
+    rest_of_a_permutation(
+      @census.holes_in(other_holes),
+      holes_beside(slots_of(@census.schema, @trail), id),
+      @nodes[id].type_id,
+      (old @census).holes_in(@holes),
+      holes_of(slots_of(@census.schema, @trail)),
+    )
+  }
+
   if not @fill_with_choice_after(:hole, Fill { node: id, nodes_before: @nodes.size, other_holes }) {
     panic("a family always has a value, so each of its holes has a choice that fits")
   }
@@ -69,28 +139,64 @@ internal fn Family.inspect(edit self, id: NodeId) {
 
 // Moves on to the next family, or returns false, with nothing filled in, if this size has no more.
 internal fn Family.next(edit self) -> Bool {
+  proved require @knows_its_holes()
+  claim @knows_its_holes() and (result or @trail == [])
+
+  // It moves past all of this family's values, and no others.
+  claim every tree: Tree {
+    if @is_about(tree) {
+      (standing(tree, old @trail) is not :ahead)
+        == (not result or standing(tree, @trail) is :behind)
+    }
+  }
+
   if @census.bag_count() > @max_bags { @clear_out_bags() }
 
   while not @fills.is_empty() {
+    invariant identical(@census.schema, old @census.schema) and @census.size == old @census.size
+    invariant every tree: Tree {
+      if @is_about(tree) {
+        (standing(tree, @trail) is :ahead) == (standing(tree, old @trail) is :ahead)
+      }
+    }
+
     (previous, fill) = @undo_last_fill()
     if @fill_with_choice_after(previous, fill) { return true }
   }
 
+  proof root_is_the_only_hole(@census)
   @holes = @census.with_hole(no_holes, @census.schema.root)
   false
 }
 
 // Undoes the latest fills, until just this many are left.
 internal fn Family.undo_down_to(edit self, fill_count: Size) {
+  proved require @knows_its_holes() and fill_count <= @trail.size
+  claim @knows_its_holes() and @trail == (old @trail)[..fill_count]
+
   while @fills.size > fill_count {
+    invariant identical(@census.schema, old @census.schema) and @census.size == old @census.size
+    invariant @knows_its_holes()
+      and fill_count <= @trail.size <= old @trail.size
+      and @trail == (old @trail)[..@trail.size]
+
     (_, fill) = @undo_last_fill()
+    spec earlier = @census
     @holes = @census.with_hole(fill.other_holes, @nodes[fill.node].type_id)
+    proof kept_bags_follow_the_trail(@census, earlier, @fills, @trail)
+    proof trails.hole_is_among_the_holes(slots_of(@census.schema, @trail), fill.node)
   }
 }
 
 // Returns what the node held, and the fill. The caller has to set `holes`.
 fn Family.undo_last_fill(edit self) -> (Content, Fill) {
+  claim result.0.choice() is some(choice)
+    and old @trail == @trail + [Step { node: result.1.node, choice }]
+  claim can_retry(@census, @trail, result.1, result.0)
+
   fill = @fills.pop() else panic("each caller checks that there's a fill")
+  @trail = proof_only(@trail[..@fills.size])
+  prove is_fill_after(@census, @trail, fill)
   @nodes.truncate(fill.nodes_before)
   (replace(edit @nodes[fill.node].content, :hole), fill)
 }
@@ -98,9 +204,25 @@ fn Family.undo_last_fill(edit self) -> (Content, Fill) {
 // With many types, such as a record of optional fields, nearly every run can meet a new bag, and
 // keeping them all would use memory in proportion to the runs.
 fn Family.clear_out_bags(edit self) {
+  claim @trail == old @trail
+
   ids = @census.keep_only(@fills.map(fill => fill.other_holes) + [@holes])
-  for position, edit fill in @fills { fill.other_holes = ids[position] }
+  for position, edit fill in @fills {
+    invariant @fills.size == old @fills.size
+    invariant every at in 0..@fills.size {
+      @fills[at] == Fill {
+        ..old @fills[at],
+        other_holes: if at < position { ids[at] } else { old @fills[at].other_holes },
+      }
+    }
+
+    fill.other_holes = ids[position]
+  }
+
   @holes = ids[@fills.size]
+  prove every at in 0..@fills.size { is_fill_after(@census, @trail[..at], @fills[at]) } by {
+    prove is_fill_after(old @census, @trail[..at], old @fills[at])
+  }
 
   // If the bags in use nearly fill the cache, it would otherwise be cleared after every run.
   @max_bags = max(@max_bags, 2 * @census.bag_count())
@@ -109,33 +231,110 @@ fn Family.clear_out_bags(edit self) {
 // Gives a hole the first choice after `previous` that leaves the family with some value. Returns
 // false if there's none.
 fn Family.fill_with_choice_after(edit self, previous: Content, fill: Fill) -> Bool {
+  spec start = first_to_try(old @census.schema, old @trail, fill.node, previous)
+  proved require can_retry(@census, @trail, fill, previous)
+  claim if result {
+    @knows_its_holes()
+      and @trail.size == old @trail.size + 1
+      and @trail[..@trail.size - 1] == old @trail
+      and @trail[@trail.size - 1].node == fill.node
+  } else {
+    @trail == old @trail
+  }
+
+  // The choices that it skips have no values.
+  claim every tree: Tree {
+    if @is_about(tree) {
+      comes_before(tree, old @trail, fill.node, start)
+        == if result {
+          standing(tree, @trail) is :behind
+        } else {
+          standing(tree, @trail) is not :ahead
+        }
+    }
+  }
+
+  proof trails.values_have_only_choices(@census.schema, @census.size, @trail, fill.node)
   types = @census.schema.types[..]
   match types[@nodes[fill.node].type_id].shape {
     :numbers(low, high) => {
       // All numbers have the same size, and a hole has some choice that fits, so they all do.
       if previous == :number(high) { return false }
       number = if previous is :number(last) { last + 1 } else { low }
-      @commit(fill, :number(number), fill.other_holes)
+      proof {
+        prove meaning.has_a_value(types, @nodes[fill.node].type_id)
+        trails.every_number_fits(@census.schema, @census.size, @trail, Step {
+          node: fill.node,
+          choice: number,
+        })
+
+        trails.step_swaps_a_hole_for_its_fields(@census.schema, @trail, Step {
+          node: fill.node,
+          choice: number,
+        })
+
+        skipping_unused_choices(@census.schema, @census.size, @trail, start, Step {
+          node: fill.node,
+          choice: number,
+        })
+      }
+
+      @commit(fill, :number(number), [], fill.other_holes)
       true
     }
     :cases(cases) => {
-      start = if previous is :case(last, _) { last + 1 } else { 0 }
-      for index in start..cases.size {
-        holes = @census.with_fields(fill.other_holes, cases[index])
-        if not @census.can_fill(holes, @room() - 1) { continue }
+      first = if previous is :case(last, _) { last + 1 } else { 0 }
+      for index in first..cases.size {
+        invariant identical(@census.schema, old @census.schema) and @census.size == old @census.size
+        invariant @census.keeps_bags_of(old @census)
+        invariant are_unused(@census.schema, @census.size, @trail, fill.node, start, index)
 
-        for field in cases[index].fields { @nodes.push(Node { type_id: field.type_id }) }
-        @commit(fill, :case(index, fill.nodes_before), holes)
+        holes = @census.with_fields(fill.other_holes, cases[index])
+        spec step = Step { node: fill.node, choice: index }
+        proof {
+          kept_bags_follow_the_trail(@census, old @census, @fills, @trail)
+          trails.step_swaps_a_hole_for_its_fields(@census.schema, @trail, step)
+          prove @census.is_bag_of(holes, holes_of(slots_of(@census.schema, @trail + [step])))
+          bag_counts_the_family(@census, holes, @trail + [step])
+          prove is_trail(@census.schema, @trail + [step])
+        }
+
+        if not @census.can_fill(holes, @room() - 1) {
+          proof trails.uncounted_choice_is_unused(@census.schema, @census.size, @trail, step)
+          continue
+        }
+
+        proof skipping_unused_choices(@census.schema, @census.size, @trail, start, step)
+        @commit(fill, :case(index, fill.nodes_before), cases[index].fields, holes)
         return true
       }
 
+      proof kept_bags_follow_the_trail(@census, old @census, @fills, @trail)
       false
     }
   }
 }
 
-fn Family.commit(edit self, fill: Fill, content: Content, holes: BagId) {
+fn Family.commit(edit self, fill: Fill, content: Content, fields: [Field], holes: BagId) {
+  spec step = Step { node: fill.node, choice: content.choice() else 0 }
+  proved require can_commit(@census, @trail, fill, content, fields)
+  proved require leads_to_values(@census.schema, @census.size, @trail + [step])
+  claim @trail == old @trail + [step] and @holes == holes and identical(@census, old @census)
+
   @nodes[fill.node].content = content
+  spec filled = @nodes
+  for at, field in fields {
+    invariant @nodes.size == filled.size + at and @nodes[..filled.size] == filled
+    invariant every done in 0..at {
+      @nodes[filled.size + done] == Node { type_id: fields[done].type_id }
+    }
+
+    @nodes.push(Node { type_id: field.type_id })
+  }
+
   @fills.push(fill)
+  @trail = proof_only(@trail + [step])
   @holes = holes
+  prove @trail[..@trail.size - 1] == old @trail
+  prove every at in 0..@trail.size { @trail[..at] == (old @trail)[..at] }
 }

@@ -2,8 +2,10 @@
 
 import big { Nat }
 import ./family { Family, Node, NodeId }
+import ./meaning { Tree, ways_to_fill }
 import ./report { Counterexample }
 import ./schema { Case, Schema }
+import ./trail { Step, standing, ways_to_finish }
 import ./value { Value }
 
 // A place in the value, which may still be a hole. It's a check so that a property can't keep it
@@ -15,7 +17,38 @@ pub check Part { stamp: Stamp, node: NodeId }
 internal type Stamp = u64
 
 // The value under test. It's unique because a copy could be inspected without that being recorded.
-pub unique type Input { stamp: Stamp, schema: read Schema, family: Family }
+pub unique type Input {
+  stamp: Stamp,
+  internal readonly schema: read Schema,
+  internal readonly family: Family,
+  // What was filled in as this run began.
+  internal readonly run_start: ProofOnly<List<Step>> = proof_only([]),
+}
+  claim identical(@schema, @family.census.schema) and @family.knows_its_holes()
+  // Whatever a property asks, no value is passed over, and none comes back.
+  claim every tree: Tree {
+    if @family.is_about(tree) {
+      @is_done_with(tree) == (standing(tree, @family.trail) is :behind)
+    }
+  }
+  claim every method except [start_next_size, next_family] {
+    identical(@schema, old @schema)
+      and @size() == (old self).size()
+      and @run_start == old @run_start
+      and (old @family.trail).is_prefix_of(@family.trail)
+  }
+
+internal spec fn Input.size(self) -> Int { @family.census.size }
+
+// True of the values of the current size that agree with all that has been filled in.
+internal spec fn Input.stands_for(self, tree: Tree) -> Bool {
+  @family.is_about(tree) and standing(tree, @family.trail) is :within
+}
+
+// Of the current size's values, this is true of those that came before this run.
+internal spec fn Input.is_done_with(self, tree: Tree) -> Bool {
+  standing(tree, @run_start) is :behind
+}
 
 // Says whether a part takes the named alternative. A name that its type doesn't have is a panic,
 // since a misspelled one would otherwise just never match.
@@ -68,7 +101,13 @@ pub fn Input.value(edit self, part: Part) -> Value {
     :case(_, first_field) => {
       case = case_of(@schema, node)
       var fields = List<Value>()
-      for at in 0..case.fields.size { fields.push(@value(@part_at(first_field + at))) }
+      for at in 0..case.fields.size {
+        invariant identical(@schema, old @schema) and @size() == (old self).size()
+        invariant (old @family.trail).is_prefix_of(@family.trail)
+
+        fields.push(@value(@part_at(first_field + at)))
+      }
+
       :alternative(case.name, fields)
     }
   }
@@ -86,12 +125,19 @@ fn case_of(schema: Schema, node: Node) -> read Case {
 
 // Starts at size 0, which has no values.
 internal fn Input.new(stamp: Stamp, schema: Schema, max_bags: Size) -> Input {
+  claim identical(result.schema, schema) and result.size() == 0
+
   Input { stamp, schema, family: Family.new(schema, max_bags) }
 }
 
 // Moves on to the next size, with nothing filled in, and returns how many values it has.
 internal fn Input.start_next_size(edit self) -> Nat {
+  claim identical(@schema, old @schema) and @size() == (old self).size() + 1
+  claim @run_start == [] and @family.trail == []
+  claim result.value() == ways_to_fill(@schema.types, [@schema.root], @size())
+
   @stamp +%= 1
+  @run_start = proof_only([])
   @family.start_next_size()
 }
 
@@ -100,11 +146,16 @@ internal fn Input.root(self) -> Part { @part_at(0) }
 fn Input.part_at(self, node: NodeId) -> Part { Part { stamp: @stamp, node } }
 
 // Returns how many values of the current size agree with what has been filled in.
-internal fn Input.family_size(self) -> Nat { @family.count() }
+internal fn Input.family_size(self) -> Nat {
+  claim result.value() == ways_to_finish(@schema, @size(), @family.trail)
+
+  @family.count()
+}
 
 // Describes the current family and its first value, for a run that has just failed.
 internal fn Input.counterexample(edit self, size: Int) -> Counterexample {
   require size == @family.census.size
+  claim @family.trail == old @family.trail and result.size == size
 
   var pattern = ""
   @write_pattern(0, edit pattern)
@@ -139,8 +190,18 @@ fn Input.write_pattern(self, id: NodeId, edit out: Text) {
 
 // Moves on to the next family, or returns false if this size has no more.
 internal fn Input.next_family(edit self) -> Bool {
+  claim identical(@schema, old @schema) and @size() == (old self).size()
+  claim every tree: Tree {
+    if @family.is_about(tree) {
+      ((old self).is_done_with(tree) or (old self).stands_for(tree))
+        == (not result or @is_done_with(tree))
+    }
+  }
+
   @stamp +%= 1
-  @family.next()
+  has_more = @family.next()
+  @run_start = proof_only(@family.trail)
+  has_more
 }
 
 // Fills a part if it's a hole.
