@@ -2,11 +2,12 @@
 
 import big { Nat }
 import ./input { Input, Part, Stamp }
-import ./meaning { has_none_larger }
+import ./meaning { Tree, has_none_larger, has_type, size_of, ways_to_fill }
 import ./report {
   Counterexample, CoveredSize, Report, Verdict, are_in_order_and_add_up, has_no_failure,
 }
 import ./schema { Schema }
+import ./trail { is_value, ways_to_finish }
 
 pub data Limits {
   // The largest size to check. The search ends sooner if the type has no values that large.
@@ -48,6 +49,11 @@ fn Tally.cover(self, size: Int, values: Nat) -> CoveredSize {
   CoveredSize { size, values, passed: @passed, failed: @failed, discarded: @discarded, runs: @runs }
 }
 
+// True if some run's verdict was for this value, among others. Here `input` is as that run left it.
+internal spec fn was_run(tree: Tree) -> Bool {
+  any run_once(input) returned _ { input.stands_for(tree) }
+}
+
 internal fn run<E>(
   schema: Schema,
   limits: Limits,
@@ -70,6 +76,30 @@ internal fn run<E>(
     has_none_larger(schema.types, schema.root, result.covered.size)
   }
 
+  // Each value of a completed size is reached by a run.
+  claim if succeeds {
+    every tree: Tree {
+      if has_type(schema.types, schema.root, tree) and size_of(tree) <= result.covered.size {
+        was_run(tree)
+      }
+    }
+  }
+
+  // A run that fails is of the counterexample's size, so none of a smaller value does.
+  claim if succeeds {
+    every run_once(input) returned verdict {
+      identical(input.schema, schema)
+        and (verdict is not :failed
+          or (result.outcome is :refuted(found) and found.size == input.size()))
+    }
+  }
+
+  claim if succeeds {
+    every each in result.covered {
+      each.values.value() == ways_to_fill(schema.types, [schema.root], each.size)
+    }
+  }
+
   // Sizes with no values use up no budget, so a finite type has to end the search by itself.
   largest_size = schema.largest_size()
   last_size = min(limits.max_size, largest_size else limits.max_size)
@@ -81,9 +111,22 @@ internal fn run<E>(
     invariant are_in_order_and_add_up(covered) and has_no_failure(covered)
     invariant if limits.max_runs is some(budget) { runs <= budget }
     invariant runs == run_once.calls.size and not run_once returned :failed
+    invariant identical(input.schema, schema) and input.size() == sizes_done
+    invariant every run_once(earlier) returned verdict {
+      identical(earlier.schema, schema) and verdict is not :failed
+    }
+
+    invariant every each in covered {
+      each.values.value() == ways_to_fill(schema.types, [schema.root], each.size)
+    }
+
+    invariant every tree: Tree {
+      if has_type(schema.types, schema.root, tree) and size_of(tree) <= sizes_done { was_run(tree) }
+    }
 
     size = sizes_done + 1
     values = input.start_next_size()
+    proof trail.uncounted_size_has_no_values(schema, size)
     runs_left = limits.max_runs.map(budget => Size(budget - runs))
     tally = if values.is_zero() {
       Tally {}
@@ -129,6 +172,7 @@ fn run_size<E>(
   runs_left: Size?,
   property: fn(edit Input, Part) -> Verdict fails E,
 ) -> Tally fails E {
+  proved require input.run_start == []
   claim if runs_left is some(most) { run_once.calls.size <= most }
   claim if succeeds { result.runs == run_once.calls.size }
   claim if succeeds and runs_left is some(most) { result.runs <= most }
@@ -141,8 +185,28 @@ fn run_size<E>(
   claim if succeeds and result.first_failure is some(found) { found.size == size }
   claim if succeeds and result.first_failure is none { result.failed.value() == 0 }
 
+  claim identical(input.schema, old input.schema) and input.size() == (old input).size()
+  claim every run_once(after_run) returned _ {
+    identical(after_run.schema, old input.schema) and after_run.size() == (old input).size()
+  }
+
+  claim if succeeds and not result.is_cut_short {
+    every tree: Tree {
+      if input.family.is_about(tree) { was_run(tree) }
+    }
+  }
+
   var tally = Tally {}
   loop {
+    invariant identical(input.schema, old input.schema) and input.size() == (old input).size()
+    invariant every run_once(after_run) returned _ {
+      identical(after_run.schema, old input.schema) and after_run.size() == (old input).size()
+    }
+
+    invariant every tree: Tree {
+      if input.family.is_about(tree) and input.is_done_with(tree) { was_run(tree) }
+    }
+
     if runs_left == tally.runs { return Tally { ..tally, is_cut_short: true } }
 
     verdict = run_once(edit input, property)
@@ -160,6 +224,9 @@ internal fn run_once<E>(
   edit input: Input,
   property: fn(edit Input, Part) -> Verdict fails E,
 ) -> Verdict fails E {
+  claim identical(input.schema, old input.schema) and input.size() == (old input).size()
+  claim input.run_start == old input.run_start
+
   root = input.root()
   property(edit input, root)
 }

@@ -241,3 +241,16 @@ internal proof fn every_number_fits(schema: Schema, size: Int, trail: [Step], st
   )
   meaning.numbers_multiply_the_ways(schema.types, type_id, others, size - trail.size)
 }
+
+internal proof fn uncounted_size_has_no_values(schema: Schema, size: Int) {
+  claim if ways_to_fill(schema.types, [schema.root], size) == 0 {
+    every tree: Tree { not is_value(schema, size, tree) }
+  }
+
+  prove holes_of(slots_of(schema, [])) == [schema.root]
+  prove every tree: Tree {
+    if is_value(schema, size, tree) { ways_to_finish(schema, size, []) > 0 }
+  } by {
+    value_within_is_counted(schema, size, [], tree)
+  }
+}
