@@ -30,6 +30,14 @@ type Tally {
 }
 
 fn Tally.add(edit self, verdict: Verdict, family_size: Nat) {
+  claim @runs == old @runs + 1
+  claim @passed.value()
+    == old @passed.value() + if verdict is :passed { family_size.value() } else { 0 }
+  claim @failed.value()
+    == old @failed.value() + if verdict is :failed { family_size.value() } else { 0 }
+  claim @discarded.value()
+    == old @discarded.value() + if verdict is :discarded { family_size.value() } else { 0 }
+
   match verdict {
     :passed => @passed = @passed.add(family_size)
     :failed => @failed = @failed.add(family_size)
@@ -52,6 +60,15 @@ fn Tally.cover(self, size: Int, values: Nat) -> CoveredSize {
 // True if some run's verdict was for this value, among others. Here `input` is as that run left it.
 internal spec fn was_run(tree: Tree) -> Bool {
   any run_once(input) returned _ { input.stands_for(tree) }
+}
+
+// True if no value has been in two runs. Here each input is as its run left it.
+spec fn no_value_ran_twice() -> Bool {
+  after run_once(first) returned _ {
+    every run_once(second) returned _ {
+      every tree: Tree { not (first.stands_for(tree) and second.stands_for(tree)) }
+    }
+  }
 }
 
 internal fn run<E>(
@@ -85,6 +102,8 @@ internal fn run<E>(
     }
   }
 
+  claim no_value_ran_twice()
+
   // A run that fails is of the counterexample's size, so none of a smaller value does.
   claim if succeeds {
     every run_once(input) returned verdict {
@@ -112,6 +131,8 @@ internal fn run<E>(
     invariant if limits.max_runs is some(budget) { runs <= budget }
     invariant runs == run_once.calls.size and not run_once returned :failed
     invariant identical(input.schema, schema) and input.size() == sizes_done
+    invariant no_value_ran_twice()
+    invariant every run_once(earlier) returned _ { earlier.size() <= sizes_done }
     invariant every run_once(earlier) returned verdict {
       identical(earlier.schema, schema) and verdict is not :failed
     }
@@ -196,8 +217,28 @@ fn run_size<E>(
     }
   }
 
+  claim no_value_ran_twice()
+
+  // Each verdict is counted once for every value of its run's family.
+  claim before Tally.add(_, verdict, family_size) {
+    last run_once(asked) returned given
+      and verdict == given
+      and family_size.value() == ways_to_finish(asked.schema, asked.size(), asked.family.trail)
+  }
+
+  claim if succeeds { Tally.add.calls.size == run_once.calls.size }
+
   var tally = Tally {}
   loop {
+    invariant no_value_ran_twice()
+    invariant every run_once(earlier) returned _ {
+      every tree: Tree {
+        if earlier.stands_for(tree) { input.is_done_with(tree) }
+      }
+    }
+
+    invariant tally.runs == run_once.calls.size and tally.runs == Tally.add.calls.size
+    invariant if runs_left is some(most) { tally.runs <= most }
     invariant identical(input.schema, old input.schema) and input.size() == (old input).size()
     invariant every run_once(after_run) returned _ {
       identical(after_run.schema, old input.schema) and after_run.size() == (old input).size()
