@@ -1,11 +1,13 @@
 // The questions that a property may ask about the value under test.
 
+part proofs/input
+
 import big { Nat }
 import ./family { Family, Node, NodeId }
-import ./meaning { Tree, ways_to_fill }
+import ./meaning { Tree, case_at, is_written_as, ways_to_fill }
 import ./report { Counterexample }
 import ./schema { Case, Schema }
-import ./trail { Step, standing, ways_to_finish }
+import ./trail { Step, parts_of, standing, ways_to_finish }
 import ./value { Value }
 
 // A place in the value, which may still be a hole. It's a check so that a property can't keep it
@@ -50,9 +52,22 @@ internal spec fn Input.is_done_with(self, tree: Tree) -> Bool {
   standing(tree, @run_start) is :behind
 }
 
+// Returns what one of those values has in a part.
+spec fn Input.part_of(self, tree: Tree, part: Part) -> Tree { @at_node(tree, part.node) }
+
+spec fn Input.alternative_of(self, tree: Tree, part: Part) -> Case? {
+  case_at(@schema.types, @type_at(part.node), @part_of(tree, part).choice)
+}
+
 // Says whether a part takes the named alternative. A name that its type doesn't have is a panic,
 // since a misspelled one would otherwise just never match.
 pub fn Input.is_a(edit self, part: Part, alternative: Str) -> Bool {
+  claim every tree: Tree {
+    if @stands_for(tree) {
+      @alternative_of(tree, part) is some(case) and result == (case.name == alternative)
+    }
+  }
+
   if @name(part) == alternative { return true }
 
   described = @schema.types[@family.nodes[part.node].type_id]
@@ -65,6 +80,12 @@ pub fn Input.is_a(edit self, part: Part, alternative: Str) -> Bool {
 
 // Returns the name of the alternative that a part takes. Its fields are left as holes.
 pub fn Input.name(edit self, part: Part) -> Str {
+  claim every tree: Tree {
+    if @stands_for(tree) {
+      @alternative_of(tree, part) is some(case) and result == case.name
+    }
+  }
+
   @inspect(part)
   case_of(@schema, @family.nodes[part.node]).name
 }
@@ -72,6 +93,14 @@ pub fn Input.name(edit self, part: Part) -> Str {
 // Returns a field of the alternative that a part takes, without inspecting that field. It's a panic
 // if that alternative has no such field.
 pub fn Input.field(edit self, part: Part, name: Str) -> Part {
+  claim every tree: Tree {
+    if @stands_for(tree) {
+      @alternative_of(tree, part) is some(case)
+        and case.fields.find_where(field => field.name == name) is some(position)
+        and @part_of(tree, part).fields.get(position) == @part_of(tree, result)
+    }
+  }
+
   @inspect(part)
   case = case_of(@schema, @family.nodes[part.node])
   position = case.fields.find_where(field => field.name == name)
@@ -82,6 +111,10 @@ pub fn Input.field(edit self, part: Part, name: Str) -> Part {
 
 // Returns the number that a part is. It's a panic if its type wasn't defined by `numbers`.
 pub fn Input.number(edit self, part: Part) -> Int {
+  claim every tree: Tree {
+    if @stands_for(tree) { result == @part_of(tree, part).choice }
+  }
+
   @inspect(part)
   node = @family.nodes[part.node]
   described = @schema.types[node.type_id]
@@ -93,7 +126,15 @@ pub fn Input.number(edit self, part: Part) -> Int {
 // allow(may-not-terminate): Each level is a filled node, and there are no more of those than the
 // current size.
 pub fn Input.value(edit self, part: Part) -> Value {
+  claim part.node < old @family.nodes.size
+  claim every tree: Tree {
+    if @stands_for(tree) {
+      is_written_as(@schema.types, @type_at(part.node), @part_of(tree, part), result)
+    }
+  }
+
   @inspect(part)
+  spec inspected = self
   node = @family.nodes[part.node]
   match node.content {
     :hole => panic("inspect fills a hole")
@@ -102,12 +143,27 @@ pub fn Input.value(edit self, part: Part) -> Value {
       case = case_of(@schema, node)
       var fields = List<Value>()
       for at in 0..case.fields.size {
-        invariant identical(@schema, old @schema) and @size() == (old self).size()
-        invariant (old @family.trail).is_prefix_of(@family.trail)
+        invariant @narrows(inspected) and @narrows(old self) and fields.size == at
+        invariant every tree: Tree {
+          if @stands_for(tree) {
+            every done in 0..at {
+              is_written_as(
+                @schema.types,
+                case.fields[done].type_id,
+                inspected.part_of(tree, part).fields[done],
+                fields[done],
+              )
+            }
+          }
+        }
 
+        spec earlier = self
         fields.push(@value(@part_at(first_field + at)))
+        proof narrowing_keeps_parts(self, earlier)
+        proof narrowing_keeps_parts(self, inspected)
       }
 
+      proof narrowing_keeps_parts(self, inspected)
       :alternative(case.name, fields)
     }
   }
@@ -156,6 +212,12 @@ internal fn Input.family_size(self) -> Nat {
 internal fn Input.counterexample(edit self, size: Int) -> Counterexample {
   require size == @family.census.size
   claim @family.trail == old @family.trail and result.size == size
+  claim result.family_size.value() == ways_to_finish(@schema, size, @family.trail)
+  claim if ways_to_fill(@schema.types, [@schema.root], size) > 0 {
+    any tree: Tree {
+      (old self).stands_for(tree) and is_written_as(@schema.types, @schema.root, tree, result.value)
+    }
+  }
 
   var pattern = ""
   @write_pattern(0, edit pattern)
@@ -164,6 +226,7 @@ internal fn Input.counterexample(edit self, size: Int) -> Counterexample {
   // split its family.
   fill_count = @family.fill_count()
   value = @value(@root())
+  proof whole_value_is_in_the_family(self, old self, value)
   @family.undo_down_to(fill_count)
 
   Counterexample { value, size, pattern, family_size: @family_size() }
@@ -206,6 +269,14 @@ internal fn Input.next_family(edit self) -> Bool {
 
 // Fills a part if it's a hole.
 fn Input.inspect(edit self, part: Part) {
+  claim part.stamp == @stamp and part.node < old @family.nodes.size
+  claim @family.nodes.size > part.node and @family.nodes[part.node].content is not :hole
+  claim every tree: Tree {
+    if @stands_for(tree) { @shows(tree, part.node) }
+  } by {
+    nodes_show_each_value(self, tree, part.node)
+  }
+
   // Its own search wouldn't know that it was inspected, and would give one verdict to values that
   // were never tried.
   if part.stamp != @stamp { panic("this Part belongs to another search's Input") }

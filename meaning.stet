@@ -4,6 +4,7 @@
 part proofs/meaning
 
 import ./schema { Case, Type }
+import ./value { Value }
 
 // A value. Its choice is a number, or the position of an alternative.
 internal spec data Tree { choice: Int, fields: List<Tree> }
@@ -31,11 +32,15 @@ internal spec fn is_choice(types: [Type], id: Int, choice: Int) -> Bool {
   first_choice(types, id) <= choice <= last_choice(types, id)
 }
 
+// Returns the alternative that a choice stands for. A number has none.
+internal spec fn case_at(types: [Type], id: Int, choice: Int) -> Case? {
+  each = types.get(id) else return none
+  :cases(cases) = each.shape else return none
+  if 0 <= choice < cases.size { cases[choice] } else { none }
+}
+
 internal spec fn field_types(types: [Type], id: Int, choice: Int) -> [Int] {
-  each = types.get(id) else return []
-  :cases(cases) = each.shape else return []
-  case = cases.get(choice) else return []
-  case_types(case)
+  if case_at(types, id, choice) is some(case) { case_types(case) } else { [] }
 }
 
 internal spec fn case_types(case: Case) -> [Int] { case.fields.map(field => Int(field.type_id)) }
@@ -70,4 +75,20 @@ internal spec fn ways_to_fill(types: [Type], holes: [Int], room: Int) -> Int {
 
   range_list(first_choice(types, holes[0]), last_choice(types, holes[0]) + 1)
     .sum(choice => ways_to_fill(types, field_types(types, holes[0], choice) + holes[1..], room - 1))
+}
+
+// True if a Value is the one that a Tree stands for.
+internal spec fn is_written_as(types: [Type], id: Int, tree: Tree, value: Value) -> Bool {
+  match value {
+    :number(number) => case_at(types, id, tree.choice) is none and number == tree.choice
+    :alternative(name, fields) => {
+      case = case_at(types, id, tree.choice) else return false
+      name == case.name
+        and fields.size == case.fields.size
+        and tree.fields.size == case.fields.size
+        and every at in 0..fields.size {
+          is_written_as(types, case.fields[at].type_id, tree.fields[at], fields[at])
+        }
+    }
+  }
 }

@@ -243,3 +243,66 @@ internal proof fn numbers_multiply_the_ways(types: [Type], id: Int, rest: [Int],
     each,
   )
 }
+
+internal spec data Row { trees: List<Tree> }
+
+internal spec fn fills_exactly(types: [Type], holes: [Int], room: Int, row: Row) -> Bool {
+  have_types(types, holes, row.trees) and total_size(row.trees) == room
+}
+
+// Returns the row whose first value has this choice, and takes the first `count` values as its
+// fields.
+spec fn Row.under(self, choice: Int, count: Int) -> Row {
+  if not 0 <= count <= @trees.size { return self }
+  Row { trees: [Tree { choice, fields: @trees[..count] }] + @trees[count..] }
+}
+
+proof fn fields_make_a_value(
+  types: [Type],
+  id: Int,
+  choice: Int,
+  rest: [Int],
+  room: Int,
+  row: Row,
+) {
+  spec fields = field_types(types, id, choice)
+
+  require is_choice(types, id, choice), fills_exactly(types, fields + rest, room - 1, row)
+
+  claim fills_exactly(types, [id] + rest, room, row.under(choice, fields.size))
+
+  tree = Tree { choice, fields: row.trees[..fields.size] }
+  prove has_type(types, id, tree)
+  prove row.trees == tree.fields + row.trees[fields.size..]
+  prove total_size(row.trees) == total_size(tree.fields) + total_size(row.trees[fields.size..])
+  prove total_size([tree] + row.trees[fields.size..])
+    == size_of(tree) + total_size(row.trees[fields.size..])
+}
+
+internal proof fn counted_ways_have_values(types: [Type], holes: [Int], room: Int) {
+  require ways_to_fill(types, holes, room) > 0
+  decreases room
+  claim any row: Row { fills_exactly(types, holes, room, row) }
+
+  if holes.size == 0 {
+    prove fills_exactly(types, holes, room, Row { trees: [] })
+    return
+  }
+
+  (id, rest) = (holes[0], holes[1..])
+  prove holes == [id] + rest
+  first_hole_takes_a_choice(types, id, rest, room)
+  choice = choices(types, id)
+      .first_where(each => ways_to_fill(types, field_types(types, id, each) + rest, room - 1) > 0)
+    else 0
+  fields = field_types(types, id, choice)
+  prove is_choice(types, id, choice) and ways_to_fill(types, fields + rest, room - 1) > 0
+  counted_ways_have_values(types, fields + rest, room - 1)
+  prove every row: Row {
+    if fills_exactly(types, fields + rest, room - 1, row) {
+      fills_exactly(types, holes, room, row.under(choice, fields.size))
+    }
+  } by {
+    fields_make_a_value(types, id, choice, rest, room, row)
+  }
+}

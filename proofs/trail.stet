@@ -254,3 +254,185 @@ internal proof fn uncounted_size_has_no_values(schema: Schema, size: Int) {
     value_within_is_counted(schema, size, [], tree)
   }
 }
+
+internal proof fn later_steps_keep_parts(tree: Tree, earlier: [Step], later: [Step]) {
+  require earlier.is_prefix_of(later)
+  claim parts_of(tree, earlier).is_prefix_of(parts_of(tree, later))
+  claim if standing(tree, later) is :within { standing(tree, earlier) is :within }
+
+  if later.size > earlier.size {
+    later_steps_keep_parts(tree, earlier, later[..later.size - 1])
+  }
+}
+
+internal proof fn later_steps_keep_types(schema: Schema, earlier: [Step], later: [Step]) {
+  require earlier.is_prefix_of(later)
+  claim slots_of(schema, earlier).size <= slots_of(schema, later).size
+  claim every node in 0..slots_of(schema, earlier).size {
+    slots_of(schema, later)[node].type_id == slots_of(schema, earlier)[node].type_id
+  }
+
+  if later.size > earlier.size {
+    later_steps_keep_types(schema, earlier, later[..later.size - 1])
+  }
+}
+
+internal proof fn fields_have_their_slots(schema: Schema, trail: [Step], node: Int) {
+  spec slots = slots_of(schema, trail)
+
+  require is_trail(schema, trail)
+
+  claim if 0 <= node < slots.size and slots[node].choice is some(choice) {
+    fields = field_types(schema.types, slots[node].type_id, choice)
+    0 <= slots[node].first_field <= slots.size - fields.size
+      and every at in 0..fields.size { slots[slots[node].first_field + at].type_id == fields[at] }
+  }
+
+  if trail.size > 0 {
+    fields_have_their_slots(schema, trail[..trail.size - 1], node)
+  }
+}
+
+proof fn parts_at_holes_join(a: [Slot], a_parts: [Tree], b: [Slot], b_parts: [Tree]) {
+  require a.size == a_parts.size, b.size == b_parts.size
+  claim parts_at_holes(a + b, a_parts + b_parts)
+    == parts_at_holes(a, a_parts) + parts_at_holes(b, b_parts)
+
+  if b.size > 0 {
+    last = b.size - 1
+    prove (a + b)[..a.size + last] == a + b[..last]
+    prove (a_parts + b_parts)[..a.size + last] == a_parts + b_parts[..last]
+    parts_at_holes_join(a, a_parts, b[..last], b_parts[..last])
+  }
+}
+
+proof fn parts_at_holes_split(slots: [Slot], parts: [Tree], node: Int) {
+  require slots.size == parts.size, 0 <= node < slots.size
+  claim parts_at_holes(slots, parts)
+    == parts_at_holes(slots[..node], parts[..node])
+      + (if slots[node].choice is none { [parts[node]] } else { [] })
+      + parts_at_holes(slots[node + 1..], parts[node + 1..])
+
+  prove slots == slots[..node + 1] + slots[node + 1..]
+    and parts == parts[..node + 1] + parts[node + 1..]
+  prove slots[..node + 1][..node] == slots[..node] and parts[..node + 1][..node] == parts[..node]
+
+  parts_at_holes_join(slots[..node + 1], parts[..node + 1], slots[node + 1..], parts[node + 1..])
+}
+
+// Takes the values for the holes after a step, and returns those for the holes before it.
+spec fn undo_in_row(slots: [Slot], step: Step, row: [Tree]) -> [Tree] {
+  if not 0 <= step.node < slots.size { return row }
+  (at, others) = (holes_of(slots[..step.node]).size, holes_beside(slots, step.node).size)
+  if others > row.size { return row }
+  row[..at] + [Tree { choice: step.choice, fields: row[others..] }] + row[at..others]
+}
+
+// Returns the value that has a trail's choices, and these values at its holes.
+spec fn assemble(schema: Schema, trail: [Step], row: [Tree]) -> Tree {
+  step = trail.last() else return row.first() else Tree { choice: 0, fields: [] }
+  earlier = trail[..trail.size - 1]
+  assemble(schema, earlier, undo_in_row(slots_of(schema, earlier), step, row))
+}
+
+proof fn undone_row_has_its_types(types: [Type], slots: [Slot], step: Step, row: [Tree]) {
+  spec type_id = slots[step.node].type_id
+
+  require is_hole(slots, step.node), is_choice(types, type_id, step.choice)
+  require meaning.have_types(
+    types,
+    holes_beside(slots, step.node) + field_types(types, type_id, step.choice),
+    row,
+  )
+
+  claim meaning.have_types(types, holes_of(slots), undo_in_row(slots, step, row))
+
+  node = step.node
+  prove slots == slots[..node] + [slots[node]] + slots[node + 1..]
+  prove holes_of([slots[node]]) == [type_id]
+  prove holes_of(slots) == holes_of(slots[..node]) + [type_id] + holes_of(slots[node + 1..])
+  prove has_type(types, type_id, Tree {
+    choice: step.choice,
+    fields: row[holes_beside(slots, node).size..],
+  })
+}
+
+proof fn step_restores_the_row(
+  types: [Type],
+  slots: [Slot],
+  parts: [Tree],
+  step: Step,
+  row: [Tree],
+) {
+  require fit_slots(types, slots, parts), is_hole(slots, step.node)
+  require holes_beside(slots, step.node).size <= row.size
+  require parts_at_holes(slots, parts) == undo_in_row(slots, step, row)
+  claim parts[step.node].choice == step.choice
+  claim parts_at_holes(after_step(types, slots, step), parts + parts[step.node].fields) == row
+
+  (node, type_id) = (step.node, slots[step.node].type_id)
+  (at, others) = (holes_of(slots[..node]).size, holes_beside(slots, node).size)
+  filled = slots.with_item_at(node, Slot { type_id, choice: step.choice, first_field: slots.size })
+  parts_at_holes_split(slots, parts, node)
+  parts_at_holes_have_their_types(types, slots[..node], parts[..node])
+  prove parts_at_holes(slots, parts)[at] == parts[node]
+  prove parts[node] == Tree { choice: step.choice, fields: row[others..] }
+  prove parts_at_holes(slots[..node], parts[..node]) == parts_at_holes(slots, parts)[..at]
+  prove parts_at_holes(slots[..node], parts[..node]) == row[..at]
+  prove parts_at_holes(slots[node + 1..], parts[node + 1..])
+    == parts_at_holes(slots, parts)[at + 1..]
+  prove parts_at_holes(slots[node + 1..], parts[node + 1..]) == row[at..others]
+  parts_at_holes_split(filled, parts, node)
+  prove filled[..node] == slots[..node] and filled[node + 1..] == slots[node + 1..]
+  prove parts_at_holes(filled, parts) == row[..others]
+  prove has_type(types, type_id, parts[node])
+  new_holes_add_their_parts(
+    filled,
+    parts,
+    field_types(types, type_id, step.choice).map(id => Slot { type_id: id }),
+    parts[node].fields,
+  )
+}
+
+proof fn assembled_value_is_within(schema: Schema, trail: [Step], row: [Tree]) {
+  spec tree = assemble(schema, trail, row)
+
+  require is_trail(schema, trail),
+    meaning.have_types(schema.types, holes_of(slots_of(schema, trail)), row)
+
+  claim has_type(schema.types, schema.root, tree) and standing(tree, trail) is :within
+  claim parts_at_holes(slots_of(schema, trail), parts_of(tree, trail)) == row
+
+  if trail.last() is some(step) {
+    earlier = trail[..trail.size - 1]
+    slots = slots_of(schema, earlier)
+    prove trail == earlier + [step]
+    step_swaps_a_hole_for_its_fields(schema, earlier, step)
+    undone_row_has_its_types(schema.types, slots, step, row)
+    assembled_value_is_within(schema, earlier, undo_in_row(slots, step, row))
+    value_within_fits(schema, size_of(tree), earlier, tree)
+    step_restores_the_row(schema.types, slots, parts_of(tree, earlier), step, row)
+  } else {
+    prove holes_of(slots_of(schema, trail)) == [schema.root]
+  }
+}
+
+internal proof fn counted_family_has_a_value(schema: Schema, size: Int, trail: [Step]) {
+  require is_trail(schema, trail), ways_to_finish(schema, size, trail) > 0
+  claim any tree: Tree {
+    is_value(schema, size, tree) and standing(tree, trail) is :within
+  }
+
+  holes = holes_of(slots_of(schema, trail))
+  meaning.counted_ways_have_values(schema.types, holes, size - trail.size)
+  prove every row: meaning.Row {
+    if meaning.fills_exactly(schema.types, holes, size - trail.size, row) {
+      is_value(schema, size, assemble(schema, trail, row.trees))
+        and standing(assemble(schema, trail, row.trees), trail) is :within
+    }
+  } by {
+    tree = assemble(schema, trail, row.trees)
+    assembled_value_is_within(schema, trail, row.trees)
+    value_within_fits(schema, size_of(tree), trail, tree)
+  }
+}
