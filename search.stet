@@ -2,7 +2,7 @@
 
 import big { Nat }
 import ./input { Input, Part, Stamp }
-import ./meaning { Tree, has_none_larger, has_type, size_of, ways_to_fill }
+import ./meaning { Tree, has_none_larger, has_type, is_written_as, size_of, ways_to_fill }
 import ./report {
   Counterexample, CoveredSize, Report, Verdict, are_in_order_and_add_up, has_no_failure,
 }
@@ -62,8 +62,24 @@ internal spec fn was_run(tree: Tree) -> Bool {
   any run_once(input) returned _ { input.stands_for(tree) }
 }
 
+internal spec fn has_failed(tree: Tree) -> Bool {
+  any run_once(input) returned :failed { input.stands_for(tree) }
+}
+
+// True if a counterexample is a whole value of the stated size, from the family of a run that
+// failed.
+internal spec fn is_real(schema: Schema, found: Counterexample) -> Bool {
+  any run_once(input) returned :failed {
+    any tree: Tree {
+      input.stands_for(tree)
+        and is_value(schema, found.size, tree)
+        and is_written_as(schema.types, schema.root, tree, found.value)
+    }
+  }
+}
+
 // True if no value has been in two runs. Here each input is as its run left it.
-spec fn no_value_ran_twice() -> Bool {
+internal spec fn no_value_ran_twice() -> Bool {
   after run_once(first) returned _ {
     every run_once(second) returned _ {
       every tree: Tree { not (first.stands_for(tree) and second.stands_for(tree)) }
@@ -103,6 +119,8 @@ internal fn run<E>(
   }
 
   claim no_value_ran_twice()
+
+  claim if succeeds and result.outcome is :refuted(found) { is_real(schema, found) }
 
   // A run that fails is of the counterexample's size, so none of a smaller value does.
   claim if succeeds {
@@ -193,7 +211,8 @@ fn run_size<E>(
   runs_left: Size?,
   property: fn(edit Input, Part) -> Verdict fails E,
 ) -> Tally fails E {
-  proved require input.run_start == []
+  proved require input.run_start == [] and size == input.size()
+  proved require ways_to_fill(input.schema.types, [input.schema.root], size) > 0
   claim if runs_left is some(most) { run_once.calls.size <= most }
   claim if succeeds { result.runs == run_once.calls.size }
   claim if succeeds and runs_left is some(most) { result.runs <= most }
@@ -203,7 +222,10 @@ fn run_size<E>(
     (result.first_failure is not none) == run_once returned :failed
   }
 
-  claim if succeeds and result.first_failure is some(found) { found.size == size }
+  claim if succeeds and result.first_failure is some(found) {
+    found.size == size and is_real(old input.schema, found)
+  }
+
   claim if succeeds and result.first_failure is none { result.failed.value() == 0 }
 
   claim identical(input.schema, old input.schema) and input.size() == (old input).size()
@@ -239,6 +261,10 @@ fn run_size<E>(
 
     invariant tally.runs == run_once.calls.size and tally.runs == Tally.add.calls.size
     invariant if runs_left is some(most) { tally.runs <= most }
+    invariant if tally.first_failure is some(found) {
+      found.size == size and is_real(old input.schema, found)
+    }
+
     invariant identical(input.schema, old input.schema) and input.size() == (old input).size()
     invariant every run_once(after_run) returned _ {
       identical(after_run.schema, old input.schema) and after_run.size() == (old input).size()

@@ -5,6 +5,7 @@ pub module
 import big { Nat }
 import ./census { Census }
 import ./input as partial
+import ./meaning { Tree, has_type, size_of, ways_to_fill }
 import ./report as results
 import ./search
 import ./schema as description
@@ -57,10 +58,18 @@ pub fn numbers(name: Str, low: Int, high: Int) -> Definition {
 // Returns how many values have exactly this size, without building any. A value's size is the
 // number of alternatives and numbers in it, so `cons(7, nil)` has size 3.
 pub fn count(schema: Schema, size: Size) -> Nat {
+  claim result.value() == ways_to_fill(schema.types, [schema.root], size)
+
+  proof meaning.none_larger_counts_none(schema.types, schema.root, size)
   if schema.largest_size() is some(largest) and size > largest { return Nat.zero() }
 
   var census = Census.new(schema)
-  while census.size < size { census.grow() }
+  while census.size < size {
+    invariant census.size <= size and identical(census.schema, schema)
+
+    census.grow()
+  }
+
   census.value_count()
 }
 
@@ -81,5 +90,26 @@ pub fn explore<E>(
     result.covered.size == limits.max_size or result.is_exhaustive
   }
 
+  // A value that the report vouches for was never skipped, and never failed.
+  claim if succeeds {
+    every tree: Tree {
+      if has_type(schema.types, schema.root, tree) and vouches_for(result, limits, size_of(tree)) {
+        search.was_run(tree) and not search.has_failed(tree)
+      }
+    }
+  }
+
+  claim if succeeds and result.outcome is :refuted(found) { search.is_real(schema, found) }
+  claim search.no_value_ran_twice()
+
   search.run(schema, limits, property)
+}
+
+// True if a reader of the report would take it that no value of this size fails.
+spec fn vouches_for(report: Report, limits: Limits, size: Int) -> Bool {
+  match report.outcome {
+    :refuted(found) => size < found.size
+    :held | :vacuous => size <= limits.max_size or report.is_exhaustive
+    :out_of_budget => size <= report.covered.size
+  }
 }

@@ -306,3 +306,18 @@ internal proof fn counted_ways_have_values(types: [Type], holes: [Int], room: In
     fields_make_a_value(types, id, choice, rest, room, row)
   }
 }
+
+internal proof fn none_larger_counts_none(types: [Type], id: Int, size: Int) {
+  claim every limit: Size {
+    if limit < size and has_none_larger(types, id, limit) { ways_to_fill(types, [id], size) == 0 }
+  }
+
+  if ways_to_fill(types, [id], size) > 0 {
+    counted_ways_have_values(types, [id], size)
+    prove every row: Row {
+      if fills_exactly(types, [id], size, row) {
+        has_type(types, id, row.trees[0]) and size_of(row.trees[0]) == size
+      }
+    }
+  }
+}
