@@ -3,7 +3,7 @@
 part proofs/schema
 
 import ./meaning {
-  Tree, field_types, first_choice, has_a_value, has_none_larger, has_type, size_of,
+  Row, Tree, field_types, first_choice, has_a_value, has_none_larger, has_type, size_of,
 }
 
 // One of the forms that a type's values can take. Each field is its name and its type's name.

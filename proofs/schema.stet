@@ -19,10 +19,8 @@ spec fn has_marked_choice(shape: Shape, marks: [Bool]) -> Bool {
   }
 }
 
-spec data Row { trees: List<Tree> }
-
 spec fn is_row_of(types: [Type], ids: [Int], row: Row) -> Bool {
-  row.trees.size == ids.size and every at in 0..ids.size { has_type(types, ids[at], row.trees[at]) }
+  meaning.have_types(types, ids, row.trees)
 }
 
 proof fn values_make_a_row(types: [Type], ids: [Int]) {
