@@ -51,6 +51,7 @@ fn count_pairs(left: Series, right: Series, size: Size) -> Nat {
   proof zero_terms_add_no_pairs(left, right, size, 0, start)
   proof zero_terms_add_no_pairs(left, right, size, end, size + 1)
   for left_size in start..end {
+    // The sizes outside this range have a zero on one side.
     invariant total.value() == pairs_below(left, right, size, left_size)
 
     (a, b) = (left.terms[left_size], right.terms[size - left_size])
@@ -147,10 +148,6 @@ internal fn Census.grow(edit self) {
   var counts = List<Nat>()
   for id in 0..@values.size {
     invariant counts.size == id and @size == size - 1 and @keeps_bags_of(old self)
-    invariant identical(@schema, old @schema)
-    invariant every done in 0..id {
-      counts[done].value() == ways_to_fill(@schema.types, [done], size)
-    }
 
     counts.push(@count_next_size(id))
   }
@@ -170,13 +167,7 @@ fn extend_values(
   proved require every id in 0..types.size { counts[id].value() == ways_to_fill(types, [id], size) }
   claim counts_each_type(values, types, size)
 
-  for id, count in counts {
-    invariant values.size == types.size
-    invariant every done in 0..id { values[done].counts(types, [done], size) }
-    invariant every left in id..types.size { values[left].counts(types, [left], size - 1) }
-
-    values[id].add_term(size, count)
-  }
+  for id, count in counts { values[id].add_term(size, count) }
 }
 
 // A bag comes after its origin, which has therefore been extended already.
@@ -189,7 +180,6 @@ fn extend_bags(edit bags: List<Bag>, values: [Series], size: Size, types: ProofO
   claim differ_only_in_ways(bags, old bags) and are_well_linked(bags, types.size)
 
   for id in 0..bags.size {
-    invariant differ_only_in_ways(bags, old bags)
     invariant every done in 0..id {
       bags[done].ways.counts(types, spread(bags[done].holes), size)
     }
@@ -198,7 +188,6 @@ fn extend_bags(edit bags: List<Bag>, values: [Series], size: Size, types: ProofO
       bags[left].ways.counts(types, spread(bags[left].holes), size - 1)
     }
 
-    prove is_well_linked(old bags, id, types.size)
     proof if bags[id].origin is none { no_counts_spread_to_nothing(bags[id].holes) }
     (earlier, type_id) = bags[id].origin else continue
     ways = count_pairs(bags[earlier].ways, values[type_id], size)
@@ -213,8 +202,6 @@ fn extend_bags(edit bags: List<Bag>, values: [Series], size: Size, types: ProofO
     )
     bags[id].ways.add_term(size, ways)
   }
-
-  proof links_ignore_ways(bags, old bags, types.size)
 }
 
 fn Census.count_next_size(edit self, id: TypeId) -> Nat {
@@ -230,9 +217,6 @@ fn Census.count_next_size(edit self, id: TypeId) -> Nat {
     :cases(cases) => {
       var total = Nat.zero()
       for index, case in cases {
-        invariant @size == old @size
-          and identical(@schema, old @schema)
-          and @keeps_bags_of(old self)
         invariant total.value() == ways_below_choice(types, id, index, @size)
 
         proof first_bag_is_empty(self)
@@ -241,7 +225,6 @@ fn Census.count_next_size(edit self, id: TypeId) -> Nat {
         total = total.add(@ways(fields, @size))
       }
 
-      proof cases_add_up(types, id, @size)
       total
     }
   }
@@ -283,7 +266,6 @@ internal fn Census.with_fields(edit self, bag: BagId, case: Case) -> BagId {
 
   var grown = bag
   for at, field in case.fields {
-    invariant @size == old @size and identical(@schema, old @schema) and @keeps_bags_of(old self)
     invariant @is_bag_of(grown, (old self).holes_in(bag) + case_types(case)[..at])
 
     grown = @with_hole(grown, field.type_id)
@@ -362,11 +344,7 @@ fn Census.bag_of(edit self, holes: [Size]) -> BagId {
 
   var bag = no_holes
   for type_id, count in holes {
-    invariant @size == old @size and identical(@schema, old @schema) and @keeps_bags_of(old self)
-    invariant bag < @bags.size and has_part_of(@bags[bag].holes, holes, type_id, 0)
-
     for added in 0..count {
-      invariant @size == old @size and identical(@schema, old @schema) and @keeps_bags_of(old self)
       invariant bag < @bags.size and has_part_of(@bags[bag].holes, holes, type_id, added)
 
       bag = @with_hole(bag, type_id)

@@ -62,7 +62,6 @@ internal fn Family.new(schema: Schema, max_bags: Size) -> Family {
   claim result.knows_its_holes() and result.trail == []
 
   var census = Census.new(schema)
-  proof root_is_the_only_hole(census)
   holes = census.with_hole(no_holes, schema.root)
   Family { census, nodes: [Node { type_id: schema.root }], fills: [], holes, max_bags }
 }
@@ -153,7 +152,6 @@ internal fn Family.next(edit self) -> Bool {
   if @census.bag_count() > @max_bags { @clear_out_bags() }
 
   while not @fills.is_empty() {
-    invariant identical(@census.schema, old @census.schema) and @census.size == old @census.size
     invariant every tree: Tree {
       if @is_about(tree) {
         (standing(tree, @trail) is :ahead) == (standing(tree, old @trail) is :ahead)
@@ -184,7 +182,14 @@ internal fn Family.undo_down_to(edit self, fill_count: Size) {
     spec earlier = @census
     @holes = @census.with_hole(fill.other_holes, @nodes[fill.node].type_id)
     proof kept_bags_follow_the_trail(@census, earlier, @fills, @trail)
-    proof trails.hole_is_among_the_holes(slots_of(@census.schema, @trail), fill.node)
+
+    // The node is a hole again, so its type is back among the holes.
+    proof {
+      slots = slots_of(@census.schema, @trail)
+      trails.hole_is_among_the_holes(slots, fill.node)
+      prove @nodes[fill.node].type_id == slots[fill.node].type_id
+      prove @census.is_bag_of(@holes, holes_beside(slots, fill.node) + [slots[fill.node].type_id])
+    }
   }
 }
 
@@ -196,7 +201,6 @@ fn Family.undo_last_fill(edit self) -> (Content, Fill) {
 
   fill = @fills.pop() else panic("each caller checks that there's a fill")
   @trail = proof_only(@trail[..@fills.size])
-  prove is_fill_after(@census, @trail, fill)
   @nodes.truncate(fill.nodes_before)
   (replace(edit @nodes[fill.node].content, :hole), fill)
 }
@@ -208,7 +212,6 @@ fn Family.clear_out_bags(edit self) {
 
   ids = @census.keep_only(@fills.map(fill => fill.other_holes) + [@holes])
   for position, edit fill in @fills {
-    invariant @fills.size == old @fills.size
     invariant every at in 0..@fills.size {
       @fills[at] == Fill {
         ..old @fills[at],
@@ -220,9 +223,6 @@ fn Family.clear_out_bags(edit self) {
   }
 
   @holes = ids[@fills.size]
-  prove every at in 0..@fills.size { is_fill_after(@census, @trail[..at], @fills[at]) } by {
-    prove is_fill_after(old @census, @trail[..at], old @fills[at])
-  }
 
   // If the bags in use nearly fill the cache, it would otherwise be cleared after every run.
   @max_bags = max(@max_bags, 2 * @census.bag_count())
@@ -261,22 +261,12 @@ fn Family.fill_with_choice_after(edit self, previous: Content, fill: Fill) -> Bo
       // All numbers have the same size, and a hole has some choice that fits, so they all do.
       if previous == :number(high) { return false }
       number = if previous is :number(last) { last + 1 } else { low }
+      spec step = Step { node: fill.node, choice: number }
       proof {
         prove meaning.has_a_value(types, @nodes[fill.node].type_id)
-        trails.every_number_fits(@census.schema, @census.size, @trail, Step {
-          node: fill.node,
-          choice: number,
-        })
-
-        trails.step_swaps_a_hole_for_its_fields(@census.schema, @trail, Step {
-          node: fill.node,
-          choice: number,
-        })
-
-        skipping_unused_choices(@census.schema, @census.size, @trail, start, Step {
-          node: fill.node,
-          choice: number,
-        })
+        trails.every_number_fits(@census.schema, @census.size, @trail, step)
+        trails.step_swaps_a_hole_for_its_fields(@census.schema, @trail, step)
+        skipping_unused_choices(@census.schema, @census.size, @trail, start, step)
       }
 
       @commit(fill, :number(number), [], fill.other_holes)
@@ -325,9 +315,6 @@ fn Family.commit(edit self, fill: Fill, content: Content, fields: [Field], holes
   spec filled = @nodes
   for at, field in fields {
     invariant @nodes.size == filled.size + at and @nodes[..filled.size] == filled
-    invariant every done in 0..at {
-      @nodes[filled.size + done] == Node { type_id: fields[done].type_id }
-    }
 
     @nodes.push(Node { type_id: field.type_id })
   }
@@ -335,6 +322,4 @@ fn Family.commit(edit self, fill: Fill, content: Content, fields: [Field], holes
   @fills.push(fill)
   @trail = proof_only(@trail + [step])
   @holes = holes
-  prove @trail[..@trail.size - 1] == old @trail
-  prove every at in 0..@trail.size { @trail[..at] == (old @trail)[..at] }
 }

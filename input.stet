@@ -144,18 +144,6 @@ pub fn Input.value(edit self, part: Part) -> Value {
       var fields = List<Value>()
       for at in 0..case.fields.size {
         invariant @narrows(inspected) and @narrows(old self) and fields.size == at
-        invariant every tree: Tree {
-          if @stands_for(tree) {
-            every done in 0..at {
-              is_written_as(
-                @schema.types,
-                case.fields[done].type_id,
-                inspected.part_of(tree, part).fields[done],
-                fields[done],
-              )
-            }
-          }
-        }
 
         spec earlier = self
         fields.push(@value(@part_at(first_field + at)))

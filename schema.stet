@@ -112,12 +112,11 @@ fn find_empty(types: [Type]) -> TypeId? {
 
   var has_value = List.filled(types.size, false)
   loop {
+    // A type is only marked once a value of it can be built from those of marked types.
     invariant marks_only_types_with_values(types, has_value)
 
     var has_grown = false
     for id, each in types {
-      invariant marks_only_types_with_values(types, has_value)
-
       if not has_value[id] and each.shape.can_be_built(has_value) {
         proof built_type_has_a_value(types, id, has_value)
         has_value[id] = true
@@ -145,12 +144,11 @@ internal fn Schema.largest_size(self) -> Size? {
 
   var largest = List<Size?>.filled(@types.size, none)
   loop {
+    // No value is larger than the size that has been found for its type.
     invariant are_limits(@types, largest)
 
     var has_grown = false
     for id, each in @types {
-      invariant are_limits(@types, largest)
-
       if largest[id] is none and each.shape.largest_size(largest) is some(size) {
         proof limits_of_fields_limit_a_type(@types, id, largest, size)
         largest[id] = size
@@ -173,12 +171,7 @@ fn Shape.largest_size(self, known: [Size?]) -> Size? {
     invariant every earlier in 0..index { case_fits_within(cases[earlier], known, largest) }
 
     var size: Size = 1
-    for at, field in case.fields {
-      invariant size == 1 + case.fields[..at].sum(done => limit_of(done, known))
-      invariant every done in 0..at { has_limit(case.fields[done], known) }
-
-      size = try Size.of(size + try known[field.type_id])
-    }
+    for field in case.fields { size = try Size.of(size + try known[field.type_id]) }
 
     largest = max(largest, size)
   }

@@ -145,19 +145,15 @@ internal fn run<E>(
   var covered = List<CoveredSize>(), runs = 0
   for sizes_done in 0..last_size {
     invariant covered.size == sizes_done
+
+    // A larger size is only begun if every smaller one was completed, with no failure.
     invariant are_in_order_and_add_up(covered) and has_no_failure(covered)
+
+    // This lets `explore` rely on the budget without counting calls.
     invariant if limits.max_runs is some(budget) { runs <= budget }
     invariant runs == run_once.calls.size and not run_once returned :failed
     invariant identical(input.schema, schema) and input.size() == sizes_done
-    invariant no_value_ran_twice()
     invariant every run_once(earlier) returned _ { earlier.size() <= sizes_done }
-    invariant every run_once(earlier) returned verdict {
-      identical(earlier.schema, schema) and verdict is not :failed
-    }
-
-    invariant every each in covered {
-      each.values.value() == ways_to_fill(schema.types, [schema.root], each.size)
-    }
 
     invariant every tree: Tree {
       if has_type(schema.types, schema.root, tree) and size_of(tree) <= sizes_done { was_run(tree) }

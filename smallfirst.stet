@@ -64,11 +64,7 @@ pub fn count(schema: Schema, size: Size) -> Nat {
   if schema.largest_size() is some(largest) and size > largest { return Nat.zero() }
 
   var census = Census.new(schema)
-  while census.size < size {
-    invariant census.size <= size and identical(census.schema, schema)
-
-    census.grow()
-  }
+  while census.size < size { census.grow() }
 
   census.value_count()
 }

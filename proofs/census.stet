@@ -15,22 +15,6 @@ spec fn copies(id: Int, count: Int) -> [Int] {
   if count <= 0 { [] } else { copies(id, count - 1) + [id] }
 }
 
-proof fn copies_have_their_count(id: Int, count: Int, other: Int) {
-  require count >= 0
-  claim copies(id, count).count_of(other) == if other == id { count } else { 0 }
-
-  if count > 0 { copies_have_their_count(id, count - 1, other) }
-}
-
-proof fn spread_has_each_count(counts: [Size], id: Int) {
-  claim spread(counts).count_of(id) == if 0 <= id < counts.size { counts[id] } else { 0 }
-
-  if counts.size > 0 {
-    spread_has_each_count(counts[..counts.size - 1], id)
-    copies_have_their_count(counts.size - 1, counts[counts.size - 1], id)
-  }
-}
-
 proof fn no_counts_spread_to_nothing(counts: [Size]) {
   require every count in counts { count == 0 }
   claim spread(counts).size == 0
@@ -55,13 +39,6 @@ spec fn has_part_of(part: [Size], whole: [Size], type_id: Int, count: Int) -> Bo
 proof fn one_more_count_is_one_more_hole(larger: [Size], smaller: [Size], type_id: Int) {
   require has_one_more(larger, smaller, type_id)
   claim is_permutation(spread(larger), spread(smaller) + [type_id])
-
-  prove every id in spread(larger) + (spread(smaller) + [type_id]) {
-    spread(larger).count_of(id) == (spread(smaller) + [type_id]).count_of(id)
-  } by {
-    spread_has_each_count(larger, id)
-    spread_has_each_count(smaller, id)
-  }
 }
 
 spec fn counts_each_type(values: [Series], types: [Type], size: Int) -> Bool {
@@ -104,19 +81,8 @@ spec fn differ_only_in_ways(a: [Bag], b: [Bag]) -> Bool {
   }
 }
 
-proof fn links_ignore_ways(a: [Bag], b: [Bag], type_count: Int) {
-  require differ_only_in_ways(a, b), are_well_linked(b, type_count)
-  claim are_well_linked(a, type_count)
-
-  prove every id in 0..a.size { is_well_linked(a, id, type_count) } by {
-    prove is_well_linked(b, id, type_count)
-  }
-}
-
 internal proof fn first_bag_is_empty(census: Census) {
   claim census.has_bag(no_holes) and census.holes_in(no_holes) == []
-
-  prove is_well_linked(census.bags, 0, census.schema.types.size)
 
   no_counts_spread_to_nothing(census.bags[0].holes)
 }
@@ -157,8 +123,6 @@ proof fn pairs_are_shares(
 
   if end > 0 {
     pairs_are_shares(types, left, a, right, b, known, size, end - 1)
-    prove left.term(end - 1) == ways_to_fill(types, a, end - 1)
-    prove right.term(size - (end - 1)) == ways_to_fill(types, b, size - (end - 1))
   }
 }
 
@@ -185,12 +149,4 @@ proof fn pairs_count_a_larger_bag(
 spec fn ways_below_choice(types: [Type], id: Int, end: Int, room: Int) -> Int {
   range_list(0, end)
     .sum(choice => ways_to_fill(types, meaning.field_types(types, id, choice), room))
-}
-
-proof fn cases_add_up(types: [Type], id: Int, room: Int) {
-  require 0 <= id < types.size, types[id].shape is :cases(_)
-  claim ways_to_fill(types, [id], room + 1)
-    == ways_below_choice(types, id, meaning.last_choice(types, id) + 1, room)
-
-  meaning.first_hole_takes_a_choice(types, id, [], room + 1)
 }

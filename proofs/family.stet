@@ -87,8 +87,6 @@ proof fn skipping_unused_choices(schema: Schema, size: Int, trail: [Step], start
       comes_before(tree, trail, step.node, start) == (standing(tree, trail + [step]) is :behind)
     }
   }
-
-  prove (trail + [step])[..trail.size] == trail
 }
 
 proof fn root_is_the_only_hole(counts: Census) {
@@ -114,10 +112,6 @@ proof fn kept_bags_follow_the_trail(census: Census, earlier: Census, fills: [Fil
   require census.keeps_bags_of(earlier), identical(census.schema, earlier.schema)
   require follow_trail(earlier, fills, trail)
   claim follow_trail(census, fills, trail)
-
-  prove every at in 0..fills.size { is_fill_after(census, trail[..at], fills[at]) } by {
-    prove is_fill_after(earlier, trail[..at], fills[at])
-  }
 }
 
 proof fn rest_of_a_permutation(a: [Int], b: [Int], last: Int, whole_a: [Int], whole_b: [Int]) {

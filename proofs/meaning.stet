@@ -27,8 +27,6 @@ internal spec fn ways_to_share(types: [Type], left: [Int], right: [Int], room: I
 internal proof fn first_hole_takes_a_choice(types: [Type], id: Int, rest: [Int], room: Int) {
   claim ways_to_fill(types, [id] + rest, room) == choices(types, id)
     .sum(choice => ways_to_fill(types, field_types(types, id, choice) + rest, room - 1))
-
-  prove ([id] + rest)[1..] == rest
 }
 
 proof fn share_takes_a_choice(
@@ -144,11 +142,7 @@ proof fn shares_mirror(types: [Type], left: [Int], right: [Int], room: Int, end:
     == range_list(room + 1 - end, room + 1)
       .sum(share => ways_with_share(types, right, left, room, share))
 
-  if end > 0 {
-    shares_mirror(types, left, right, room, end - 1)
-    prove range_list(room + 1 - end, room + 1)
-      == [room + 1 - end] + range_list(room + 2 - end, room + 1)
-  }
+  if end > 0 { shares_mirror(types, left, right, room, end - 1) }
 }
 
 proof fn holes_can_rotate(types: [Type], left: [Int], right: [Int], room: Int) {
@@ -156,7 +150,6 @@ proof fn holes_can_rotate(types: [Type], left: [Int], right: [Int], room: Int) {
 
   if room < 0 { return }
   joined_holes_share_the_room(types, left, right, room)
-  joined_holes_share_the_room(types, right, left, room)
   shares_mirror(types, left, right, room, room + 1)
 }
 
@@ -166,7 +159,6 @@ proof fn hole_can_move_to_the_front(types: [Type], holes: [Int], at: Int, room: 
     == ways_to_fill(types, [holes[at]] + (holes[at + 1..] + holes[..at]), room)
 
   holes_can_rotate(types, holes[..at], holes[at..], room)
-  prove holes[..at] + holes[at..] == holes
   prove holes[at..] + holes[..at] == [holes[at]] + (holes[at + 1..] + holes[..at])
 }
 
@@ -175,17 +167,13 @@ internal proof fn order_of_holes_is_ignored(types: [Type], a: [Int], b: [Int], r
   decreases room
   claim ways_to_fill(types, a, room) == ways_to_fill(types, b, room)
 
-  permutation_size(a, b)
   if a.size == 0 or room <= 0 { return }
 
   id = a[0]
-  prove b.has(id)
   at = b.find(id) else 0
   (rest_of_a, rest_of_b) = (a[1..], b[at + 1..] + b[..at])
   prove a == [id] + rest_of_a and b == b[..at] + [id] + b[at + 1..]
-  prove is_permutation(rest_of_a, rest_of_b)
   hole_can_move_to_the_front(types, b, at, room)
-  first_hole_takes_a_choice(types, id, rest_of_a, room)
   first_hole_takes_a_choice(types, id, rest_of_b, room)
   prove every choice in choices(types, id) {
     ways_to_fill(types, field_types(types, id, choice) + rest_of_a, room - 1)
@@ -217,15 +205,11 @@ internal proof fn values_are_counted(types: [Type], holes: [Int], trees: [Tree])
 
   if holes.size == 0 { return }
   (id, tree) = (holes[0], trees[0])
-  prove has_type(types, id, tree)
-  prove holes == [id] + holes[1..] and trees == [tree] + trees[1..]
-  prove total_size(tree.fields + trees[1..]) == total_size(trees) - 1
   values_are_counted(
     types,
     field_types(types, id, tree.choice) + holes[1..],
     tree.fields + trees[1..],
   )
-  first_hole_takes_a_choice(types, id, holes[1..], total_size(trees))
   prove choices(types, id)[tree.choice - first_choice(types, id)] == tree.choice
 }
 
@@ -235,13 +219,6 @@ internal proof fn numbers_multiply_the_ways(types: [Type], id: Int, rest: [Int],
     == choices(types, id).size * ways_to_fill(types, rest, room - 1)
 
   first_hole_takes_a_choice(types, id, rest, room)
-  each = ways_to_fill(types, rest, room - 1)
-  sum_bounds(
-    choices(types, id),
-    choice => ways_to_fill(types, field_types(types, id, choice) + rest, room - 1),
-    each,
-    each,
-  )
 }
 
 internal spec data Row { trees: List<Tree> }
@@ -257,53 +234,23 @@ spec fn Row.under(self, choice: Int, count: Int) -> Row {
   Row { trees: [Tree { choice, fields: @trees[..count] }] + @trees[count..] }
 }
 
-proof fn fields_make_a_value(
-  types: [Type],
-  id: Int,
-  choice: Int,
-  rest: [Int],
-  room: Int,
-  row: Row,
-) {
-  spec fields = field_types(types, id, choice)
-
-  require is_choice(types, id, choice), fills_exactly(types, fields + rest, room - 1, row)
-
-  claim fills_exactly(types, [id] + rest, room, row.under(choice, fields.size))
-
-  tree = Tree { choice, fields: row.trees[..fields.size] }
-  prove has_type(types, id, tree)
-  prove row.trees == tree.fields + row.trees[fields.size..]
-  prove total_size(row.trees) == total_size(tree.fields) + total_size(row.trees[fields.size..])
-  prove total_size([tree] + row.trees[fields.size..])
-    == size_of(tree) + total_size(row.trees[fields.size..])
-}
-
 internal proof fn counted_ways_have_values(types: [Type], holes: [Int], room: Int) {
   require ways_to_fill(types, holes, room) > 0
   decreases room
   claim any row: Row { fills_exactly(types, holes, room, row) }
 
-  if holes.size == 0 {
-    prove fills_exactly(types, holes, room, Row { trees: [] })
-    return
-  }
+  if holes.size == 0 { return }
 
   (id, rest) = (holes[0], holes[1..])
-  prove holes == [id] + rest
-  first_hole_takes_a_choice(types, id, rest, room)
   choice = choices(types, id)
       .first_where(each => ways_to_fill(types, field_types(types, id, each) + rest, room - 1) > 0)
     else 0
   fields = field_types(types, id, choice)
-  prove is_choice(types, id, choice) and ways_to_fill(types, fields + rest, room - 1) > 0
   counted_ways_have_values(types, fields + rest, room - 1)
   prove every row: Row {
     if fills_exactly(types, fields + rest, room - 1, row) {
       fills_exactly(types, holes, room, row.under(choice, fields.size))
     }
-  } by {
-    fields_make_a_value(types, id, choice, rest, room, row)
   }
 }
 
@@ -312,12 +259,5 @@ internal proof fn none_larger_counts_none(types: [Type], id: Int, size: Int) {
     if limit < size and has_none_larger(types, id, limit) { ways_to_fill(types, [id], size) == 0 }
   }
 
-  if ways_to_fill(types, [id], size) > 0 {
-    counted_ways_have_values(types, [id], size)
-    prove every row: Row {
-      if fills_exactly(types, [id], size, row) {
-        has_type(types, id, row.trees[0]) and size_of(row.trees[0]) == size
-      }
-    }
-  }
+  if ways_to_fill(types, [id], size) > 0 { counted_ways_have_values(types, [id], size) }
 }

@@ -27,14 +27,10 @@ proof fn values_make_a_row(types: [Type], ids: [Int]) {
   require every id in ids { has_a_value(types, id) }
   claim any row: Row { is_row_of(types, ids, row) }
 
-  if ids.size == 0 {
-    prove is_row_of(types, ids, Row { trees: [] })
-    return
-  }
+  if ids.size == 0 { return }
 
   (front, id) = (ids[..ids.size - 1], ids[ids.size - 1])
   values_make_a_row(types, front)
-  prove has_a_value(types, id)
   prove every row: Row {
     every tree: Tree {
       if is_row_of(types, front, row) and has_type(types, id, tree) {
@@ -99,40 +95,9 @@ spec fn fits_within(shape: Shape, limits: [Size?], size: Int) -> Bool {
   }
 }
 
-proof fn sizes_are_within_limits(trees: [Tree], fields: [Field], limits: [Size?]) {
-  require trees.size == fields.size
-  require every at in 0..trees.size { size_of(trees[at]) <= limit_of(fields[at], limits) }
-  claim trees.sum(tree => size_of(tree)) <= fields.sum(field => limit_of(field, limits))
-
-  if trees.size > 0 {
-    sizes_are_within_limits(trees[..trees.size - 1], fields[..trees.size - 1], limits)
-  }
-}
-
-proof fn value_fits_within(types: [Type], id: Int, limits: [Size?], size: Int, tree: Tree) {
-  require 0 <= id < types.size,
-    are_limits(types, limits),
-    fits_within(types[id].shape, limits, size)
-  require has_type(types, id, tree)
-  claim size_of(tree) <= size
-
-  if types[id].shape is :cases(cases) {
-    fields = cases[tree.choice].fields
-    prove case_fits_within(cases[tree.choice], limits, size)
-    prove every at in 0..fields.size { has_type(types, fields[at].type_id, tree.fields[at]) }
-    sizes_are_within_limits(tree.fields, fields, limits)
-  }
-}
-
 proof fn limits_of_fields_limit_a_type(types: [Type], id: Int, limits: [Size?], size: Int) {
   require 0 <= id < types.size,
     are_limits(types, limits),
     fits_within(types[id].shape, limits, size)
   claim has_none_larger(types, id, size)
-
-  prove every tree: Tree {
-    if has_type(types, id, tree) { size_of(tree) <= size }
-  } by {
-    value_fits_within(types, id, limits, size, tree)
-  }
 }

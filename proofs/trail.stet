@@ -7,13 +7,7 @@ proof fn holes_join(a: [Slot], b: [Slot]) { claim holes_of(a + b) == holes_of(a)
 proof fn new_slots_are_holes(ids: [Int]) {
   claim holes_of(ids.map(id => Slot { type_id: id })) == ids
 
-  if ids.size > 0 {
-    (front, last) = (ids[..ids.size - 1], ids[ids.size - 1])
-    new_slots_are_holes(front)
-    prove ids.map(id => Slot { type_id: id })
-      == front.map(id => Slot { type_id: id }) + [Slot { type_id: last }]
-    holes_join(front.map(id => Slot { type_id: id }), [Slot { type_id: last }])
-  }
+  if ids.size > 0 { new_slots_are_holes(ids[..ids.size - 1]) }
 }
 
 // Returns the types of all the holes but one.
@@ -25,9 +19,6 @@ internal proof fn hole_is_among_the_holes(slots: [Slot], node: Int) {
   require is_hole(slots, node)
   claim is_permutation(holes_of(slots), holes_beside(slots, node) + [slots[node].type_id])
 
-  prove slots == slots[..node] + [slots[node]] + slots[node + 1..]
-
-  holes_join(slots[..node], [slots[node]])
   holes_join(slots[..node] + [slots[node]], slots[node + 1..])
   prove holes_of([slots[node]]) == [slots[node].type_id]
 }
@@ -44,12 +35,7 @@ internal proof fn step_swaps_a_hole_for_its_fields(schema: Schema, trail: [Step]
   (node, type_id) = (step.node, slots[step.node].type_id)
   filled = Slot { type_id, choice: step.choice, first_field: slots.size }
   fields = field_types(schema.types, type_id, step.choice)
-  prove (trail + [step])[..trail.size] == trail
-  prove slots.with_item_at(node, filled) == slots[..node] + [filled] + slots[node + 1..]
-  prove holes_of([filled]) == []
-  holes_join(slots[..node], [filled])
   holes_join(slots[..node] + [filled], slots[node + 1..])
-  holes_join(slots.with_item_at(node, filled), fields.map(id => Slot { type_id: id }))
   new_slots_are_holes(fields)
 }
 
@@ -87,10 +73,7 @@ proof fn filling_a_hole_takes_its_size(slots: [Slot], parts: [Tree], node: Int, 
     == size_at_holes(slots, parts) - size_of(parts[node])
 
   last = slots.size - 1
-  if node == last {
-    prove slots.with_item_at(node, filled)[..last] == slots[..last]
-  } else {
-    prove slots.with_item_at(node, filled)[..last] == slots[..last].with_item_at(node, filled)
+  if node < last {
     filling_a_hole_takes_its_size(slots[..last], parts[..last], node, filled)
   }
 }
@@ -103,8 +86,6 @@ proof fn new_holes_add_their_parts(slots: [Slot], parts: [Tree], holes: [Slot], 
 
   if holes.size > 0 {
     last = holes.size - 1
-    prove (slots + holes)[..slots.size + last] == slots + holes[..last]
-    prove (parts + more)[..slots.size + last] == parts + more[..last]
     new_holes_add_their_parts(slots, parts, holes[..last], more[..last])
   }
 }
@@ -117,20 +98,7 @@ proof fn parts_at_holes_have_their_types(types: [Type], slots: [Slot], parts: [T
   if slots.size > 0 {
     last = slots.size - 1
     parts_at_holes_have_their_types(types, slots[..last], parts[..last])
-    prove slots == slots[..last] + [slots[last]]
-    holes_join(slots[..last], [slots[last]])
-    prove holes_of([slots[last]])
-      == if slots[last].choice is none { [slots[last].type_id] } else { [] }
   }
-}
-
-proof fn step_keeps_parts_fitting(types: [Type], slots: [Slot], parts: [Tree], step: Step) {
-  require fit_slots(types, slots, parts),
-    is_hole(slots, step.node),
-    parts[step.node].choice == step.choice
-  claim fit_slots(types, after_step(types, slots, step), parts + parts[step.node].fields)
-
-  prove has_type(types, slots[step.node].type_id, parts[step.node])
 }
 
 proof fn step_uses_one_of_the_size(types: [Type], slots: [Slot], parts: [Tree], step: Step) {
@@ -142,7 +110,6 @@ proof fn step_uses_one_of_the_size(types: [Type], slots: [Slot], parts: [Tree], 
 
   (node, type_id) = (step.node, slots[step.node].type_id)
   filled = Slot { type_id, choice: step.choice, first_field: slots.size }
-  prove has_type(types, type_id, parts[node])
   filling_a_hole_takes_its_size(slots, parts, node, filled)
   new_holes_add_their_parts(
     slots.with_item_at(node, filled),
@@ -160,7 +127,6 @@ internal proof fn value_within_fits(schema: Schema, size: Int, trail: [Step], tr
   if trail.last() is some(step) {
     earlier = trail[..trail.size - 1]
     value_within_fits(schema, size, earlier, tree)
-    step_keeps_parts_fitting(schema.types, slots_of(schema, earlier), parts_of(tree, earlier), step)
     step_uses_one_of_the_size(
       schema.types,
       slots_of(schema, earlier),
@@ -200,7 +166,6 @@ internal proof fn uncounted_choice_is_unused(schema: Schema, size: Int, trail: [
   require is_trail(schema, trail + [step]), ways_to_finish(schema, size, trail + [step]) == 0
   claim are_unused(schema, size, trail, step.node, step.choice, step.choice + 1)
 
-  prove (trail + [step])[..trail.size] == trail
   prove every tree: Tree {
     if is_value(schema, size, tree) { standing(tree, trail + [step]) is not :within }
   } by {
@@ -216,7 +181,6 @@ internal proof fn values_have_only_choices(schema: Schema, size: Int, trail: [St
     }
   } by {
     value_within_fits(schema, size, trail, tree)
-    prove has_type(schema.types, slots_of(schema, trail)[node].type_id, parts_of(tree, trail)[node])
   }
 }
 
@@ -247,7 +211,6 @@ internal proof fn uncounted_size_has_no_values(schema: Schema, size: Int) {
     every tree: Tree { not is_value(schema, size, tree) }
   }
 
-  prove holes_of(slots_of(schema, [])) == [schema.root]
   prove every tree: Tree {
     if is_value(schema, size, tree) { ways_to_finish(schema, size, []) > 0 }
   } by {
@@ -293,31 +256,12 @@ internal proof fn fields_have_their_slots(schema: Schema, trail: [Step], node: I
   }
 }
 
-proof fn parts_at_holes_join(a: [Slot], a_parts: [Tree], b: [Slot], b_parts: [Tree]) {
-  require a.size == a_parts.size, b.size == b_parts.size
-  claim parts_at_holes(a + b, a_parts + b_parts)
-    == parts_at_holes(a, a_parts) + parts_at_holes(b, b_parts)
-
-  if b.size > 0 {
-    last = b.size - 1
-    prove (a + b)[..a.size + last] == a + b[..last]
-    prove (a_parts + b_parts)[..a.size + last] == a_parts + b_parts[..last]
-    parts_at_holes_join(a, a_parts, b[..last], b_parts[..last])
-  }
-}
-
 proof fn parts_at_holes_split(slots: [Slot], parts: [Tree], node: Int) {
   require slots.size == parts.size, 0 <= node < slots.size
   claim parts_at_holes(slots, parts)
     == parts_at_holes(slots[..node], parts[..node])
       + (if slots[node].choice is none { [parts[node]] } else { [] })
       + parts_at_holes(slots[node + 1..], parts[node + 1..])
-
-  prove slots == slots[..node + 1] + slots[node + 1..]
-    and parts == parts[..node + 1] + parts[node + 1..]
-  prove slots[..node + 1][..node] == slots[..node] and parts[..node + 1][..node] == parts[..node]
-
-  parts_at_holes_join(slots[..node + 1], parts[..node + 1], slots[node + 1..], parts[node + 1..])
 }
 
 // Takes the values for the holes after a step, and returns those for the holes before it.
@@ -346,15 +290,6 @@ proof fn undone_row_has_its_types(types: [Type], slots: [Slot], step: Step, row:
   )
 
   claim meaning.have_types(types, holes_of(slots), undo_in_row(slots, step, row))
-
-  node = step.node
-  prove slots == slots[..node] + [slots[node]] + slots[node + 1..]
-  prove holes_of([slots[node]]) == [type_id]
-  prove holes_of(slots) == holes_of(slots[..node]) + [type_id] + holes_of(slots[node + 1..])
-  prove has_type(types, type_id, Tree {
-    choice: step.choice,
-    fields: row[holes_beside(slots, node).size..],
-  })
 }
 
 proof fn step_restores_the_row(
@@ -375,17 +310,8 @@ proof fn step_restores_the_row(
   filled = slots.with_item_at(node, Slot { type_id, choice: step.choice, first_field: slots.size })
   parts_at_holes_split(slots, parts, node)
   parts_at_holes_have_their_types(types, slots[..node], parts[..node])
-  prove parts_at_holes(slots, parts)[at] == parts[node]
-  prove parts[node] == Tree { choice: step.choice, fields: row[others..] }
-  prove parts_at_holes(slots[..node], parts[..node]) == parts_at_holes(slots, parts)[..at]
-  prove parts_at_holes(slots[..node], parts[..node]) == row[..at]
-  prove parts_at_holes(slots[node + 1..], parts[node + 1..])
-    == parts_at_holes(slots, parts)[at + 1..]
   prove parts_at_holes(slots[node + 1..], parts[node + 1..]) == row[at..others]
   parts_at_holes_split(filled, parts, node)
-  prove filled[..node] == slots[..node] and filled[node + 1..] == slots[node + 1..]
-  prove parts_at_holes(filled, parts) == row[..others]
-  prove has_type(types, type_id, parts[node])
   new_holes_add_their_parts(
     filled,
     parts,
@@ -406,14 +332,11 @@ proof fn assembled_value_is_within(schema: Schema, trail: [Step], row: [Tree]) {
   if trail.last() is some(step) {
     earlier = trail[..trail.size - 1]
     slots = slots_of(schema, earlier)
-    prove trail == earlier + [step]
     step_swaps_a_hole_for_its_fields(schema, earlier, step)
     undone_row_has_its_types(schema.types, slots, step, row)
     assembled_value_is_within(schema, earlier, undo_in_row(slots, step, row))
     value_within_fits(schema, size_of(tree), earlier, tree)
     step_restores_the_row(schema.types, slots, parts_of(tree, earlier), step, row)
-  } else {
-    prove holes_of(slots_of(schema, trail)) == [schema.root]
   }
 }
 
