@@ -185,7 +185,14 @@ internal fn Input.start_next_size(edit self) -> Nat {
   @family.start_next_size()
 }
 
-internal fn Input.root(self) -> Part { @part_at(0) }
+internal fn Input.root(self) -> Part {
+  claim result.stamp == @stamp and result.node == 0
+  claim every tree: Tree { @part_of(tree, result) == tree } by {
+    trail.later_steps_keep_parts(tree, [], @family.trail)
+  }
+
+  @part_at(0)
+}
 
 fn Input.part_at(self, node: NodeId) -> Part { Part { stamp: @stamp, node } }
 
