@@ -21,7 +21,7 @@
 6. Only the parts that my property inspects are filled in, so values that differ only elsewhere
    cost one run between them.
 7. A Part that I give to another search's Input is refused, unless the two searches have the same
-   schema and limits and are at the same run.
+   schema and limits and have got equally far.
 
 ## Other rules
 - Of several smallest counterexamples, the first found is reported. Alternatives are tried in the

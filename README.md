@@ -65,8 +65,8 @@ or `:discarded` (it doesn't apply to this value).
 - **The verdict has to depend only on what you inspected,** and not on a clock or an earlier run,
   because it's applied to values that were never built. Nothing checks this.
 - A property may run a search of its own, but a Part only works with the Input that it came from,
-  and it's a panic to give it to another. Two searches with the same schema and the same limits can't
-  be told apart while they're at the same run, such as their first. So give an inner search
+  and it's a panic to give it to another. Two searches with the same schema and the same limits
+  can't be told apart while they've got equally far, as in their first run. So give an inner search
   different limits, if only another `cache_size`.
 - A misspelled alternative or field is a panic. A panic or a failure in the property ends the search
   with no report, so catch a failure and return `:failed` if it should be a counterexample.
@@ -91,20 +91,53 @@ endless type a `max_size` that you mean. `Limits.cache_size` trades memory for s
 many types. Values are built and printed by recursion, which has been tried 50,000 levels deep.
 
 ## What's proved, and what isn't
-**Proved,** about the loop that calls the property and writes the report:
-- The property is never called more often than the budget allows, and `runs` is the number of calls.
-- The outcome is `:refuted` exactly when some call returned `:failed`. Every size below the
-  counterexample's `size` is then listed as completed, with no failures.
+**Proved,** for every schema, size and budget. A run *stands for* the values of its size that agree
+with all that it filled in.
+- **No smaller counterexample exists.** Every value that's smaller than the counterexample had a run
+  that stood for it, and that run didn't fail. The same goes for every value up to `max_size` if the
+  outcome is `:held` or `:vacuous`, and for those of the completed sizes if it's `:out_of_budget`.
+- In a completed size, each value had exactly one run that stood for it.
+- What `is_a`, `name`, `field`, `number` and `value` answer is true of every value that the run
+  stands for.
+- The counterexample is a whole value of the type, has the stated size, and is one that a failed run
+  stood for. The outcome is `:refuted` exactly when a run failed.
+- `count` and each completed size's `values` are right, whatever the cache has kept. So is the number
+  of values that each run adds to its verdict's count.
+- If `is_exhaustive` is true, the type has no value beyond the completed sizes.
+- A run is one call of the property, and has that call's verdict. `runs` is the number of calls, and
+  is never more than the budget.
 - The completed sizes are 1, 2, 3 and so on. One is only cut short when the whole budget is used, and
   it's never among them.
-- `:held` and `:vacuous` mean that nothing was cut short, and that the sizes reach `max_size` or the
-  report says it's exhaustive. Some value passed if it's `:held`, and none did if it's `:vacuous`.
+- `:held` means that some completed size has a `passed` count above 0, and `:vacuous` that none has.
+- Every type in a Schema has a finite value, even one that the root never uses.
 
-**Checked on every call:** a size is only reported as completed if its passed, failed and discarded
-counts add up to its number of values. If they didn't, the package would panic.
+**Where the proofs stop:**
+- They're about calls that return. That a search ends, and only panics for a misuse, is only tested.
+- A run's verdict only holds for the values that it stands for if the property depends on nothing
+  but the Input's answers. That's up to you.
+- The prover needs a property to follow, so proved.stet gives it one that may ask anything about any
+  of its Parts, in any order, and then give any verdict or fail. That leaves out a property that
+  swaps its Input with another search's.
+- They start from the Schema. That it matches your definitions is only tested.
+- A count is "right" if it equals `ways_to_fill` in meaning.stet, which adds up the choices for one
+  hole after another. That's proved to be 0 just when there are no values. That it's also what
+  listing them would give is only tested.
 
-**Only tested:** that the counts themselves are right, that the runs of a size reach every value
-exactly once, that the counterexample's value has the stated size and fits the run that failed, and
-that `is_exhaustive` is right. "No smaller counterexample exists" rests on these too.
-tests/model.tests compares them with a plain search that builds and tries each value, on random
-types, properties and budgets. Checking a description and printing a report have example tests.
+**Checked on every call,** with a panic if it fails:
+- A size's passed, failed and discarded counts add up to its number of values.
+- A Part comes from this Input. That compares a 64-bit hash, and has the exception given above.
+
+**Only tested:**
+- The `passed`, `failed` and `discarded` totals in a report, and `values_covered()`.
+- That only what's inspected is filled in, and the order of the runs.
+- Which of the smallest counterexamples is reported, and its `pattern` and `family_size`.
+- That `is_exhaustive` is true whenever it could be, and that a good description is accepted.
+- That the cache stays near `cache_size`, which refusal a bad description gets, and what's printed.
+
+tests/model.tests compares whole searches with a plain one that builds and tries each value, on
+random types, properties and budgets, up to size 9. tests/large.tests checks each run against a
+separate count, up to size 40. The scripts in test/ run the widest and deepest searches, and check
+that keeping a Part or copying an Input doesn't compile.
+
+To read the proofs, start with the claims on `explore`. meaning.stet and trail.stet define their
+terms, and the lemmas are in proofs/.

@@ -1,7 +1,8 @@
 // Claims about the calls of a property, which `explore` can't name for itself.
 //
 // The search's claims are only proved for the properties that this package passes to it. So this
-// passes one that may do whatever a user's could with its Input, in any order.
+// passes one that may do whatever a user's could with its Input, in any order. A new question
+// on Input needs a Move here.
 
 import ./search
 import ./smallfirst { Input, Limits, Part, Report, Schema, Verdict, explore }
