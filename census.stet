@@ -48,10 +48,12 @@ fn count_pairs(left: Series, right: Series, size: Size) -> Nat {
   var total = Nat.zero()
   start = max(0, size + 1 - right.terms.size)
   end = max(start, min(size + 1, left.terms.size))
+
+  // Nothing is lost below the start, or from the end on.
   proof zero_terms_add_no_pairs(left, right, size, 0, start)
   proof zero_terms_add_no_pairs(left, right, size, end, size + 1)
   for left_size in start..end {
-    // The sizes outside this range have a zero on one side.
+    // The total is that of the pairs whose left thing is smaller than this.
     invariant total.value() == pairs_below(left, right, size, left_size)
 
     (a, b) = (left.terms[left_size], right.terms[size - left_size])
@@ -180,6 +182,7 @@ fn extend_bags(edit bags: List<Bag>, values: [Series], size: Size, types: ProofO
   claim differ_only_in_ways(bags, old bags) and are_well_linked(bags, types.size)
 
   for id in 0..bags.size {
+    // The bags before this one have been extended, and the rest haven't.
     invariant every done in 0..id {
       bags[done].ways.counts(types, spread(bags[done].holes), size)
     }
@@ -210,7 +213,6 @@ fn Census.count_next_size(edit self, id: TypeId) -> Nat {
   types = @schema.types[..]
   match types[id].shape {
     :numbers(low, high) => {
-      prove meaning.has_a_value(types, id)
       proof meaning.numbers_multiply_the_ways(types, id, [], @size + 1)
       if @size == 0 { count_range(low, high) } else { Nat.zero() }
     }

@@ -174,14 +174,14 @@ internal fn Family.undo_down_to(edit self, fill_count: Size) {
 
   while @fills.size > fill_count {
     invariant identical(@census.schema, old @census.schema) and @census.size == old @census.size
+
+    // Each undo leaves the family that there was before that fill.
     invariant @knows_its_holes()
       and fill_count <= @trail.size <= old @trail.size
       and @trail == (old @trail)[..@trail.size]
 
     (_, fill) = @undo_last_fill()
-    spec earlier = @census
     @holes = @census.with_hole(fill.other_holes, @nodes[fill.node].type_id)
-    proof kept_bags_follow_the_trail(@census, earlier, @fills, @trail)
 
     // The node is a hole again, so its type is back among the holes.
     proof {

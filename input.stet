@@ -148,7 +148,6 @@ pub fn Input.value(edit self, part: Part) -> Value {
         spec earlier = self
         fields.push(@value(@part_at(first_field + at)))
         proof narrowing_keeps_parts(self, earlier)
-        proof narrowing_keeps_parts(self, inspected)
       }
 
       proof narrowing_keeps_parts(self, inspected)

@@ -306,11 +306,9 @@ proof fn step_restores_the_row(
   claim parts_at_holes(after_step(types, slots, step), parts + parts[step.node].fields) == row
 
   (node, type_id) = (step.node, slots[step.node].type_id)
-  (at, others) = (holes_of(slots[..node]).size, holes_beside(slots, node).size)
   filled = slots.with_item_at(node, Slot { type_id, choice: step.choice, first_field: slots.size })
   parts_at_holes_split(slots, parts, node)
   parts_at_holes_have_their_types(types, slots[..node], parts[..node])
-  prove parts_at_holes(slots[node + 1..], parts[node + 1..]) == row[at..others]
   parts_at_holes_split(filled, parts, node)
   new_holes_add_their_parts(
     filled,
