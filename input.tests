@@ -147,3 +147,9 @@ test "the cache is cleared with the default limits too" {
   counts = bag_counts(14, Limits { max_size: 99 })
   expect times_cleared(counts) > 0 and counts.all(count => count < 40_000)
 }
+
+// Each bag has an entry for every type, so a bag for each pair of fields took gigabytes at 400.
+test "one run of a wide record takes only a few bags for each field" {
+  counts = bag_counts(100, Limits { max_size: 999, max_runs: 1, cache_size: 100 })
+  expect counts is [count] and count <= 1000
+}
