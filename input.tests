@@ -1,8 +1,9 @@
+import random
 import runtime
 import sim
 import tasks
 import ./samples { count_set, lists, settings }
-import ./smallfirst { Limits, Verdict, explore, numbers }
+import ./smallfirst { Limits, Verdict, alternative, choice, explore, list_of, numbers, record }
 
 type Misuse = misspelled_alternative | field_of_nil | number_of_list | name_of_number
 
@@ -152,4 +153,47 @@ test "the cache is cleared with the default limits too" {
 test "one run of a wide record takes only a few bags for each field" {
   counts = bag_counts(100, Limits { max_size: 999, max_runs: 1, cache_size: 100 })
   expect counts is [count] and count <= 1000
+}
+
+type Width = Int where 1 <= it <= 100
+
+// A record whose fields take their types at random, from some ranges, options and lists. The
+// definitions are in a random order.
+fn random_record(edit rng: random.Rng, names: [Text]) -> Schema {
+  kinds = names[..1 + rng.below(names.size)]
+  var definitions = kinds.map(kind => match rng.below(3) {
+    0 => numbers(kind, 0, 1)
+    1 => choice(kind, [alternative("unset"), alternative("set", [("to", "Bit")])])
+    else => list_of(kind, "Bit")
+  })
+
+  fields = names.map(name => (name[..], kinds[rng.below(kinds.size)][..]))
+  definitions.extend([record("Record", fields), numbers("Bit", 0, 1)])
+  rng.shuffle(edit definitions)
+  Schema.new("Record", definitions)
+}
+
+test "the bags grow with a record's width times its logarithm, whatever order it's read in" (
+  width: Width,
+  seed: u64,
+) {
+  set_time_limit(120s)
+  var rng = random.new(seed), names = List.filled_by(width, n => "{n}")
+  schema = random_record(edit rng, names)
+  rng.shuffle(edit names)
+
+  var counts = List<Size>()
+  _ = explore(schema, Limits { max_size: 999, max_runs: 20, cache_size: 0 }, (edit input, root) => {
+    for name in names { _ = input.value(input.field(root, name)) }
+    counts.push(input.family.census.bag_count())
+    :passed
+  })
+
+  // A field may take a bag each time that the types can be halved, and a few more to be counted.
+  var halvings = 0
+  while (1 << halvings) < schema.types.size { halvings += 1 }
+  one_run = (width + 1) * (halvings + 3)
+
+  // The cache may grow to twice what one run needs before it's cleared, and then by one more run.
+  expect counts[0] <= one_run and counts.all(count => count <= 3 * one_run)
 }
