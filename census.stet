@@ -68,11 +68,13 @@ internal type BagId = Size
 
 internal const no_holes: BagId = 0
 
+// How a bag was made from earlier ones, and so how its counts follow from theirs.
+type Origin = empty | added(BagId, TypeId) | joined(BagId, BagId)
+
 type Bag {
   // How many holes it has of each type.
   holes: List<Size>,
-  // An earlier bag and the type that was added to it to make this one. The empty bag has none.
-  origin: (BagId, TypeId)?,
+  origin: Origin,
   // The ways to fill all of its holes, by their total size.
   ways: Series,
   // For each type, the bag that has one more or one fewer hole of it, once that's been asked for.
@@ -80,13 +82,13 @@ type Bag {
   smaller: List<BagId?>,
 }
 
-fn Bag.new(take holes: List<Size>, origin: (BagId, TypeId)?, take ways: Series) -> Bag {
+fn Bag.new(take holes: List<Size>, origin: Origin, take ways: Series) -> Bag {
   unknown = List<BagId?>.filled(holes.size, none)
   Bag { holes, origin, ways, larger: unknown, smaller: unknown }
 }
 
 fn Bag.empty(type_count: Size) -> Bag {
-  Bag.new(List.filled(type_count, 0), none, Series { terms: [Nat.from_u64(1)] })
+  Bag.new(List.filled(type_count, 0), :empty, Series { terms: [Nat.from_u64(1)] })
 }
 
 internal type Census {
@@ -191,19 +193,29 @@ fn extend_bags(edit bags: List<Bag>, values: [Series], size: Size, types: ProofO
       bags[left].ways.counts(types, spread(bags[left].holes), size - 1)
     }
 
-    proof if bags[id].origin is none { no_counts_spread_to_nothing(bags[id].holes) }
-    (earlier, type_id) = bags[id].origin else continue
-    ways = count_pairs(bags[earlier].ways, values[type_id], size)
-    proof pairs_count_a_larger_bag(
+    proof origin_counts_its_bag(
       types,
-      bags[earlier],
-      values[type_id],
-      type_id,
+      bags,
+      values,
+      bags[id].origin,
       bags[id].holes,
+      id,
       size,
       size,
     )
+    ways = count_from_origin(bags, values, bags[id].origin, size)
     bags[id].ways.add_term(size, ways)
+  }
+}
+
+// Counts the ways to fill a bag's holes, from the counts of what it was made of.
+fn count_from_origin(bags: [Bag], values: [Series], origin: Origin, size: Size) -> Nat {
+  claim result.value() == ways_from_origin(bags, values, origin, size)
+
+  match origin {
+    :empty => Nat.from_u64(if size == 0 { 1 } else { 0 })
+    :added(earlier, type_id) => count_pairs(bags[earlier].ways, values[type_id], size)
+    :joined(left, right) => count_pairs(bags[left].ways, bags[right].ways, size)
   }
 }
 
@@ -288,7 +300,7 @@ internal fn Census.with_hole(edit self, bag: BagId, type_id: TypeId) -> BagId {
 
   var holes = copy @bags[bag].holes
   holes[type_id] += 1
-  larger = @ids.get(holes) else { @add_bag(holes, bag, type_id) }
+  larger = @ids.get(holes) else { @add_bag(holes, :added(bag, type_id)) }
   @bags[bag].larger[type_id] = larger
   @bags[larger].smaller[type_id] = bag
   larger
@@ -344,40 +356,58 @@ fn Census.bag_of(edit self, holes: [Size]) -> BagId {
   proved require holes.size == @schema.types.size
   claim result < @bags.size and @bags[result].holes == holes
 
-  var bag = no_holes
-  for type_id, count in holes {
-    for added in 0..count {
-      invariant bag < @bags.size and has_part_of(@bags[bag].holes, holes, type_id, added)
-
-      bag = @with_hole(bag, type_id)
-    }
-  }
-
-  bag
+  @bag_between(holes, 0, holes.size)
 }
 
-fn Census.add_bag(edit self, take holes: List<Size>, earlier: BagId, type_id: TypeId) -> BagId {
-  proved require earlier < @bags.size and has_one_more(holes, @bags[earlier].holes, type_id)
+// Returns the bag that has just those of the holes whose types are in `start..end`.
+//
+// It's joined from the two halves of that range, so bags that differ in one type share all but a
+// few of the bags that they're made of. Adding one hole at a time could take a new bag for each.
+fn Census.bag_between(edit self, holes: [Size], start: Size, end: Size) -> BagId {
+  proved require holes.size == @schema.types.size and end <= holes.size
+  decreases end - start
+  claim result < @bags.size and is_part_of(@bags[result].holes, holes, start, end)
+
+  if start >= end { return no_holes }
+
+  part = List<Size>.filled_by(holes.size, id => if start <= id < end { holes[id] } else { 0 })
+  if @ids.get(part) is some(known) { return known }
+
+  if end - start == 1 {
+    var bag = no_holes
+    for added in 0..holes[start] {
+      invariant bag < @bags.size and has_only(@bags[bag].holes, start, added)
+
+      bag = @with_hole(bag, start)
+    }
+
+    return bag
+  }
+
+  middle = start + (end - start) / 2
+  left = @bag_between(holes, start, middle)
+  right = @bag_between(holes, middle, end)
+
+  // If one half has no holes, the other is already this bag.
+  @ids.get(part) else { @add_bag(part, :joined(left, right)) }
+}
+
+fn Census.add_bag(edit self, take holes: List<Size>, origin: Origin) -> BagId {
+  proved require holes.size == @schema.types.size and comes_from(holes, origin, @bags, @bags.size)
   claim result < @bags.size and @bags[result].holes == holes
 
   var ways = Series {}
   for size in 0..@size + 1 {
     invariant ways.counts(@schema.types, spread(holes), size - 1)
 
-    proof pairs_count_a_larger_bag(
-      @schema.types,
-      @bags[earlier],
-      @values[type_id],
-      type_id,
-      holes,
-      @size,
-      size,
+    proof origin_counts_its_bag(
+      @schema.types, @bags, @values, origin, holes, @bags.size, @size, size,
     )
-    ways.add_term(size, count_pairs(@bags[earlier].ways, @values[type_id], size))
+    ways.add_term(size, count_from_origin(@bags, @values, origin, size))
   }
 
   id = @bags.size
   @ids[holes] = id
-  @bags.push(Bag.new(holes, (earlier, type_id), ways))
+  @bags.push(Bag.new(holes, origin, ways))
   id
 }

@@ -130,8 +130,8 @@ fn times_cleared(counts: [Size]) -> Int {
 }
 
 test "the cache stays near its size, however many runs there are" {
-  // A run here fills 11 holes, and each fill can need a bag for each of the other 10.
-  one_run = 110
+  // A run here fills 11 holes, and each fill can need a bag for each of 5 halvings, and 3 more.
+  one_run = 88
   expect bag_counts(10, Limits { max_size: 99 }).max() is some(most) and most > 2000
   expect bag_counts(10, Limits { max_size: 99, cache_size: 500 }).max() is some(most)
     and 500 < most <= 500 + one_run
@@ -149,7 +149,7 @@ test "the cache is cleared with the default limits too" {
   expect times_cleared(counts) > 0 and counts.all(count => count < 40_000)
 }
 
-// Each bag has an entry for every type, so a bag for each pair of fields took gigabytes at 400.
+// Each bag has an entry for every type, so a bag for each pair of fields would take gigabytes.
 test "one run of a wide record takes only a few bags for each field" {
   counts = bag_counts(100, Limits { max_size: 999, max_runs: 1, cache_size: 100 })
   expect counts is [count] and count <= 1000

@@ -29,11 +29,41 @@ spec fn has_one_more(larger: [Size], smaller: [Size], type_id: Int) -> Bool {
     and every id in 0..smaller.size { id == type_id or larger[id] == smaller[id] }
 }
 
-// True if `part` has the counts of the types before `type_id`, and then just `count` of that one.
-spec fn has_part_of(part: [Size], whole: [Size], type_id: Int, count: Int) -> Bool {
+spec fn is_sum_of(whole: [Size], left: [Size], right: [Size]) -> Bool {
+  left.size == whole.size
+    and right.size == whole.size
+    and every id in 0..whole.size { whole[id] == left[id] + right[id] }
+}
+
+// True if `part` has the counts of the types in `start..end`, and no others.
+spec fn is_part_of(part: [Size], whole: [Size], start: Int, end: Int) -> Bool {
   part.size == whole.size and every id in 0..whole.size {
-    part[id] == if id < type_id { Int(whole[id]) } else if id == type_id { count } else { 0 }
+    part[id] == if start <= id < end { Int(whole[id]) } else { 0 }
   }
+}
+
+spec fn has_only(counts: [Size], type_id: Int, count: Int) -> Bool {
+  every id in 0..counts.size {
+    counts[id] == if id == type_id { count } else { 0 }
+  }
+}
+
+proof fn copies_add_up(id: Int, a: Int, b: Int) {
+  require a >= 0, b >= 0
+  decreases b
+  claim copies(id, a + b) == copies(id, a) + copies(id, b)
+
+  if b > 0 { copies_add_up(id, a, b - 1) }
+}
+
+proof fn summed_counts_are_joined_holes(whole: [Size], left: [Size], right: [Size]) {
+  require is_sum_of(whole, left, right)
+  claim is_permutation(spread(whole), spread(left) + spread(right))
+
+  if whole.size == 0 { return }
+  last = whole.size - 1
+  summed_counts_are_joined_holes(whole[..last], left[..last], right[..last])
+  copies_add_up(last, left[last], right[last])
 }
 
 proof fn one_more_count_is_one_more_hole(larger: [Size], smaller: [Size], type_id: Int) {
@@ -45,16 +75,20 @@ spec fn counts_each_type(values: [Series], types: [Type], size: Int) -> Bool {
   values.size == types.size and every id in 0..types.size { values[id].counts(types, [id], size) }
 }
 
+// True if an origin gives these holes, and only names bags that come before `id`.
+spec fn comes_from(holes: [Size], origin: Origin, bags: [Bag], id: Int) -> Bool {
+  id <= bags.size and match origin {
+    :empty => every count in holes { count == 0 }
+    :added(earlier, type_id) => earlier < id and has_one_more(holes, bags[earlier].holes, type_id)
+    :joined(left, right) =>
+      left < id and right < id and is_sum_of(holes, bags[left].holes, bags[right].holes)
+  }
+}
+
 spec fn is_well_linked(bags: [Bag], id: Int, type_count: Int) -> Bool {
   if not 0 <= id < bags.size { return false }
   bag = bags[id]
-  has_origin = match bag.origin {
-    some((earlier, type_id)) =>
-      earlier < id and has_one_more(bag.holes, bags[earlier].holes, type_id)
-    none => every count in bag.holes { count == 0 }
-  }
-
-  has_origin
+  comes_from(bag.holes, bag.origin, bags, id)
     and bag.holes.size == type_count
     and every type_id, link in bag.larger {
       if link is some(other) {
@@ -126,23 +160,85 @@ proof fn pairs_are_shares(
   }
 }
 
-proof fn pairs_count_a_larger_bag(
+proof fn pairs_count_joined_holes(
   types: [Type],
-  bag: Bag,
-  values: Series,
-  type_id: Int,
-  holes: [Size],
+  left: Series,
+  a: [Int],
+  right: Series,
+  b: [Int],
+  holes: [Int],
   known: Int,
   size: Int,
 ) {
-  require bag.ways.counts(types, spread(bag.holes), known), values.counts(types, [type_id], known)
-  require has_one_more(holes, bag.holes, type_id), 0 <= size <= known
-  claim pairs_below(bag.ways, values, size, size + 1) == ways_to_fill(types, spread(holes), size)
+  require left.counts(types, a, known), right.counts(types, b, known)
+  require is_permutation(holes, a + b), 0 <= size <= known
+  claim pairs_below(left, right, size, size + 1) == ways_to_fill(types, holes, size)
 
-  pairs_are_shares(types, bag.ways, spread(bag.holes), values, [type_id], known, size, size + 1)
-  meaning.joined_holes_share_the_room(types, spread(bag.holes), [type_id], size)
-  one_more_count_is_one_more_hole(holes, bag.holes, type_id)
-  meaning.order_of_holes_is_ignored(types, spread(holes), spread(bag.holes) + [type_id], size)
+  pairs_are_shares(types, left, a, right, b, known, size, size + 1)
+  meaning.joined_holes_share_the_room(types, a, b, size)
+  meaning.order_of_holes_is_ignored(types, holes, a + b, size)
+}
+
+spec fn ways_from_origin(bags: [Bag], values: [Series], origin: Origin, size: Int) -> Int {
+  match origin {
+    :empty => if size == 0 { 1 } else { 0 }
+    :added(earlier, type_id) if earlier < bags.size and type_id < values.size =>
+      pairs_below(bags[earlier].ways, values[type_id], size, size + 1)
+    :joined(left, right) if left < bags.size and right < bags.size =>
+      pairs_below(bags[left].ways, bags[right].ways, size, size + 1)
+    else => 0
+  }
+}
+
+proof fn origin_counts_its_bag(
+  types: [Type],
+  bags: [Bag],
+  values: [Series],
+  origin: Origin,
+  holes: [Size],
+  id: Int,
+  known: Int,
+  size: Int,
+) {
+  require comes_from(holes, origin, bags, id), holes.size == types.size, 0 <= size <= known
+  require counts_each_type(values, types, known)
+  require every done in 0..id {
+    bags[done].ways.counts(types, spread(bags[done].holes), known)
+  }
+
+  claim ways_from_origin(bags, values, origin, size) == ways_to_fill(types, spread(holes), size)
+
+  match origin {
+    :empty => no_counts_spread_to_nothing(holes)
+    :added(earlier, type_id) => {
+      (bag, more) = (bags[earlier], values[type_id])
+      one_more_count_is_one_more_hole(holes, bag.holes, type_id)
+      pairs_count_joined_holes(
+        types,
+        bag.ways,
+        spread(bag.holes),
+        more,
+        [type_id],
+        spread(holes),
+        known,
+        size,
+      )
+    }
+    :joined(left, right) => {
+      (a, b) = (bags[left], bags[right])
+      summed_counts_are_joined_holes(holes, a.holes, b.holes)
+      pairs_count_joined_holes(
+        types,
+        a.ways,
+        spread(a.holes),
+        b.ways,
+        spread(b.holes),
+        spread(holes),
+        known,
+        size,
+      )
+    }
+  }
 }
 
 // Counts the values whose alternative comes before `end`, and whose fields take up `room`.
