@@ -184,11 +184,12 @@ fn extend_bags(edit bags: List<Bag>, values: [Series], size: Size, types: ProofO
   claim differ_only_in_ways(bags, old bags) and are_well_linked(bags, types.size)
 
   for id in 0..bags.size {
-    // The bags before this one have been extended, and the rest haven't.
+    // The bags before this one have been extended.
     invariant every done in 0..id {
       bags[done].ways.counts(types, spread(bags[done].holes), size)
     }
 
+    // The rest haven't.
     invariant every left in id..bags.size {
       bags[left].ways.counts(types, spread(bags[left].holes), size - 1)
     }

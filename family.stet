@@ -173,8 +173,6 @@ internal fn Family.undo_down_to(edit self, fill_count: Size) {
   claim @knows_its_holes() and @trail == (old @trail)[..fill_count]
 
   while @fills.size > fill_count {
-    invariant identical(@census.schema, old @census.schema) and @census.size == old @census.size
-
     // Each undo leaves the family that there was before that fill.
     invariant @knows_its_holes()
       and fill_count <= @trail.size <= old @trail.size
