@@ -34,3 +34,7 @@ expect_refusal() {
 check "_ = input.number(digit)" || { cat "$folder/said"; exit 1; }
 expect_refusal "kept = digit" "it may contain a check"
 expect_refusal "var other = copy input; _ = other.number(digit)" "can't be copied"
+expect_refusal "_ = smallfirst.explore(digits, Limits { max_size: 2 }, (edit inner, _) => {
+      swap(edit input, edit inner)
+      :passed
+    })" "borrow-escapes"
