@@ -6,10 +6,11 @@
 - **What does the budget measure?** Here it's runs of the property, over all sizes together, so
   that a report is the same on every machine.
 - **Does a search stop at its first failure?** The spec counts failed values in completed sizes, so
-  here it finishes that size, if the budget allows, and starts no larger one.
-- **May the package use `Random`?** Here it doesn't, since every importer would have to grant that,
-  and pure code couldn't search. The price is the exception in rule 7, which a random
-  `first_stamp` would remove.
+  here it finishes that size, if the budget allows, and starts no larger one. The price is that with
+  no budget, a property that fails on the first of a billion numbers is still run on them all.
+- **May the package use `Random` or `tasks`?** Here it doesn't, since every importer would have to
+  grant that, and pure code couldn't search. The price is the exception in rule 7, which can end in
+  a false "Held". A stamp from `Random` or `tasks.Notify.new()` would remove it.
 
 ## Rules that must always hold
 1. No counterexample is smaller than the one I'm shown.

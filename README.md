@@ -66,8 +66,8 @@ or `:discarded` (it doesn't apply to this value).
   because it's applied to values that were never built. Nothing checks this.
 - A property may run a search of its own, but a Part only works with the Input that it came from,
   and it's a panic to give it to another. Two searches with the same schema and the same limits
-  can't be told apart while they've got equally far, as in their first run. So give an inner search
-  different limits, if only another `cache_size`.
+  can't be told apart while they've got equally far, as in their first run, and a mix-up there can
+  end in a false `:held`. So give an inner search different limits, if only another `cache_size`.
 - A misspelled alternative or field is a panic. A panic or a failure in the property ends the search
   with no report, so catch a failure and return `:failed` if it should be a counterexample.
 
@@ -87,8 +87,15 @@ budget ran out in, which is in neither. `report.is_exhaustive` says that the typ
 A built program makes about 2 million runs a second on trees of size 29 that it inspects in full,
 and counts trees up to size 2,000 in under 0.1 s. The budget limits runs and not counting, which
 takes time in proportion to at least the square of `max_size` for a type that branches. So give an
-endless type a `max_size` that you mean. `Limits.cache_size` trades memory for speed on schemas with
-many types. Values are built and printed by recursion, which has been tried 50,000 levels deep.
+endless type a `max_size` that you mean. Every definition is counted, so for sizes in the thousands,
+leave out those that the root doesn't use.
+
+A size is finished even after a value has failed, so set `max_runs` if you inspect a wide range.
+
+`Limits.cache_size` trades memory for speed on schemas with many types, but the counts that one run
+needs are always kept. They take about 50 MB for a record of 400 fields with a type each, and 900 MB
+to walk a list of 1,000 bytes without reading them. Values are built and printed by recursion, which
+has been tried 50,000 levels deep.
 
 ## What's proved, and what isn't
 **Proved,** for every schema, size and budget. A run *stands for* the values of its size that agree
@@ -117,7 +124,7 @@ with all that it filled in.
   but the Input's answers. That's up to you.
 - The prover needs a property to follow, so proved.stet gives it one that may ask anything about any
   of its Parts, in any order, and then give any verdict or fail. That leaves out a property that
-  swaps its Input with another search's.
+  runs a search of its own, which is only tested.
 - They start from the Schema. That it matches your definitions is only tested.
 - A count is "right" if it equals `ways_to_fill` in meaning.stet, which adds up the choices for one
   hole after another. That's proved to be 0 just when there are no values. That it's also what
@@ -132,12 +139,13 @@ with all that it filled in.
 - That only what's inspected is filled in, and the order of the runs.
 - Which of the smallest counterexamples is reported, and its `pattern` and `family_size`.
 - That `is_exhaustive` is true whenever it could be, and that a good description is accepted.
-- That the cache stays near `cache_size`, which refusal a bad description gets, and what's printed.
+- That the cache stays near `cache_size`, or near what one run needs if that's more.
+- Which refusal a bad description gets, and what's printed.
 
 tests/model.tests compares whole searches with a plain one that builds and tries each value, on
 random types, properties and budgets, up to size 9. tests/large.tests checks each run against a
 separate count, up to size 40. The scripts in test/ run the widest and deepest searches, and check
-that keeping a Part or copying an Input doesn't compile.
+that keeping a Part, or copying or swapping an Input, doesn't compile.
 
 To read the proofs, start with the claims on `explore`. meaning.stet and trail.stet define their
 terms, and the lemmas are in proofs/.
