@@ -1,19 +1,10 @@
 # Notes
 
 ## Open questions about the spec
-- **What is a value's size?** The spec doesn't say. Here each alternative and each number in the
-  value counts 1, so `nil` has size 1 and `cons(7, nil)` has size 3. It isn't the depth.
-- **What does the budget measure?** Here it's runs of the property, over all sizes together, so
-  that a report is the same on every machine.
-- **Does a search stop at its first failure?** The spec counts failed values in completed sizes, so
-  here it finishes that size, if the budget allows, and starts no larger one. The price is that with
-  no budget, a property that fails on the first of a billion numbers is still run on them all.
-- **May the package use `Random` or `tasks`?** Here it doesn't, since every importer would have to
-  grant that, and pure code couldn't search. The price is the exception in rule 7, which can end in
-  a false "Held". A stamp from `Random` or `tasks.Notify.new()` would remove it.
+None.
 
 ## Rules that must always hold
-1. No counterexample is smaller than the one I'm shown.
+1. No counterexample is smaller than the one I'm shown, with growing numbers too.
 2. The counterexample is a whole value of my type, and my property really fails on it.
 3. In each completed size, the passed, failed and discarded counts add up to the number of values
    of that size, and each is what trying those values one by one would give.
@@ -23,12 +14,31 @@
    cost one run between them.
 7. A Part that I give to another search's Input is refused, unless the two searches have the same
    schema and limits and have got equally far.
+8. Every number of a growing range is counted exactly once, at its own size, however its anchors
+   lie.
+9. Neither counting nor searching takes time or memory in proportion to the width of a growing
+   range. Reading one tries only the numbers that leave some value of the current size.
+10. A description with no growing range pays nothing for them, in its report or in speed.
 
 ## Other rules
+- A value's size is the sum over its alternatives and numbers, and isn't its depth. An alternative
+  or a plain number counts 1. A growing number counts 1 plus the binary digits in its distance from
+  its nearest anchor.
+- The budget counts runs of the property, over all sizes together. Without `max_runs`, there's none.
+- A size in which a value fails is finished if the budget allows, and no larger one is started.
+- The package asks its importers for no access, such as `Random` or `tasks`. The price is the
+  exception in rule 7.
 - Of several smallest counterexamples, the first found is reported. Alternatives are tried in the
-  order written and numbers from low to high, in the order that the property inspects them.
-- A counterexample's uninspected parts get the first choices that give it the right size.
+  order written and plain numbers from low to high, in the order that the property inspects them.
+- Growing numbers are tried by distance, then by their anchors as listed, and then above before
+  below. One that's equally near to two anchors belongs to the one listed first.
+- A growing range with no anchors given, or an empty list of them, has one: its number that's
+  nearest to zero.
+- A counterexample's uninspected parts get the first choices that give it the right size, from left
+  to right.
 - A size with no values is covered without a run, so it needs no budget.
 - A search of a finite type ends at its largest value, and lists no sizes beyond that.
 - Every definition is checked, even one that the root type never uses.
-- Without `max_runs`, there's no budget.
+- A growing range whose lowest number is above its highest is refused just as a plain one in its
+  place would be, whatever its anchors. Otherwise its first anchor that's outside the range or
+  repeats an earlier one is refused.
