@@ -37,6 +37,9 @@ internal type GrowingRange {
   internal readonly anchors: List<Int>,
   // One for each anchor, in the same order.
   zones: List<Zone>,
+  // For each zone, the position of the next that reaches further, or else of the end. Without it,
+  // each number of a wide zone would cost a look at all the zones that have run out.
+  next_wider: List<Size>,
   // Every size from 1 to this has some numbers.
   internal readonly largest_size: Size,
 }
@@ -47,7 +50,14 @@ internal fn GrowingRange.new(low: Int, high: Int, anchors: [Int]) -> GrowingRang
   var reach: Distance = 0
   for zone in zones { reach = max(reach, zone.reach()) }
 
-  GrowingRange { low, high, anchors, zones, largest_size: size_at(reach) }
+  GrowingRange {
+    low,
+    high,
+    anchors,
+    zones,
+    next_wider: find_next_wider(zones),
+    largest_size: size_at(reach),
+  }
 }
 
 // Each zone runs to the end of the range, or else to halfway to the next anchor on that side.
@@ -81,6 +91,18 @@ fn share_of_gap(anchors: [Int], own: Size, other: Size) -> Distance {
   if own < other { gap / 2 } else { (gap - 1) / 2 }
 }
 
+fn find_next_wider(zones: [Zone]) -> List<Size> {
+  var next_wider = List<Size>.filled(zones.size, zones.size)
+  for at in reverse 0..zones.size {
+    var next: Size = at + 1
+    while next < zones.size and zones[next].reach() <= zones[at].reach() { next = next_wider[next] }
+
+    next_wider[at] = next
+  }
+
+  next_wider
+}
+
 // Returns how many of the range's numbers have a size. That's less than 2^64, as it's never all of
 // the Ints.
 internal fn GrowingRange.count_of_size(self, size: Int) -> u64 {
@@ -93,4 +115,40 @@ internal fn GrowingRange.count_of_size(self, size: Int) -> u64 {
   }
 
   u64(count)
+}
+
+// One of a range's numbers, and the position of the anchor that it belongs to.
+internal data Place { number: Int, owner: Size }
+
+internal fn GrowingRange.size_of(self, place: Place) -> Size { size_at(@distance_of(place)) }
+
+fn GrowingRange.distance_of(self, place: Place) -> Distance {
+  distance_between(place.number, @zones[place.owner].anchor)
+}
+
+// Returns the first number in the order that has a size.
+internal fn GrowingRange.first_of_size(self, size: Size) -> Place {
+  require 1 <= size <= @largest_size
+
+  @first_at(u64(least_distance(size)), 0) else panic("the widest zone has numbers of every size")
+}
+
+// Returns the next number in the order, or none after the last.
+internal fn GrowingRange.after(self, place: Place) -> Place? {
+  (zone, distance) = (@zones[place.owner], @distance_of(place))
+  if place.number > zone.anchor and distance <= zone.below {
+    return Place { number: Int(i128(zone.anchor) - distance), owner: place.owner }
+  }
+
+  @first_at(distance, place.owner + 1) else @first_at(try distance.checked_add(1), 0)
+}
+
+// Returns the first number at a distance, among the zones from `start` on.
+fn GrowingRange.first_at(self, distance: Distance, start: Size) -> Place? {
+  var owner = start
+  while owner < @zones.size and @zones[owner].reach() < distance { owner = @next_wider[owner] }
+
+  zone = try @zones.get(owner)
+  offset = if distance <= zone.above { i128(distance) } else { -i128(distance) }
+  Place { number: Int(zone.anchor + offset), owner }
 }

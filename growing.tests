@@ -18,6 +18,27 @@ test "a range may be every Int, with its anchors anywhere" {
   expect GrowingRange.new(min_int, max_int, [max_int, min_int]).counts()[63..] == [1 << 63]
 }
 
+// Lists the numbers in order, from the first of a size, and stops at `most`.
+fn GrowingRange.walk(self, size: Size, most: Int) -> List<Place> {
+  var places = List<Place>(), next: Place? = @first_of_size(size)
+  while places.size < most and next is some(place) {
+    places.push(place)
+    next = @after(place)
+  }
+
+  places
+}
+
+test "the order reaches both ends of the Ints, and stops there" {
+  expect GrowingRange.new(min_int, max_int, [0]).walk(65, 9).map(at => at.number) == [min_int]
+
+  (anchor, far_end) = each((min_int, max_int), (max_int, min_int))
+  range = GrowingRange.new(min_int, max_int, [anchor])
+  last = Place { number: far_end, owner: 0 }
+  expect range.after(Place { number: far_end - far_end.sign(), owner: 0 }) == last
+  expect range.size_of(last) == 65 and range.after(last) is none
+}
+
 // The rules of size and order, applied to each number in turn.
 data Ranked { distance: Int, anchor_position: Int, is_below: Bool, number: Int }
 
@@ -39,6 +60,13 @@ fn rank_each(low: Int, high: Int, anchors: [Int]) -> List<Ranked> {
 fn expect_the_rules(low: Int, high: Int, anchors: [Int]) {
   (range, ranked) = (GrowingRange.new(low, high, anchors), rank_each(low, high, anchors))
   expect range.counts() == ranked.chunks_by(each => each.size()).map(same => u64(same.size))
+
+  places = ranked.map(each => Place { number: each.number, owner: each.anchor_position })
+  expect range.walk(1, places.size + 1) == places
+  expect places.map(place => Int(range.size_of(place))) == ranked.map(each => each.size())
+  for size in 1..=range.largest_size {
+    expect range.first_of_size(size) == places.first_where(place => range.size_of(place) == size)
+  }
 }
 
 test "every way to put up to three anchors in a small range follows the rules" {
