@@ -10,6 +10,7 @@ part proofs/family
 
 import big { Nat }
 import ./census { BagId, Census, first_bag_is_empty, no_holes }
+import ./growing { GrowingRange, Place }
 import ./meaning { Tree, case_types, field_types, is_choice, ways_to_fill }
 import ./schema { Field, Schema, Type, TypeId }
 import ./trail as trails {
@@ -21,20 +22,22 @@ import ./trail as trails {
 internal type NodeId = Size
 
 // A case's fields are consecutive nodes.
-internal type Content = hole | number(Int) | case(Size, NodeId)
+internal type Content = hole | number(Int) | growing(Place) | case(Size, NodeId)
 internal data Node { type_id: TypeId, content: Content = :hole }
 
 // What's needed to undo a fill, or to make it differently.
-type Fill { node: NodeId, nodes_before: Size, other_holes: BagId }
+type Fill { node: NodeId, nodes_before: Size, room_before: Int, other_holes: BagId }
 
 internal type Family {
   // Its size is the size of the family's values.
   internal readonly census: Census,
   // The first node is the whole value.
   internal readonly nodes: List<Node>,
-  // In the order that they were made. Each uses up 1 of the size.
+  // In the order that they were made.
   fills: List<Fill>,
   holes: BagId,
+  // How much of the size is left for the holes.
+  room: Int,
   // The census's bags are cleared out when it has more than this many.
   max_bags: Int,
   // The choice that each fill made.
@@ -63,7 +66,7 @@ internal fn Family.new(schema: Schema, max_bags: Size) -> Family {
 
   var census = Census.new(schema)
   holes = census.with_hole(no_holes, schema.root)
-  Family { census, nodes: [Node { type_id: schema.root }], fills: [], holes, max_bags }
+  Family { census, nodes: [Node { type_id: schema.root }], fills: [], holes, room: 0, max_bags }
 }
 
 // Moves on to the next size, with nothing filled in, and returns how many values it has.
@@ -75,6 +78,7 @@ internal fn Family.start_next_size(edit self) -> Nat {
   @census.grow()
   @nodes = [Node { type_id: root }]
   @fills.clear()
+  @room = @census.size
   @trail = proof_only([])
   proof root_is_the_only_hole(@census)
   @holes = @census.with_hole(no_holes, root)
@@ -87,13 +91,10 @@ internal fn Family.count(self) -> Nat {
   claim result.value() == ways_to_finish(@census.schema, @census.size, @trail)
 
   proof bag_counts_the_family(@census, @holes, @trail)
-  @census.ways(@holes, @room())
+  @census.ways(@holes, @room)
 }
 
 internal fn Family.fill_count(self) -> Size { @fills.size }
-
-// How much of the size is left for the holes.
-fn Family.room(self) -> Int { @census.size - @fills.size }
 
 // Fills a node if it's a hole.
 internal fn Family.inspect(edit self, id: NodeId) {
@@ -131,7 +132,8 @@ internal fn Family.inspect(edit self, id: NodeId) {
     )
   }
 
-  if not @fill_with_choice_after(:hole, Fill { node: id, nodes_before: @nodes.size, other_holes }) {
+  fill = Fill { node: id, nodes_before: @nodes.size, room_before: @room, other_holes }
+  if not @fill_with_choice_after(:hole, fill) {
     panic("a family always has a value, so each of its holes has a choice that fits")
   }
 }
@@ -200,6 +202,7 @@ fn Family.undo_last_fill(edit self) -> (Content, Fill) {
   fill = @fills.pop() else panic("each caller checks that there's a fill")
   @trail = proof_only(@trail[..@fills.size])
   @nodes.truncate(fill.nodes_before)
+  @room = fill.room_before
   (replace(edit @nodes[fill.node].content, :hole), fill)
 }
 
@@ -256,7 +259,7 @@ fn Family.fill_with_choice_after(edit self, previous: Content, fill: Fill) -> Bo
   types = @census.schema.types[..]
   match types[@nodes[fill.node].type_id].shape {
     :numbers(low, high) => {
-      // All numbers have the same size, and a hole has some choice that fits, so they all do.
+      // Plain numbers all have one size, and a hole has some choice that fits, so they all do.
       if previous == :number(high) { return false }
       number = if previous is :number(last) { last + 1 } else { low }
       spec step = Step { node: fill.node, choice: number }
@@ -267,7 +270,13 @@ fn Family.fill_with_choice_after(edit self, previous: Content, fill: Fill) -> Bo
         skipping_unused_choices(@census.schema, @census.size, @trail, start, step)
       }
 
-      @commit(fill, :number(number), [], fill.other_holes)
+      @commit(fill, :number(number), 1, [], fill.other_holes)
+      true
+    }
+    :growing(range) => {
+      last = if previous is :growing(place) { some(place) } else { none }
+      place = next_that_fits(range, last, @census, fill.other_holes, @room) else return false
+      @commit(fill, :growing(place), range.size_of(place), [], fill.other_holes)
       true
     }
     :cases(cases) => {
@@ -287,13 +296,13 @@ fn Family.fill_with_choice_after(edit self, previous: Content, fill: Fill) -> Bo
           prove is_trail(@census.schema, @trail + [step])
         }
 
-        if not @census.can_fill(holes, @room() - 1) {
+        if not @census.can_fill(holes, @room - 1) {
           proof trails.uncounted_choice_is_unused(@census.schema, @census.size, @trail, step)
           continue
         }
 
         proof skipping_unused_choices(@census.schema, @census.size, @trail, start, step)
-        @commit(fill, :case(index, fill.nodes_before), cases[index].fields, holes)
+        @commit(fill, :case(index, fill.nodes_before), 1, cases[index].fields, holes)
         return true
       }
 
@@ -303,7 +312,38 @@ fn Family.fill_with_choice_after(edit self, previous: Content, fill: Fill) -> Bo
   }
 }
 
-fn Family.commit(edit self, fill: Fill, content: Content, fields: [Field], holes: BagId) {
+// Returns the first number after `last` that leaves the other holes some room that they can fill.
+// Numbers of one size all fit or all don't, so a size that doesn't is skipped in one step.
+fn next_that_fits(
+  range: GrowingRange,
+  last: Place?,
+  census: Census,
+  others: BagId,
+  room: Int,
+) -> Place? {
+  var smallest: Size = 1
+  if last is some(place) {
+    next = try range.after(place)
+    size = range.size_of(next)
+    if census.can_fill(others, room - size) { return next }
+    smallest = size + 1
+  }
+
+  for size in smallest..min(range.largest_size, room) + 1 {
+    if census.can_fill(others, room - size) { return range.first_of_size(size) }
+  }
+
+  none
+}
+
+fn Family.commit(
+  edit self,
+  fill: Fill,
+  content: Content,
+  own_size: Size,
+  fields: [Field],
+  holes: BagId,
+) {
   spec step = Step { node: fill.node, choice: content.choice() else 0 }
   proved require can_commit(@census, @trail, fill, content, fields)
   proved require leads_to_values(@census.schema, @census.size, @trail + [step])
@@ -320,4 +360,5 @@ fn Family.commit(edit self, fill: Fill, content: Content, fields: [Field], holes
   @fills.push(fill)
   @trail = proof_only(@trail + [step])
   @holes = holes
+  @room -= own_size
 }

@@ -44,6 +44,11 @@ internal type GrowingRange {
   internal readonly largest_size: Size,
 }
 
+// The rest follows from these.
+pub GrowingRange is Shown {
+  fn text(self) -> Text { "{@low} to {@high} from {@anchors}" }
+}
+
 // There has to be an anchor, and they all have to differ and be in the range.
 internal fn GrowingRange.new(low: Int, high: Int, anchors: [Int]) -> GrowingRange {
   zones = find_zones(low, high, anchors)

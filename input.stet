@@ -109,7 +109,7 @@ pub fn Input.field(edit self, part: Part, name: Str) -> Part {
   @part_at(first_field + position)
 }
 
-// Returns the number that a part is. It's a panic if its type wasn't defined by `numbers`.
+// Returns the number that a part is. It's a panic if its type isn't a range, plain or growing.
 pub fn Input.number(edit self, part: Part) -> Int {
   claim every tree: Tree {
     if @stands_for(tree) { result == @part_of(tree, part).choice }
@@ -118,8 +118,11 @@ pub fn Input.number(edit self, part: Part) -> Int {
   @inspect(part)
   node = @family.nodes[part.node]
   described = @schema.types[node.type_id]
-  :number(number) = node.content else panic("{described.name} isn't a number")
-  number
+  match node.content {
+    :number(number) => number
+    :growing(place) => place.number
+    else => panic("{described.name} isn't a number")
+  }
 }
 
 // Returns all of a part. That inspects everything in it, so each of its values then takes a run.
@@ -139,6 +142,7 @@ pub fn Input.value(edit self, part: Part) -> Value {
   match node.content {
     :hole => panic("inspect fills a hole")
     :number(number) => :number(number)
+    :growing(place) => :number(place.number)
     :case(_, first_field) => {
       case = case_of(@schema, node)
       var fields = List<Value>()
@@ -232,6 +236,7 @@ fn Input.write_pattern(self, id: NodeId, edit out: Text) {
   match @family.nodes[id].content {
     :hole => out.add("_")
     :number(number) => out.add_int(number)
+    :growing(place) => out.add_int(place.number)
     :case(_, first_field) => {
       case = case_of(@schema, @family.nodes[id])
       out.add(case.name)

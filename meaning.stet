@@ -17,13 +17,19 @@ internal spec fn size_of(tree: Tree) -> Int {
 
 // A type's choices run from the first of these to the last, including both.
 internal spec fn first_choice(types: [Type], id: Int) -> Int {
-  if types.get(id) is some(each) and each.shape is :numbers(low, _) { low } else { 0 }
+  each = types.get(id) else return 0
+  match each.shape {
+    :numbers(low, _) => low
+    :growing(range) => range.low
+    :cases(_) => 0
+  }
 }
 
 internal spec fn last_choice(types: [Type], id: Int) -> Int {
   each = types.get(id) else return -1
   match each.shape {
     :numbers(_, high) => high
+    :growing(range) => range.high
     :cases(cases) => cases.size - 1
   }
 }

@@ -2,6 +2,7 @@
 
 part proofs/schema
 
+import ./growing { GrowingRange }
 import ./meaning {
   Row, Tree, field_types, first_choice, has_a_value, has_none_larger, has_type, size_of,
 }
@@ -9,8 +10,12 @@ import ./meaning {
 // One of the forms that a type's values can take. Each field is its name and its type's name.
 pub data Alternative { name: Text, fields: List<(Text, Text)> }
 
-// A range of numbers includes both of its ends.
-pub type Form = alternatives(List<Alternative>) | numbers(Int, Int)
+// A range of numbers includes both of its ends. A growing one also has its anchors, if any are
+// given.
+pub type Form =
+  | alternatives(List<Alternative>)
+  | numbers(Int, Int)
+  | growing_numbers(Int, Int, List<Int>)
 
 // One type, as the user writes it. It may name itself, and types that are defined after it.
 pub data Definition { name: Text, form: Form }
@@ -22,6 +27,8 @@ pub type SchemaError =
   | repeated_alternative(Text, Text)
   | repeated_field(Text, Text)
   | no_values(Text)
+  | anchor_out_of_range(Text, Int)
+  | repeated_anchor(Text, Int)
 
 pub SchemaError is Shown {
   fn text(self) -> Text {
@@ -31,6 +38,8 @@ pub SchemaError is Shown {
       :repeated_alternative(name, alternative) => "{name} has two alternatives named {alternative}"
       :repeated_field(name, field) => "an alternative of {name} has two fields named {field}"
       :no_values(name) => "{name} has no finite values"
+      :anchor_out_of_range(name, anchor) => "the anchor {anchor} is outside the range of {name}"
+      :repeated_anchor(name, anchor) => "{name} has the anchor {anchor} twice"
     }
   }
 }
@@ -41,7 +50,7 @@ internal type TypeId = Size
 // These mirror the types above, with each type's name looked up.
 internal data Field { name: Text, type_id: TypeId }
 internal data Case { name: Text, fields: List<Field> }
-internal type Shape = cases(List<Case>) | numbers(Int, Int)
+internal type Shape = cases(List<Case>) | numbers(Int, Int) | growing(GrowingRange)
 internal data Type { name: Text, shape: Shape }
 
 // A description that has been checked. `root` is the type whose values are searched.
@@ -74,6 +83,11 @@ fn resolve(definition: Definition, ids: Map<Text, TypeId>) -> Type fails SchemaE
   name = definition.name
   match definition.form {
     :numbers(low, high) => Type { name, shape: :numbers(low, high) }
+    // An empty range is left for `find_empty`, so that it's refused just as a plain one is.
+    :growing_numbers(low, high, _) if low > high => Type { name, shape: :numbers(low, high) }
+    :growing_numbers(low, high, anchors) => {
+      Type { name, shape: :growing(resolve_growing(name, low, high, anchors)) }
+    }
     :alternatives(alternatives) => {
       if first_repeat(alternatives.map(alternative => alternative.name)) is some(repeat) {
         fail :repeated_alternative(name, repeat)
@@ -82,6 +96,24 @@ fn resolve(definition: Definition, ids: Map<Text, TypeId>) -> Type fails SchemaE
       Type { name, shape: :cases(alternatives.map(each => resolve_alternative(name, each, ids))) }
     }
   }
+}
+
+fn resolve_growing(name: Str, low: Int, high: Int, anchors: [Int]) -> GrowingRange
+    fails SchemaError {
+  require low <= high
+
+  if anchors.is_empty() {
+    return GrowingRange.new(low, high, [Int(0).clamp(low, high)])
+  }
+
+  var seen = Set<Int>()
+  for anchor in anchors {
+    if not low <= anchor <= high { fail :anchor_out_of_range(name, anchor) }
+    if seen.has(anchor) { fail :repeated_anchor(name, anchor) }
+    seen.add(anchor)
+  }
+
+  GrowingRange.new(low, high, anchors)
 }
 
 fn resolve_alternative(owner: Str, alternative: Alternative, ids: Map<Text, TypeId>) -> Case
@@ -133,6 +165,7 @@ fn Shape.can_be_built(self, has_value: [Bool]) -> Bool {
 
   match self {
     :numbers(low, high) => low <= high
+    :growing(_) => true
     :cases(cases) => cases.any(case => case.fields.all(field => has_value[field.type_id]))
   }
 }
@@ -165,6 +198,7 @@ internal fn Schema.largest_size(self) -> Size? {
 fn Shape.largest_size(self, known: [Size?]) -> Size? {
   claim if result is some(size) { fits_within(self, known, size) }
 
+  if self is :growing(range) { return range.largest_size }
   :cases(cases) = self else return 1
   var largest: Size = 0
   for index, case in cases {

@@ -1,4 +1,4 @@
-import ./smallfirst { alternative, choice, list_of, numbers, record }
+import ./smallfirst { alternative, choice, growing_numbers, list_of, numbers, record }
 
 test "types may name themselves, each other and later types" {
   schema = Schema.new("Forest", [
@@ -52,6 +52,29 @@ test "a definition is checked even if nothing names it" {
   expect refusal("Bit", [bit, unused]) == problem and refusal("Bit", [unused, bit]) == problem
 }
 
+test "the first anchor that's outside its range or repeats is refused, even in an unused type" {
+  (anchors, problem) = each(
+    ([18, 121, 18], SchemaError.anchor_out_of_range("Age", 121)),
+    ([18, 65, 18], SchemaError.repeated_anchor("Age", 18)),
+    ([18, 18, 121], SchemaError.repeated_anchor("Age", 18)),
+    ([-1, -1, 0], SchemaError.anchor_out_of_range("Age", -1)),
+    ([0, 120, 120], SchemaError.repeated_anchor("Age", 120)),
+  )
+
+  age = growing_numbers("Age", 0, 120, anchors)
+  expect refusal(each("Age", "Bit"), [numbers("Bit", 0, 1), age]) == problem
+}
+
+test "an empty growing range is refused just as a plain one is, whatever its anchors" {
+  anchors = each<List<Int>>([], [5], [9, 9])
+  age = growing_numbers("Age", 5, 4, anchors)
+  expect refusal("Age", [age]) == :no_values("Age")
+
+  other = each(numbers("Other", 0, 1), record("Other", [("age", each("Age", "Unknown"))]))
+  expect refusal("Other", [other, age]) == refusal("Other", [other, numbers("Age", 5, 4)])
+  expect refusal("Other", [age, other]) == refusal("Other", [numbers("Age", 5, 4), other])
+}
+
 fn refusal(root: Str, definitions: [Definition]) -> SchemaError? {
   _ = Schema.new(root, definitions) catch problem { return problem }
   none
@@ -97,4 +120,7 @@ test "a refusal says what's wrong" {
   expect "{SchemaError.repeated_alternative("Coin", "up")}" == "Coin has two alternatives named up"
   expect "{SchemaError.repeated_field("P", "x")}" == "an alternative of P has two fields named x"
   expect "{SchemaError.no_values("Hen")}" == "Hen has no finite values"
+  expect "{SchemaError.anchor_out_of_range("Age", 121)}"
+    == "the anchor 121 is outside the range of Age"
+  expect "{SchemaError.repeated_anchor("Age", 18)}" == "Age has the anchor 18 twice"
 }

@@ -55,8 +55,18 @@ pub fn numbers(name: Str, low: Int, high: Int) -> Definition {
   Definition { name, form: :numbers(low, high) }
 }
 
-// Returns how many values have exactly this size, without building any. A value's size is the
-// number of alternatives and numbers in it, so `cons(7, nil)` has size 3.
+// Defines the whole numbers from `low` to `high`, including both, with the simple ones first.
+//
+// The anchors are the simplest, and if none are given, the one anchor is the number that's nearest
+// to zero. A number's size is 1 plus the binary digits in its distance from its nearest anchor.
+// They're tried by distance, then by their anchors as listed, and then above before below.
+pub fn growing_numbers(name: Str, low: Int, high: Int, anchors: [Int] = []) -> Definition {
+  Definition { name, form: :growing_numbers(low, high, anchors) }
+}
+
+// Returns how many values have exactly this size, without building any. A value's size is the sum
+// over its alternatives and numbers. All but growing numbers count 1, so `cons(7, nil)` has size 3
+// if the 7 is a plain number.
 pub fn count(schema: Schema, size: Size) -> Nat {
   claim result.value() == ways_to_fill(schema.types, [schema.root], size)
 

@@ -15,6 +15,7 @@ spec fn has_marked_fields(case: Case, marks: [Bool]) -> Bool {
 spec fn has_marked_choice(shape: Shape, marks: [Bool]) -> Bool {
   match shape {
     :numbers(low, high) => low <= high
+    :growing(_) => true
     :cases(cases) => any case in cases { has_marked_fields(case, marks) }
   }
 }
@@ -91,6 +92,7 @@ spec fn case_fits_within(case: Case, limits: [Size?], size: Int) -> Bool {
 spec fn fits_within(shape: Shape, limits: [Size?], size: Int) -> Bool {
   match shape {
     :numbers(_, _) => size >= 1
+    :growing(range) => size >= range.largest_size
     :cases(cases) => every case in cases { case_fits_within(case, limits, size) }
   }
 }
