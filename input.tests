@@ -3,7 +3,9 @@ import runtime
 import sim
 import tasks
 import ./samples { count_set, lists, settings }
-import ./smallfirst { Limits, Verdict, alternative, choice, explore, list_of, numbers, record }
+import ./smallfirst {
+  Limits, Verdict, alternative, choice, explore, growing_numbers, list_of, numbers, record,
+}
 
 type Misuse = misspelled_alternative | field_of_nil | number_of_list | name_of_number
 
@@ -42,9 +44,25 @@ test "a question that doesn't fit the type is a panic, and never a verdict" {
     == `{described.name} is a number, and has no alternatives or fields`
 }
 
+test "a growing number refuses the questions that a plain one does" {
+  sim.allow_panics(1)
+  question = each(Question.is_a, Question.name, Question.field)
+  expect panic_of(growing_from([0]), (edit input, number) => {
+    match question {
+      :is_a => _ = input.is_a(number, "nil")
+      :name => _ = input.name(number)
+      else => _ = input.field(number, "head")
+    }
+
+    :passed
+  }) == `{described.name} is a number, and has no alternatives or fields`
+}
+
 const foreign_part = "this Part belongs to another search's Input"
 
 fn up_to(high: Int) -> Schema { Schema.new("N", [numbers("N", 0, high)]) }
+
+fn growing_from(anchors: [Int]) -> Schema { Schema.new("N", [growing_numbers("N", 0, 9, anchors)]) }
 
 fn holds(schema: Schema, property: fn(edit Input, Part) -> Verdict) -> Verdict {
   Verdict.of(explore(schema, Limits { max_size: 3 }, property).outcome == :held)
@@ -96,6 +114,19 @@ test "searches with the same type and limits are told apart by how far they've g
   schema = if each(true, false) { up_to(9) } else { lists(0) }
   expect panic_of(schema, (_, outer_value) => {
     holds(schema, (edit inner, own) => Verdict.of(inner.value(outer_value) == inner.value(own)))
+  }) == foreign_part
+}
+
+test "searches that only differ in their anchors are told apart" {
+  sim.allow_panics(1)
+  (other, its_first) = each((growing_from([9, 0]), 9), (growing_from([0]), 0), (up_to(9), 0))
+
+  // The Part is only misused while both searches are in their first run.
+  expect panic_of(growing_from([0, 9]), (edit outer, digit) => {
+    if outer.number(digit) != 0 { return :passed }
+    holds(other, (edit inner, own) => {
+      Verdict.of(inner.number(own) != its_first or inner.number(digit) == its_first)
+    })
   }) == foreign_part
 }
 
