@@ -18,7 +18,8 @@ None.
    lie.
 9. Neither counting nor searching takes time or memory in proportion to the width of a growing
    range. Reading one tries only the numbers that leave some value of the current size.
-10. A description with no growing range pays nothing for them, in its report or in speed.
+10. A description with no growing range gets the same report as it did before there were any, as
+    fast.
 
 ## Other rules
 - A value's size is the sum over its alternatives and numbers, and isn't its depth. An alternative

@@ -9,8 +9,9 @@
 part proofs/family
 
 import big { Nat }
+import hint
 import ./census { BagId, Census, first_bag_is_empty, no_holes }
-import ./growing { GrowingRange, Place }
+import ./growing { GrowingRange }
 import ./meaning { Tree, case_types, field_types, is_choice, ways_to_fill }
 import ./schema { Field, Schema, Type, TypeId }
 import ./trail as trails {
@@ -22,7 +23,7 @@ import ./trail as trails {
 internal type NodeId = Size
 
 // A case's fields are consecutive nodes.
-internal type Content = hole | number(Int) | growing(Place) | case(Size, NodeId)
+internal type Content = hole | number(Int) | case(Size, NodeId)
 internal data Node { type_id: TypeId, content: Content = :hole }
 
 // What's needed to undo a fill, or to make it differently.
@@ -274,9 +275,8 @@ fn Family.fill_with_choice_after(edit self, previous: Content, fill: Fill) -> Bo
       true
     }
     :growing(range) => {
-      last = if previous is :growing(place) { some(place) } else { none }
-      place = next_that_fits(range, last, @census, fill.other_holes, @room) else return false
-      @commit(fill, :growing(place), range.size_of(place), [], fill.other_holes)
+      (number, size) = @next_that_fits(range, previous, fill.other_holes) else return false
+      @commit(fill, :number(number), size, [], fill.other_holes)
       true
     }
     :cases(cases) => {
@@ -312,25 +312,26 @@ fn Family.fill_with_choice_after(edit self, previous: Content, fill: Fill) -> Bo
   }
 }
 
-// Returns the first number after `last` that leaves the other holes some room that they can fill.
-// Numbers of one size all fit or all don't, so a size that doesn't is skipped in one step.
-fn next_that_fits(
+// Returns the first number after `previous` that leaves the other holes some room that they can
+// fill, and its size. Numbers of one size all fit or all don't, so a size is skipped in one step.
+fn Family.next_that_fits(
+  self,
   range: GrowingRange,
-  last: Place?,
-  census: Census,
+  previous: Content,
   others: BagId,
-  room: Int,
-) -> Place? {
+) -> (Int, Size)? {
+  hint.no_inline()  // Other fills would pay for its registers.
+
   var smallest: Size = 1
-  if last is some(place) {
-    next = try range.after(place)
+  if previous is :number(last) {
+    next = try range.after(last)
     size = range.size_of(next)
-    if census.can_fill(others, room - size) { return next }
+    if @census.can_fill(others, @room - size) { return (next, size) }
     smallest = size + 1
   }
 
-  for size in smallest..min(range.largest_size, room) + 1 {
-    if census.can_fill(others, room - size) { return range.first_of_size(size) }
+  for size in smallest..min(range.largest_size, @room) + 1 {
+    if @census.can_fill(others, @room - size) { return (range.first_of_size(size), size) }
   }
 
   none

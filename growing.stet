@@ -11,6 +11,8 @@ fn distance_between(a: Int, b: Int) -> Distance { u64((i128(a) - b).abs()) }
 // An anchor, and how many numbers belong to it on each side.
 data Zone { anchor: Int, below: Distance, above: Distance }
 
+fn Zone.highest(self) -> i128 { i128(@anchor) + @above }
+
 fn Zone.reach(self) -> Distance { max(@below, @above) }
 
 // Counts the zone's numbers that are less than `limit` from its anchor.
@@ -37,6 +39,8 @@ internal type GrowingRange {
   internal readonly anchors: List<Int>,
   // One for each anchor, in the same order.
   zones: List<Zone>,
+  // The positions of the anchors, from the lowest anchor to the highest.
+  rising: List<Size>,
   // For each zone, the position of the next that reaches further, or else of the end. Without it,
   // each number of a wide zone would cost a look at all the zones that have run out.
   next_wider: List<Size>,
@@ -51,7 +55,8 @@ pub GrowingRange is Shown {
 
 // There has to be an anchor, and they all have to differ and be in the range.
 internal fn GrowingRange.new(low: Int, high: Int, anchors: [Int]) -> GrowingRange {
-  zones = find_zones(low, high, anchors)
+  rising = List<Size>.filled_by(anchors.size, at => at).sorted_by(at => anchors[at])
+  zones = find_zones(low, high, anchors, rising)
   var reach: Distance = 0
   for zone in zones { reach = max(reach, zone.reach()) }
 
@@ -60,14 +65,14 @@ internal fn GrowingRange.new(low: Int, high: Int, anchors: [Int]) -> GrowingRang
     high,
     anchors,
     zones,
+    rising,
     next_wider: find_next_wider(zones),
     largest_size: size_at(reach),
   }
 }
 
 // Each zone runs to the end of the range, or else to halfway to the next anchor on that side.
-fn find_zones(low: Int, high: Int, anchors: [Int]) -> List<Zone> {
-  rising = List<Size>.filled_by(anchors.size, at => at).sorted_by(at => anchors[at])
+fn find_zones(low: Int, high: Int, anchors: [Int], rising: [Size]) -> List<Zone> {
   var zones = anchors.map(anchor => Zone { anchor, below: 0, above: 0 })
   for rank, at in rising {
     anchor = anchors[at]
@@ -122,38 +127,39 @@ internal fn GrowingRange.count_of_size(self, size: Int) -> u64 {
   u64(count)
 }
 
-// One of a range's numbers, and the position of the anchor that it belongs to.
-internal data Place { number: Int, owner: Size }
+internal fn GrowingRange.size_of(self, number: Int) -> Size {
+  size_at(distance_between(number, @anchors[@owner_of(number)]))
+}
 
-internal fn GrowingRange.size_of(self, place: Place) -> Size { size_at(@distance_of(place)) }
-
-fn GrowingRange.distance_of(self, place: Place) -> Distance {
-  distance_between(place.number, @zones[place.owner].anchor)
+// Returns the position of the anchor that a number belongs to.
+fn GrowingRange.owner_of(self, number: Int) -> Size {
+  @rising[@rising.partition_point(at => @zones[at].highest() < number)]
 }
 
 // Returns the first number in the order that has a size.
-internal fn GrowingRange.first_of_size(self, size: Size) -> Place {
+internal fn GrowingRange.first_of_size(self, size: Size) -> Int {
   require 1 <= size <= @largest_size
 
   @first_at(u64(least_distance(size)), 0) else panic("the widest zone has numbers of every size")
 }
 
 // Returns the next number in the order, or none after the last.
-internal fn GrowingRange.after(self, place: Place) -> Place? {
-  (zone, distance) = (@zones[place.owner], @distance_of(place))
-  if place.number > zone.anchor and distance <= zone.below {
-    return Place { number: Int(i128(zone.anchor) - distance), owner: place.owner }
-  }
+internal fn GrowingRange.after(self, number: Int) -> Int? {
+  owner = @owner_of(number)
+  zone = @zones[owner]
+  distance = distance_between(number, zone.anchor)
+  if number > zone.anchor and distance <= zone.below { return Int(i128(zone.anchor) - distance) }
 
-  @first_at(distance, place.owner + 1) else @first_at(try distance.checked_add(1), 0)
+  @first_at(distance, owner + 1) else @first_at(try distance.checked_add(1), 0)
 }
 
 // Returns the first number at a distance, among the zones from `start` on.
-fn GrowingRange.first_at(self, distance: Distance, start: Size) -> Place? {
+fn GrowingRange.first_at(self, distance: Distance, start: Size) -> Int? {
   var owner = start
   while owner < @zones.size and @zones[owner].reach() < distance { owner = @next_wider[owner] }
 
   zone = try @zones.get(owner)
-  offset = if distance <= zone.above { i128(distance) } else { -i128(distance) }
-  Place { number: Int(zone.anchor + offset), owner }
+  Int(
+    if distance <= zone.above { i128(zone.anchor) + distance } else { i128(zone.anchor) - distance }
+  )
 }

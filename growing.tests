@@ -19,24 +19,23 @@ test "a range may be every Int, with its anchors anywhere" {
 }
 
 // Lists the numbers in order, from the first of a size, and stops at `most`.
-fn GrowingRange.walk(self, size: Size, most: Int) -> List<Place> {
-  var places = List<Place>(), next: Place? = @first_of_size(size)
-  while places.size < most and next is some(place) {
-    places.push(place)
-    next = @after(place)
+fn GrowingRange.walk(self, size: Size, most: Int) -> List<Int> {
+  var numbers = List<Int>(), next: Int? = @first_of_size(size)
+  while numbers.size < most and next is some(number) {
+    numbers.push(number)
+    next = @after(number)
   }
 
-  places
+  numbers
 }
 
 test "the order reaches both ends of the Ints, and stops there" {
-  expect GrowingRange.new(min_int, max_int, [0]).walk(65, 9).map(at => at.number) == [min_int]
+  expect GrowingRange.new(min_int, max_int, [0]).walk(65, 9) == [min_int]
 
   (anchor, far_end) = each((min_int, max_int), (max_int, min_int))
   range = GrowingRange.new(min_int, max_int, [anchor])
-  last = Place { number: far_end, owner: 0 }
-  expect range.after(Place { number: far_end - far_end.sign(), owner: 0 }) == last
-  expect range.size_of(last) == 65 and range.after(last) is none
+  expect range.after(far_end - far_end.sign()) == far_end
+  expect range.size_of(far_end) == 65 and range.after(far_end) is none
 }
 
 // The rules of size and order, applied to each number in turn.
@@ -61,11 +60,11 @@ fn expect_the_rules(low: Int, high: Int, anchors: [Int]) {
   (range, ranked) = (GrowingRange.new(low, high, anchors), rank_each(low, high, anchors))
   expect range.counts() == ranked.chunks_by(each => each.size()).map(same => u64(same.size))
 
-  places = ranked.map(each => Place { number: each.number, owner: each.anchor_position })
-  expect range.walk(1, places.size + 1) == places
-  expect places.map(place => Int(range.size_of(place))) == ranked.map(each => each.size())
+  numbers = ranked.map(each => each.number)
+  expect range.walk(1, numbers.size + 1) == numbers
+  expect numbers.map(number => Int(range.size_of(number))) == ranked.map(each => each.size())
   for size in 1..=range.largest_size {
-    expect range.first_of_size(size) == places.first_where(place => range.size_of(place) == size)
+    expect range.first_of_size(size) == numbers.first_where(number => range.size_of(number) == size)
   }
 }
 

@@ -118,11 +118,8 @@ pub fn Input.number(edit self, part: Part) -> Int {
   @inspect(part)
   node = @family.nodes[part.node]
   described = @schema.types[node.type_id]
-  match node.content {
-    :number(number) => number
-    :growing(place) => place.number
-    else => panic("{described.name} isn't a number")
-  }
+  :number(number) = node.content else panic("{described.name} isn't a number")
+  number
 }
 
 // Returns all of a part. That inspects everything in it, so each of its values then takes a run.
@@ -142,7 +139,6 @@ pub fn Input.value(edit self, part: Part) -> Value {
   match node.content {
     :hole => panic("inspect fills a hole")
     :number(number) => :number(number)
-    :growing(place) => :number(place.number)
     :case(_, first_field) => {
       case = case_of(@schema, node)
       var fields = List<Value>()
@@ -236,7 +232,6 @@ fn Input.write_pattern(self, id: NodeId, edit out: Text) {
   match @family.nodes[id].content {
     :hole => out.add("_")
     :number(number) => out.add_int(number)
-    :growing(place) => out.add_int(place.number)
     :case(_, first_field) => {
       case = case_of(@schema, @family.nodes[id])
       out.add(case.name)

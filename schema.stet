@@ -50,8 +50,10 @@ internal type TypeId = Size
 // These mirror the types above, with each type's name looked up.
 internal data Field { name: Text, type_id: TypeId }
 internal data Case { name: Text, fields: List<Field> }
-internal type Shape = cases(List<Case>) | numbers(Int, Int) | growing(GrowingRange)
 internal data Type { name: Text, shape: Shape }
+
+// A GrowingRange is behind a pointer, as a larger Shape slows every question that a property asks.
+internal type Shape = cases(List<Case>) | numbers(Int, Int) | growing(Frozen<GrowingRange>)
 
 // A description that has been checked. `root` is the type whose values are searched.
 pub type Schema { internal readonly types: List<Type>, internal readonly root: TypeId }
@@ -86,7 +88,7 @@ fn resolve(definition: Definition, ids: Map<Text, TypeId>) -> Type fails SchemaE
     // An empty range is left for `find_empty`, so that it's refused just as a plain one is.
     :growing_numbers(low, high, _) if low > high => Type { name, shape: :numbers(low, high) }
     :growing_numbers(low, high, anchors) => {
-      Type { name, shape: :growing(resolve_growing(name, low, high, anchors)) }
+      Type { name, shape: :growing(Frozen.of(resolve_growing(name, low, high, anchors))) }
     }
     :alternatives(alternatives) => {
       if first_repeat(alternatives.map(alternative => alternative.name)) is some(repeat) {

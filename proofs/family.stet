@@ -6,7 +6,6 @@ internal spec fn Content.choice(self) -> Int? {
   match self {
     :hole => none
     :number(number) => number
-    :growing(place) => place.number
     :case(index, _) => index
   }
 }

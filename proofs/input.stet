@@ -20,7 +20,6 @@ spec fn Input.shows(self, tree: Tree, node: Int) -> Bool {
   match @family.nodes[node].content {
     :hole => false
     :number(number) => case is none and number == part.choice
-    :growing(place) => case is none and place.number == part.choice
     :case(index, first_field) => index == part.choice
       and case is some(own)
       and part.fields.size == own.fields.size
