@@ -8,8 +8,8 @@ import big { Nat }
 import random
 import smallfirst { Limits, Report, Value, Verdict }
 import ./sketches {
-  Sketch, Trial, choices_in, look_in_input, look_in_value, pattern_of, random_property,
-  random_types, to_schema,
+  Sketch, Trial, choices_in, look_in_input, look_in_value, pattern_of, random_growing_types,
+  random_property, random_types, to_schema,
 }
 
 const max_size = 40
@@ -43,6 +43,10 @@ fn count_values(types: [Sketch]) -> List<Counts> {
   loop {
     deeper = types.map(sketch => match sketch {
       :range(low, high) => only_at(1, high - low + 1)
+      :growing(_, _, _) => {
+        sizes = sketch.numbers().map(number => sketch.size_of(number))
+        List.filled_by(max_size + 1, size => Nat.from_u64(u64(sizes.count(each => each == size))))
+      }
       :choice(alternatives) => {
         var total = only_at(0, 0)
         for fields in alternatives {
@@ -71,9 +75,9 @@ fn holes_in(types: [Sketch], run: Trial, id: Int = 0, path: [Int] = []) -> List<
 }
 
 fn has_type(types: [Sketch], id: Int, value: Value) -> Bool {
-  choice = choices_in(value)[0]
+  choice = look_in_value(value, [])
   match (types[id], value) {
-    (:range(low, high), :number(_)) => low <= choice <= high
+    (:range(low, high) | :growing(low, high, _), :number(_)) => low <= choice <= high
     (:choice(alternatives), :alternative(_, fields)) => {
       if fields.size != alternatives[choice].size { return false }
       for at, field in fields {
@@ -86,9 +90,9 @@ fn has_type(types: [Sketch], id: Int, value: Value) -> Bool {
   }
 }
 
-fn check_large_search(seed: u64) -> Report {
+fn check_large_search(seed: u64, has_growing: Bool = false) -> Report {
   var rng = random.new(seed)
-  types = random_types(edit rng)
+  types = if has_growing { random_growing_types(edit rng, 300) } else { random_types(edit rng) }
   (property, max_looks) = (u64(rng.below(1 << 40)), rng.below(7))
   limits = Limits { max_size, max_runs: 500, cache_size: if rng.below(2) == 0 { 0 } else { 99 } }
 
@@ -114,11 +118,11 @@ fn check_large_search(seed: u64) -> Report {
   for covered in report.covered {
     own = runs[done..done + covered.runs]
     done += covered.runs
-    for at in 1..own.size { expect own[at - 1].answers() < own[at].answers() }
+    for at in 1..own.size { expect own[at - 1].turns < own[at].turns }
 
     var totals = List.filled(Verdict.all.size, Nat.zero())
     for run in own {
-      family_size = rows[holes_in(types, run)][covered.size - run.seen.size]
+      family_size = rows[holes_in(types, run)][covered.size - run.size_seen]
       expect not family_size.is_zero()
       totals[Int(run.verdict)] = totals[Int(run.verdict)].add(family_size)
     }
@@ -130,10 +134,12 @@ fn check_large_search(seed: u64) -> Report {
 
   if runs.first_where(run => run.verdict == :failed) is some(run) {
     :refuted(found) = report.outcome else panic("a failure wasn't reported")
-    expect has_type(types, 0, found.value) and choices_in(found.value).size == found.size
+    expect has_type(types, 0, found.value)
+    expect choices_in(types, 0, found.value).sum(((id, choice)) => types[id].size_of(choice))
+      == found.size
     expect run.seen.all(((path, answer)) => look_in_value(found.value, path) == answer)
     expect found.pattern == pattern_of(found.value, [], run)
-    expect found.family_size == rows[holes_in(types, run)][found.size - run.seen.size]
+    expect found.family_size == rows[holes_in(types, run)][found.size - run.size_seen]
   }
 
   report
@@ -149,4 +155,16 @@ test "that holds in some fixed cases, which reach large sizes and counts beyond 
   reports = List.filled_by(300, seed => check_large_search(u64(seed)))
   expect reports.count(report => report.values_covered().to_u64() is none) >= 3
   expect reports.count(report => report.outcome is :refuted(found) and found.size >= 20) >= 10
+}
+
+test "it holds with growing ranges" (seed: u64) {
+  set_time_limit(120s)
+  expect check_large_search(seed, has_growing: true).covered.size <= max_size
+}
+
+test "it holds in some fixed cases with growing ranges, which reach large sizes" {
+  set_time_limit(120s)
+  reports = List.filled_by(400, seed => check_large_search(u64(seed), has_growing: true))
+  expect reports.count(report => report.values_covered().to_u64() is none) >= 3
+  expect reports.count(report => report.outcome is :refuted(found) and found.size >= 20) >= 5
 }

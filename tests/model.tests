@@ -4,15 +4,15 @@
 import random
 import smallfirst { Limits, Outcome, Report, Value, Verdict }
 import ./sketches {
-  Sketch, Trial, choices_in, look_in_input, look_in_value, pattern_of, random_property,
-  random_types, to_schema,
+  Sketch, Trial, choices_in, look_in_input, look_in_value, pattern_of, random_growing_types,
+  random_property, random_types, to_schema,
 }
 
 fn all_values(types: [Sketch], id: Int, size: Int) -> List<Value> {
   var values = List<Value>()
   match types[id] {
-    :range(low, high) => if size == 1 {
-      for number in low..=high { values.push(:number(number)) }
+    :range(_, _) | :growing(_, _, _) => for number in types[id].numbers() {
+      if types[id].size_of(number) == size { values.push(:number(number)) }
     }
     :choice(alternatives) => for index, fields in alternatives {
       for row in all_rows(types, fields, size - 1) { values.push(:alternative("a{index}", row)) }
@@ -42,7 +42,8 @@ fn all_rows(types: [Sketch], fields: [Int], size: Int) -> List<List<Value>> {
 // value, so they do if its fields lead back to a type that's on the way here.
 fn largest_size(types: [Sketch], id: Int, on_the_way: [Int] = []) -> Int? {
   if on_the_way.has(id) { return none }
-  :choice(alternatives) = types[id] else return 1
+  :choice(alternatives) =
+    types[id] else return types[id].numbers().map(n => types[id].size_of(n)).max()
   var largest = 0
   for fields in alternatives {
     var size = 1
@@ -59,8 +60,8 @@ data Level { values: List<Value>, trials: List<Trial> }
 fn Level.count(self, verdict: Verdict) -> Int { @trials.count(trial => trial.verdict == verdict) }
 
 // Values that look the same to the property should share one run, and the runs should go from the
-// lowest answers to the highest.
-fn Level.runs(self) -> List<Trial> { Set.of(@trials).keys().sorted_by(trial => trial.answers()) }
+// earliest answers to the latest.
+fn Level.runs(self) -> List<Trial> { Set.of(@trials).keys().sorted_by(trial => trial.turns[..]) }
 
 fn Level.families(self) -> Int { Set.of(@trials).size }
 
@@ -144,7 +145,10 @@ fn compare(types: [Sketch], seed: u64, levels: [Level], limits: Limits) -> Repor
   if runs.first_where(run => run.verdict == :failed) is some(first_failure) {
     :refuted(found) = report.outcome else panic("a failure wasn't reported")
     family = levels[levels.size - 1].family(first_failure)
-    expect found.size == levels.size and family.min_by(choices_in) == found.value
+    first = family.min_by(
+      value => choices_in(types, 0, value).map(((id, choice)) => types[id].turn_of(choice))
+    )
+    expect found.size == levels.size and first == found.value
     expect found.pattern == pattern_of(found.value, [], first_failure)
     expect "{found.family_size}" == "{family.size}"
   } else if cut_short is not none {
@@ -159,9 +163,9 @@ fn compare(types: [Sketch], seed: u64, levels: [Level], limits: Limits) -> Repor
 
 // Compares them with no budget, with budgets around what's needed, and with the smallest cache.
 // Returns the reports.
-fn compare_for_seed(seed: u64) -> List<Report> {
+fn compare_for_seed(seed: u64, has_growing: Bool = false) -> List<Report> {
   var rng = random.new(seed)
-  types = random_types(edit rng)
+  types = if has_growing { random_growing_types(edit rng, 12) } else { random_types(edit rng) }
   property = u64(rng.below(1 << 40))
   levels = plain_search(types, property)
   needed = levels.sum(level => level.families())
@@ -186,5 +190,22 @@ test "they agree on some fixed cases, which reach every outcome" {
   // A search can be refuted at its type's last size, or before it, or by a family of many values.
   refuted = reports.filter(report => report.outcome is :refuted(_))
   expect refuted.any(each => each.is_exhaustive) and refuted.any(each => not each.is_exhaustive)
+  expect outcomes.count(each => each is :refuted(found) and found.family_size.to_u64() != 1) >= 20
+}
+
+test "they agree on types with growing ranges" (seed: u64) {
+  set_time_limit(120s)
+  expect compare_for_seed(seed, has_growing: true).size == 5
+}
+
+test "they agree on some fixed cases with growing ranges, which reach every outcome" {
+  set_time_limit(120s)
+  reports = List
+    .filled_by(2000, seed => compare_for_seed(u64(seed), has_growing: true))
+    .flat_map(each => each)
+  outcomes = reports.map(report => report.outcome)
+  expect outcomes.has(:held) and outcomes.has(:vacuous) and outcomes.has(:out_of_budget)
+  expect reports.count(report => report.is_exhaustive) >= 20
+  expect outcomes.count(each => each is :refuted(found) and found.size >= 5) >= 20
   expect outcomes.count(each => each is :refuted(found) and found.family_size.to_u64() != 1) >= 20
 }
