@@ -1,6 +1,9 @@
 // Runs the searches that are too large or too deep for an ordinary test.
 
-import smallfirst { Definition, Limits, Schema, alternative, choice, numbers, record }
+import big { Nat }
+import smallfirst {
+  Definition, Limits, Schema, Verdict, alternative, choice, growing_numbers, numbers, record,
+}
 
 // Nearly every run meets a new combination of holes. This once took 1 GB.
 fn covers_many_options() -> Bool {
@@ -36,6 +39,32 @@ fn builds_a_deep_counterexample() -> Bool {
   report.outcome is :refuted(found) and "{found.value}".count("link") == depth - 1
 }
 
+// All but the last of these anchors have no number but their own, so each further number comes
+// after 199,999 zones that have run out.
+fn passes_over_many_anchors() -> Bool {
+  anchors = List.filled_by(200_000, n => Int(n))
+  schema = Schema.new("N", [growing_numbers("N", 0, Int.max_value(), anchors)])
+  var expected = 0
+  report = smallfirst.explore(schema, Limits { max_size: 21 }, (edit input, root) => {
+    expected += 1
+    Verdict.of(input.number(root) == expected - 1)
+  })
+
+  report.outcome == :held and report.runs == 199_999 + (1 << 20)
+}
+
+// The last size is that of 20 numbers that are each as far from zero as an Int can be.
+fn covers_a_record_of_every_int() -> Bool {
+  names = List.filled_by(20, n => "Int{n}")
+  var definitions = names.map(name => growing_numbers(name, Int.min_value(), Int.max_value()))
+  definitions.push(record("Ints", names.map(name => (name[..], name[..]))))
+  ints = Schema.new("Ints", definitions)
+  report = smallfirst.explore(ints, Limits { max_size: 9999 }, (_, _) => :passed)
+  report.is_exhaustive
+    and report.covered.size == 1 + 20 * 65
+    and report.values_covered() == Nat.from_u64(1).shl(20 * 64)
+}
+
 fn main() -> u8 {
   if not covers_many_options() {
     Log.line("a record of 18 optional fields wasn't covered exactly")
@@ -44,6 +73,16 @@ fn main() -> u8 {
 
   if not builds_a_deep_counterexample() {
     Log.line("a counterexample that's 50,000 levels deep wasn't reported")
+    return 1
+  }
+
+  if not passes_over_many_anchors() {
+    Log.line("a range with 200,000 anchors wasn't searched in order")
+    return 1
+  }
+
+  if not covers_a_record_of_every_int() {
+    Log.line("a record of 20 growing Ints wasn't covered exactly")
     return 1
   }
 
