@@ -229,7 +229,10 @@ fn Census.count_next_size(edit self, id: TypeId) -> Nat {
       proof meaning.numbers_multiply_the_ways(types, id, [], @size + 1)
       if @size == 0 { count_range(low, high) } else { Nat.zero() }
     }
-    :growing(range) => Nat.from_u64(range.count_of_size(@size + 1))
+    :growing(range) => {
+      proof meaning.growing_numbers_are_counted_by_size(types, id, range.anchors, @size + 1)
+      Nat.from_u64(range.count_of_size(@size + 1))
+    }
     :cases(cases) => {
       var total = Nat.zero()
       for index, case in cases {

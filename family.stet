@@ -12,11 +12,13 @@ import big { Nat }
 import hint
 import ./census { BagId, Census, first_bag_is_empty, no_holes }
 import ./growing { GrowingRange }
-import ./meaning { Tree, case_types, field_types, is_choice, ways_to_fill }
+import ./meaning {
+  Tree, case_types, choice_size, field_types, growing_size, grows_before, is_choice, ways_to_fill,
+}
 import ./schema { Field, Schema, Type, TypeId }
 import ./trail as trails {
-  Slot, Step, are_unused, choice_at, holes_beside, holes_of, is_hole, is_trail, is_value,
-  leads_to_values, slots_of, standing, ways_to_finish,
+  Slot, Step, are_unused, choice_at, holes_beside, holes_of, is_between, is_hole, is_trail,
+  is_value, leads_to_values, size_used, slots_of, standing, type_at, ways_to_finish,
 }
 
 // A position in a Family's nodes.
@@ -47,6 +49,7 @@ internal type Family {
   claim is_trail(@census.schema, @trail) and leads_to_values(@census.schema, @census.size, @trail)
   claim show_slots(@census.schema.types, @nodes, slots_of(@census.schema, @trail))
   claim follow_trail(@census, @fills, @trail)
+  claim @room == @census.size - size_used(@census.schema, @trail)
   claim every method { identical(@census.schema, old @census.schema) }
   claim every method except [start_next_size] { @census.size == old @census.size }
 
@@ -114,7 +117,8 @@ internal fn Family.inspect(edit self, id: NodeId) {
   // The values that this takes out of the family are all still to come.
   claim every tree: Tree {
     if @is_about(tree) {
-      (standing(tree, @trail) is :behind) == (standing(tree, old @trail) is :behind)
+      (standing(@census.schema, tree, @trail) is :behind)
+        == (standing(@census.schema, tree, old @trail) is :behind)
     }
   }
 
@@ -147,8 +151,8 @@ internal fn Family.next(edit self) -> Bool {
   // It moves past all of this family's values, and no others.
   claim every tree: Tree {
     if @is_about(tree) {
-      (standing(tree, old @trail) is not :ahead)
-        == (not result or standing(tree, @trail) is :behind)
+      (standing(@census.schema, tree, old @trail) is not :ahead)
+        == (not result or standing(@census.schema, tree, @trail) is :behind)
     }
   }
 
@@ -157,7 +161,8 @@ internal fn Family.next(edit self) -> Bool {
   while not @fills.is_empty() {
     invariant every tree: Tree {
       if @is_about(tree) {
-        (standing(tree, @trail) is :ahead) == (standing(tree, old @trail) is :ahead)
+        (standing(@census.schema, tree, @trail) is :ahead)
+          == (standing(@census.schema, tree, old @trail) is :ahead)
       }
     }
 
@@ -233,7 +238,7 @@ fn Family.clear_out_bags(edit self) {
 // Gives a hole the first choice after `previous` that leaves the family with some value. Returns
 // false if there's none.
 fn Family.fill_with_choice_after(edit self, previous: Content, fill: Fill) -> Bool {
-  spec start = first_to_try(old @census.schema, old @trail, fill.node, previous)
+  spec tried = previous.choice()
   proved require can_retry(@census, @trail, fill, previous)
   claim if result {
     @knows_its_holes()
@@ -247,11 +252,11 @@ fn Family.fill_with_choice_after(edit self, previous: Content, fill: Fill) -> Bo
   // The choices that it skips have no values.
   claim every tree: Tree {
     if @is_about(tree) {
-      comes_before(tree, old @trail, fill.node, start)
+      has_been_tried(@census.schema, tree, old @trail, fill.node, tried)
         == if result {
-          standing(tree, @trail) is :behind
+          standing(@census.schema, tree, @trail) is :behind
         } else {
-          standing(tree, @trail) is not :ahead
+          standing(@census.schema, tree, @trail) is not :ahead
         }
     }
   }
@@ -268,14 +273,22 @@ fn Family.fill_with_choice_after(edit self, previous: Content, fill: Fill) -> Bo
         prove meaning.has_a_value(types, @nodes[fill.node].type_id)
         trails.every_number_fits(@census.schema, @census.size, @trail, step)
         trails.step_swaps_a_hole_for_its_fields(@census.schema, @trail, step)
-        skipping_unused_choices(@census.schema, @census.size, @trail, start, step)
+        skipping_unused_choices(@census.schema, @census.size, @trail, tried, step)
       }
 
       @commit(fill, :number(number), 1, [], fill.other_holes)
       true
     }
     :growing(range) => {
-      (number, size) = @next_that_fits(range, previous, fill.other_holes) else return false
+      found = @next_that_fits(range, previous, fill.other_holes)
+      proof numbers_that_dont_fit_are_unused(@census, @trail, fill, range, tried, number_in(found))
+      (number, size) = found else return false
+      spec step = Step { node: fill.node, choice: number }
+      proof {
+        fitting_number_leaves_values(@census, @trail, fill, range.anchors, number)
+        skipping_unused_choices(@census.schema, @census.size, @trail, tried, step)
+      }
+
       @commit(fill, :number(number), size, [], fill.other_holes)
       true
     }
@@ -284,7 +297,7 @@ fn Family.fill_with_choice_after(edit self, previous: Content, fill: Fill) -> Bo
       for index in first..cases.size {
         invariant identical(@census.schema, old @census.schema) and @census.size == old @census.size
         invariant @census.keeps_bags_of(old @census)
-        invariant are_unused(@census.schema, @census.size, @trail, fill.node, start, index)
+        invariant are_unused(@census.schema, @census.size, @trail, fill.node, tried, index)
 
         holes = @census.with_fields(fill.other_holes, cases[index])
         spec step = Step { node: fill.node, choice: index }
@@ -301,7 +314,7 @@ fn Family.fill_with_choice_after(edit self, previous: Content, fill: Fill) -> Bo
           continue
         }
 
-        proof skipping_unused_choices(@census.schema, @census.size, @trail, start, step)
+        proof skipping_unused_choices(@census.schema, @census.size, @trail, tried, step)
         @commit(fill, :case(index, fill.nodes_before), 1, cases[index].fields, holes)
         return true
       }
@@ -320,6 +333,10 @@ fn Family.next_that_fits(
   previous: Content,
   others: BagId,
 ) -> (Int, Size)? {
+  proved require previous is :hole or (previous is :number(last) and range.has(last))
+  claim is_next_to_fit(@census, others, @room, range, previous.choice(), number_in(result))
+  claim if result is some((number, size)) { size == growing_size(range.anchors, number) }
+
   hint.no_inline()  // Other fills would pay for its registers.
 
   var smallest: Size = 1
@@ -327,10 +344,17 @@ fn Family.next_that_fits(
     next = try range.after(last)
     size = range.size_of(next)
     if @census.can_fill(others, @room - size) { return (next, size) }
+    proof growing.later_numbers_are_no_smaller(range.anchors, next)
     smallest = size + 1
   }
 
   for size in smallest..min(range.largest_size, @room) + 1 {
+    invariant every other in range.low..range.high + 1 {
+      if smallest <= growing_size(range.anchors, other) < size {
+        not fits(@census, others, @room, range.anchors, other)
+      }
+    }
+
     if @census.can_fill(others, @room - size) { return (range.first_of_size(size), size) }
   }
 
@@ -347,6 +371,8 @@ fn Family.commit(
 ) {
   spec step = Step { node: fill.node, choice: content.choice() else 0 }
   proved require can_commit(@census, @trail, fill, content, fields)
+  proved require own_size
+    == choice_size(@census.schema.types, type_at(@census.schema, @trail, fill.node), step.choice)
   proved require leads_to_values(@census.schema, @census.size, @trail + [step])
   claim @trail == old @trail + [step] and @holes == holes and identical(@census, old @census)
 

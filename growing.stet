@@ -3,6 +3,10 @@
 // The numbers that belong to an anchor are an unbroken stretch around it, which is its *zone*. So
 // all that's asked of a range can be worked out from the ends of its zones, however wide they are.
 
+part proofs/growing
+
+import ./meaning { anchor_distance, binary_digits, gap, growing_size, grows_before, nearest_anchor }
+
 // Two Ints can be further apart than an Int can say.
 type Distance = u64
 
@@ -27,11 +31,17 @@ fn Zone.count_nearer_than(self, limit: i128) -> i128 {
 // Returns the least distance that gives a size. Size 66 would begin just beyond every Distance.
 fn least_distance(size: Int) -> i128 {
   require 1 <= size <= 66
+  claim result == first_distance(size)
 
   if size == 1 { 0 } else if size == 66 { i128(u64.max_value()) + 1 } else { u64(1) << (size - 2) }
 }
 
-fn size_at(distance: Distance) -> Size { 1 + distance.bit_width() }
+fn size_at(distance: Distance) -> Size {
+  claim result == 1 + binary_digits(distance) and result <= 65
+
+  proof bit_width_counts_digits(distance)
+  1 + distance.bit_width()
+}
 
 internal type GrowingRange {
   internal readonly low: Int,
@@ -47,19 +57,46 @@ internal type GrowingRange {
   // Every size from 1 to this has some numbers.
   internal readonly largest_size: Size,
 }
+  claim are_anchors(@low, @high, @anchors) and 1 <= @largest_size <= 65
+  claim is_rising(@anchors, @rising) and are_zones(@low, @high, @anchors, @zones)
+  claim skips_no_wider_zone(@zones, @next_wider, 0)
+  claim has_none_larger(@low, @high, @anchors, @largest_size)
+
+internal spec fn GrowingRange.has(self, number: Int) -> Bool { @low <= number <= @high }
+
+// True if there's an anchor, and they all differ and are in the range.
+internal spec fn are_anchors(low: Int, high: Int, anchors: [Int]) -> Bool {
+  anchors.size > 0
+    and low <= high
+    and every at in 0..anchors.size { low <= anchors[at] <= high }
+    and every at in 0..anchors.size {
+      every earlier in 0..at { anchors[earlier] != anchors[at] }
+    }
+}
+
+internal spec fn has_none_larger(low: Int, high: Int, anchors: [Int], size: Int) -> Bool {
+  every number in low..high + 1 { growing_size(anchors, number) <= size }
+}
 
 // The rest follows from these.
 pub GrowingRange is Shown {
   fn text(self) -> Text { "{@low} to {@high} from {@anchors}" }
 }
 
-// There has to be an anchor, and they all have to differ and be in the range.
 internal fn GrowingRange.new(low: Int, high: Int, anchors: [Int]) -> GrowingRange {
+  proved require are_anchors(low, high, anchors)
+  claim result.low == low and result.high == high and result.anchors == anchors
+
   rising = List<Size>.filled_by(anchors.size, at => at).sorted_by(at => anchors[at])
   zones = find_zones(low, high, anchors, rising)
   var reach: Distance = 0
-  for zone in zones { reach = max(reach, zone.reach()) }
+  for at, zone in zones {
+    invariant every done in 0..at { zones[done].reach() <= reach }
 
+    reach = max(reach, zone.reach())
+  }
+
+  proof widest_zone_limits_sizes(low, high, anchors, zones, reach)
   GrowingRange {
     low,
     high,
@@ -73,8 +110,16 @@ internal fn GrowingRange.new(low: Int, high: Int, anchors: [Int]) -> GrowingRang
 
 // Each zone runs to the end of the range, or else to halfway to the next anchor on that side.
 fn find_zones(low: Int, high: Int, anchors: [Int], rising: [Size]) -> List<Zone> {
+  proved require are_anchors(low, high, anchors) and is_rising(anchors, rising)
+  claim are_zones(low, high, anchors, result)
+
   var zones = anchors.map(anchor => Zone { anchor, below: 0, above: 0 })
   for rank, at in rising {
+    invariant zones.size == anchors.size
+    invariant every done in 0..rank {
+      is_zone(low, high, anchors, rising[done], zones[rising[done]])
+    }
+
     anchor = anchors[at]
     below = if rank == 0 {
       distance_between(anchor, low)
@@ -88,6 +133,7 @@ fn find_zones(low: Int, high: Int, anchors: [Int], rising: [Size]) -> List<Zone>
       share_of_gap(anchors, at, rising[rank + 1])
     }
 
+    proof halfway_points_end_a_zone(low, high, anchors, rising, rank, Zone { anchor, below, above })
     zones[at] = Zone { anchor, below, above }
   }
 
@@ -97,15 +143,24 @@ fn find_zones(low: Int, high: Int, anchors: [Int], rising: [Size]) -> List<Zone>
 // Returns how many of the numbers between two anchors belong to the one at `own`. A number that's
 // just halfway goes to whichever is listed first.
 fn share_of_gap(anchors: [Int], own: Size, other: Size) -> Distance {
-  gap = distance_between(anchors[own], anchors[other])
-  if own < other { gap / 2 } else { (gap - 1) / 2 }
+  apart = distance_between(anchors[own], anchors[other])
+  if own < other { apart / 2 } else { (apart - 1) / 2 }
 }
 
 fn find_next_wider(zones: [Zone]) -> List<Size> {
+  claim skips_no_wider_zone(zones, result, 0)
+
   var next_wider = List<Size>.filled(zones.size, zones.size)
   for at in reverse 0..zones.size {
+    invariant skips_no_wider_zone(zones, next_wider, at)
+
     var next: Size = at + 1
-    while next < zones.size and zones[next].reach() <= zones[at].reach() { next = next_wider[next] }
+    while next < zones.size and zones[next].reach() <= zones[at].reach() {
+      invariant at < next <= zones.size
+      invariant every skipped in at..next { zones[skipped].reach() <= zones[at].reach() }
+
+      next = next_wider[next]
+    }
 
     next_wider[at] = next
   }
@@ -116,11 +171,18 @@ fn find_next_wider(zones: [Zone]) -> List<Size> {
 // Returns how many of the range's numbers have a size. That's less than 2^64, as it's never all of
 // the Ints.
 internal fn GrowingRange.count_of_size(self, size: Int) -> u64 {
+  // Each number is counted once, at its own size.
+  claim result
+    == range_list(@low, @high + 1).count(number => growing_size(@anchors, number) == size)
+
   if not 1 <= size <= @largest_size { return 0 }
 
   (from, to) = (least_distance(size), least_distance(size + 1))
   var count: i128 = 0
-  for zone in @zones {
+  for at, zone in @zones {
+    invariant count == count_in_zones(@low, @high + 1, @anchors, size, at)
+
+    proof zone_adds_its_numbers(@low, @high, @anchors, at, zone, size, @high + 1)
     count += zone.count_nearer_than(to) - zone.count_nearer_than(from)
   }
 
@@ -128,23 +190,45 @@ internal fn GrowingRange.count_of_size(self, size: Int) -> u64 {
 }
 
 internal fn GrowingRange.size_of(self, number: Int) -> Size {
+  proved require @has(number)
+  claim result == growing_size(@anchors, number)
+
   size_at(distance_between(number, @anchors[@owner_of(number)]))
 }
 
 // Returns the position of the anchor that a number belongs to.
 fn GrowingRange.owner_of(self, number: Int) -> Size {
+  proved require @has(number)
+  claim result == nearest_anchor(@anchors, number)
+
+  proof zones_rise(@low, @high, @anchors, @zones, @rising, number)
   @rising[@rising.partition_point(at => @zones[at].highest() < number)]
 }
 
 // Returns the first number in the order that has a size.
 internal fn GrowingRange.first_of_size(self, size: Size) -> Int {
   require 1 <= size <= @largest_size
+  claim @has(result) and growing_size(@anchors, result) == size
+  claim every other in @low..@high + 1 {
+    grows_before(@anchors, other, result) == (growing_size(@anchors, other) < size)
+  }
 
+  proof sizes_begin_at_first_distance(size)
   @first_at(u64(least_distance(size)), 0) else panic("the widest zone has numbers of every size")
 }
 
 // Returns the next number in the order, or none after the last.
 internal fn GrowingRange.after(self, number: Int) -> Int? {
+  proved require @has(number)
+  claim if result is some(next) { @has(next) and grows_before(@anchors, number, next) }
+
+  // No number is passed over.
+  claim every other in @low..@high + 1 {
+    if grows_before(@anchors, number, other) {
+      result is some(next) and not grows_before(@anchors, other, next)
+    }
+  }
+
   owner = @owner_of(number)
   zone = @zones[owner]
   distance = distance_between(number, zone.anchor)
@@ -155,8 +239,26 @@ internal fn GrowingRange.after(self, number: Int) -> Int? {
 
 // Returns the first number at a distance, among the zones from `start` on.
 fn GrowingRange.first_at(self, distance: Distance, start: Size) -> Int? {
+  claim if result is some(first) {
+    @has(first)
+      and anchor_distance(@anchors, first) == distance
+      and nearest_anchor(@anchors, first) >= start
+  }
+
+  claim every other in @low..@high + 1 {
+    if anchor_distance(@anchors, other) >= distance and nearest_anchor(@anchors, other) >= start {
+      result is some(first) and not grows_before(@anchors, other, first)
+    }
+  }
+
   var owner = start
-  while owner < @zones.size and @zones[owner].reach() < distance { owner = @next_wider[owner] }
+  while owner < @zones.size and @zones[owner].reach() < distance {
+    invariant start <= owner and every skipped in start..owner {
+      skipped < @zones.size and @zones[skipped].reach() < distance
+    }
+
+    owner = @next_wider[owner]
+  }
 
   zone = try @zones.get(owner)
   Int(

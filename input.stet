@@ -30,7 +30,7 @@ pub unique type Input {
   // Whatever a property asks, no value is passed over, and none comes back.
   claim every tree: Tree {
     if @family.is_about(tree) {
-      @is_done_with(tree) == (standing(tree, @family.trail) is :behind)
+      @is_done_with(tree) == (standing(@schema, tree, @family.trail) is :behind)
     }
   }
   claim every method except [start_next_size, next_family] {
@@ -44,12 +44,12 @@ internal spec fn Input.size(self) -> Int { @family.census.size }
 
 // True of the values of the current size that agree with all that has been filled in.
 internal spec fn Input.stands_for(self, tree: Tree) -> Bool {
-  @family.is_about(tree) and standing(tree, @family.trail) is :within
+  @family.is_about(tree) and standing(@schema, tree, @family.trail) is :within
 }
 
 // Of the current size's values, this is true of those that came before this run.
 internal spec fn Input.is_done_with(self, tree: Tree) -> Bool {
-  standing(tree, @run_start) is :behind
+  standing(@schema, tree, @run_start) is :behind
 }
 
 // Returns what one of those values has in a part.
@@ -187,7 +187,7 @@ internal fn Input.start_next_size(edit self) -> Nat {
 internal fn Input.root(self) -> Part {
   claim result.stamp == @stamp and result.node == 0
   claim every tree: Tree { @part_of(tree, result) == tree } by {
-    trail.later_steps_keep_parts(tree, [], @family.trail)
+    trail.later_steps_keep_parts(@schema, tree, [], @family.trail)
   }
 
   @part_at(0)

@@ -5,7 +5,9 @@
 
 part proofs/trail
 
-import ./meaning { Tree, field_types, has_type, is_choice, size_of, ways_to_fill }
+import ./meaning {
+  Tree, choice_size, field_types, has_type, is_choice, is_tried_before, size_of, ways_to_fill,
+}
 import ./schema { Schema, Type }
 
 internal spec data Step { node: Int, choice: Int }
@@ -30,13 +32,18 @@ internal spec fn choice_at(tree: Tree, trail: [Step], node: Int) -> Int {
 // that differs puts it behind that family or ahead of it.
 internal spec type Standing = behind | within | ahead
 
-internal spec fn standing(tree: Tree, trail: [Step]) -> Standing {
+internal spec fn standing(schema: Schema, tree: Tree, trail: [Step]) -> Standing {
   step = trail.last() else return :within
   earlier = trail[..trail.size - 1]
-  if standing(tree, earlier) is not :within { return standing(tree, earlier) }
+  if standing(schema, tree, earlier) is not :within { return standing(schema, tree, earlier) }
 
   own = choice_at(tree, earlier, step.node)
-  if own < step.choice { :behind } else if own == step.choice { :within } else { :ahead }
+  if own == step.choice { return :within }
+  if is_tried_before(schema.types, type_at(schema, earlier, step.node), own, step.choice) {
+    :behind
+  } else {
+    :ahead
+  }
 }
 
 // What a trail says of one node. It's a hole if it has no choice.
@@ -53,6 +60,19 @@ internal spec fn after_step(types: [Type], slots: [Slot], step: Step) -> [Slot] 
   type_id = slots[step.node].type_id
   slots.with_item_at(step.node, Slot { type_id, choice: step.choice, first_field: slots.size })
     + field_types(types, type_id, step.choice).map(id => Slot { type_id: id })
+}
+
+internal spec fn type_at(schema: Schema, trail: [Step], node: Int) -> Int {
+  slots = slots_of(schema, trail)
+  if 0 <= node < slots.size { slots[node].type_id } else { -1 }
+}
+
+// Returns how much of a value's size a trail's choices take up.
+internal spec fn size_used(schema: Schema, trail: [Step]) -> Int {
+  step = trail.last() else return 0
+  earlier = trail[..trail.size - 1]
+  size_used(schema, earlier)
+    + choice_size(schema.types, type_at(schema, earlier, step.node), step.choice)
 }
 
 internal spec fn is_hole(slots: [Slot], node: Int) -> Bool {
@@ -76,7 +96,7 @@ internal spec fn holes_of(slots: [Slot]) -> [Int] {
 
 // Counts the values of a size that are within a trail's family.
 internal spec fn ways_to_finish(schema: Schema, size: Int, trail: [Step]) -> Int {
-  ways_to_fill(schema.types, holes_of(slots_of(schema, trail)), size - trail.size)
+  ways_to_fill(schema.types, holes_of(slots_of(schema, trail)), size - size_used(schema, trail))
 }
 
 // True if every step leaves the family with some value, as long as the size has any.

@@ -60,7 +60,7 @@ proof fn narrowing_keeps_parts(later: Input, earlier: Input) {
       }
     }
   } by {
-    trail.later_steps_keep_parts(tree, earlier.family.trail, later.family.trail)
+    trail.later_steps_keep_parts(earlier.schema, tree, earlier.family.trail, later.family.trail)
     trail.value_within_fits(earlier.schema, earlier.size(), earlier.family.trail, tree)
   }
 
@@ -94,6 +94,6 @@ proof fn whole_value_is_in_the_family(later: Input, earlier: Input, value: Value
       earlier.stands_for(tree) and is_written_as(schema.types, schema.root, tree, value)
     }
   } by {
-    trail.later_steps_keep_parts(tree, [], later.family.trail)
+    trail.later_steps_keep_parts(schema, tree, [], later.family.trail)
   }
 }

@@ -25,8 +25,21 @@ internal spec fn ways_to_share(types: [Type], left: [Int], right: [Int], room: I
 }
 
 internal proof fn first_hole_takes_a_choice(types: [Type], id: Int, rest: [Int], room: Int) {
-  claim ways_to_fill(types, [id] + rest, room) == choices(types, id)
-    .sum(choice => ways_to_fill(types, field_types(types, id, choice) + rest, room - 1))
+  claim ways_to_fill(types, [id] + rest, room) == choices(types, id).sum(
+    choice => ways_to_fill(
+      types,
+      field_types(types, id, choice) + rest,
+      room - choice_size(types, id, choice),
+    )
+  )
+
+  prove every choice in choices(types, id) {
+    ways_with_choice(types, id, choice, rest, room) == ways_to_fill(
+      types,
+      field_types(types, id, choice) + rest,
+      room - choice_size(types, id, choice),
+    )
+  }
 }
 
 proof fn share_takes_a_choice(
@@ -42,8 +55,8 @@ proof fn share_takes_a_choice(
       types,
       field_types(types, id, choice) + left,
       right,
-      room - 1,
-      share - 1,
+      room - choice_size(types, id, choice),
+      share - choice_size(types, id, choice),
     )
   )
 
@@ -51,23 +64,27 @@ proof fn share_takes_a_choice(
   sum_scaled(
     choices(types, id),
     ways_to_fill(types, right, room - share),
-    choice => ways_to_fill(types, field_types(types, id, choice) + left, share - 1),
+    choice => ways_to_fill(
+      types,
+      field_types(types, id, choice) + left,
+      share - choice_size(types, id, choice),
+    ),
     choice => ways_with_share(
       types,
       field_types(types, id, choice) + left,
       right,
-      room - 1,
-      share - 1,
+      room - choice_size(types, id, choice),
+      share - choice_size(types, id, choice),
     ),
   )
 }
 
-proof fn shares_shift(types: [Type], left: [Int], right: [Int], room: Int, end: Int) {
-  require end >= 0
-  claim range_list(0, end + 1).sum(share => ways_with_share(types, left, right, room, share - 1))
-    == range_list(0, end).sum(share => ways_with_share(types, left, right, room, share))
+proof fn shares_shift(types: [Type], left: [Int], right: [Int], room: Int, end: Int, offset: Int) {
+  require end >= 0, offset >= 0
+  claim range_list(0, end).sum(share => ways_with_share(types, left, right, room, share - offset))
+    == range_list(0, end - offset).sum(share => ways_with_share(types, left, right, room, share))
 
-  if end > 0 { shares_shift(types, left, right, room, end - 1) }
+  if end > 0 { shares_shift(types, left, right, room, end - 1, offset) }
 }
 
 proof fn empty_left_takes_no_share(types: [Type], right: [Int], room: Int, end: Int) {
@@ -79,7 +96,7 @@ proof fn empty_left_takes_no_share(types: [Type], right: [Int], room: Int, end: 
 }
 
 internal proof fn joined_holes_share_the_room(types: [Type], left: [Int], right: [Int], room: Int) {
-  decreases room + 1
+  decreases max(room + 1, 0)
   claim ways_to_fill(types, left + right, room) == ways_to_share(types, left, right, room)
 
   if room < 0 { return }
@@ -92,19 +109,35 @@ internal proof fn joined_holes_share_the_room(types: [Type], left: [Int], right:
   prove left == [id] + rest and left + right == [id] + (rest + right)
   first_hole_takes_a_choice(types, id, rest + right, room)
   prove every choice in choices(types, id) {
-    ways_to_fill(types, field_types(types, id, choice) + (rest + right), room - 1)
+    ways_to_fill(
+      types,
+      field_types(types, id, choice) + (rest + right),
+      room - choice_size(types, id, choice),
+    )
       == range_list(0, room + 1).sum(
         share => ways_with_share(
           types,
           field_types(types, id, choice) + rest,
           right,
-          room - 1,
-          share - 1,
+          room - choice_size(types, id, choice),
+          share - choice_size(types, id, choice),
         )
       )
   } by {
-    joined_holes_share_the_room(types, field_types(types, id, choice) + rest, right, room - 1)
-    shares_shift(types, field_types(types, id, choice) + rest, right, room - 1, room)
+    joined_holes_share_the_room(
+      types,
+      field_types(types, id, choice) + rest,
+      right,
+      room - choice_size(types, id, choice),
+    )
+    shares_shift(
+      types,
+      field_types(types, id, choice) + rest,
+      right,
+      room - choice_size(types, id, choice),
+      room + 1,
+      choice_size(types, id, choice),
+    )
   }
 
   prove every share in range_list(0, room + 1) {
@@ -113,8 +146,8 @@ internal proof fn joined_holes_share_the_room(types: [Type], left: [Int], right:
         types,
         field_types(types, id, choice) + rest,
         right,
-        room - 1,
-        share - 1,
+        room - choice_size(types, id, choice),
+        share - choice_size(types, id, choice),
       )
     )
   } by {
@@ -128,10 +161,14 @@ internal proof fn joined_holes_share_the_room(types: [Type], left: [Int], right:
       types,
       field_types(types, id, choice) + rest,
       right,
-      room - 1,
-      share - 1,
+      room - choice_size(types, id, choice),
+      share - choice_size(types, id, choice),
     ),
-    choice => ways_to_fill(types, field_types(types, id, choice) + (rest + right), room - 1),
+    choice => ways_to_fill(
+      types,
+      field_types(types, id, choice) + (rest + right),
+      room - choice_size(types, id, choice),
+    ),
     share => ways_with_share(types, left, right, room, share),
   )
 }
@@ -164,7 +201,7 @@ proof fn hole_can_move_to_the_front(types: [Type], holes: [Int], at: Int, room: 
 
 internal proof fn order_of_holes_is_ignored(types: [Type], a: [Int], b: [Int], room: Int) {
   require is_permutation(a, b)
-  decreases room
+  decreases max(room, 0)
   claim ways_to_fill(types, a, room) == ways_to_fill(types, b, room)
 
   if a.size == 0 or room <= 0 { return }
@@ -174,16 +211,25 @@ internal proof fn order_of_holes_is_ignored(types: [Type], a: [Int], b: [Int], r
   (rest_of_a, rest_of_b) = (a[1..], b[at + 1..] + b[..at])
   prove a == [id] + rest_of_a and b == b[..at] + [id] + b[at + 1..]
   hole_can_move_to_the_front(types, b, at, room)
+  first_hole_takes_a_choice(types, id, rest_of_a, room)
   first_hole_takes_a_choice(types, id, rest_of_b, room)
   prove every choice in choices(types, id) {
-    ways_to_fill(types, field_types(types, id, choice) + rest_of_a, room - 1)
-      == ways_to_fill(types, field_types(types, id, choice) + rest_of_b, room - 1)
+    ways_to_fill(
+      types,
+      field_types(types, id, choice) + rest_of_a,
+      room - choice_size(types, id, choice),
+    )
+      == ways_to_fill(
+        types,
+        field_types(types, id, choice) + rest_of_b,
+        room - choice_size(types, id, choice),
+      )
   } by {
     order_of_holes_is_ignored(
       types,
       field_types(types, id, choice) + rest_of_a,
       field_types(types, id, choice) + rest_of_b,
-      room - 1,
+      room - choice_size(types, id, choice),
     )
   }
 }
@@ -210,6 +256,8 @@ internal proof fn values_are_counted(types: [Type], holes: [Int], trees: [Tree])
     field_types(types, id, tree.choice) + holes[1..],
     tree.fields + trees[1..],
   )
+  first_hole_takes_a_choice(types, id, holes[1..], total_size(trees))
+  prove holes == [id] + holes[1..]
   prove choices(types, id)[tree.choice - first_choice(types, id)] == tree.choice
 }
 
@@ -221,6 +269,23 @@ internal proof fn numbers_multiply_the_ways(types: [Type], id: Int, rest: [Int],
   first_hole_takes_a_choice(types, id, rest, room)
 }
 
+internal proof fn growing_numbers_are_counted_by_size(
+  types: [Type],
+  id: Int,
+  anchors: [Int],
+  size: Int,
+) {
+  require anchors_of(types, id) == anchors, size >= 1
+  claim ways_to_fill(types, [id], size)
+    == choices(types, id).count(number => growing_size(anchors, number) == size)
+
+  first_hole_takes_a_choice(types, id, [], size)
+  prove every number in choices(types, id) {
+    ways_to_fill(types, field_types(types, id, number) + [], size - choice_size(types, id, number))
+      == if growing_size(anchors, number) == size { 1 } else { 0 }
+  }
+}
+
 internal spec data Row { trees: List<Tree> }
 
 internal spec fn fills_exactly(types: [Type], holes: [Int], room: Int, row: Row) -> Bool {
@@ -229,27 +294,38 @@ internal spec fn fills_exactly(types: [Type], holes: [Int], room: Int, row: Row)
 
 // Returns the row whose first value has this choice, and takes the first `count` values as its
 // fields.
-spec fn Row.under(self, choice: Int, count: Int) -> Row {
+spec fn Row.under(self, choice: Int, own_size: Int, count: Int) -> Row {
   if not 0 <= count <= @trees.size { return self }
-  Row { trees: [Tree { choice, fields: @trees[..count] }] + @trees[count..] }
+  Row { trees: [Tree { choice, own_size, fields: @trees[..count] }] + @trees[count..] }
 }
 
 internal proof fn counted_ways_have_values(types: [Type], holes: [Int], room: Int) {
   require ways_to_fill(types, holes, room) > 0
-  decreases room
+  decreases max(room, 0)
   claim any row: Row { fills_exactly(types, holes, room, row) }
 
   if holes.size == 0 { return }
 
   (id, rest) = (holes[0], holes[1..])
-  choice = choices(types, id)
-      .first_where(each => ways_to_fill(types, field_types(types, id, each) + rest, room - 1) > 0)
-    else 0
+  first_hole_takes_a_choice(types, id, rest, room)
+  prove holes == [id] + rest
+  choice = choices(types, id).first_where(
+    each => ways_to_fill(
+      types,
+      field_types(types, id, each) + rest,
+      room - choice_size(types, id, each),
+    ) > 0
+  ) else 0
   fields = field_types(types, id, choice)
-  counted_ways_have_values(types, fields + rest, room - 1)
+  counted_ways_have_values(types, fields + rest, room - choice_size(types, id, choice))
   prove every row: Row {
-    if fills_exactly(types, fields + rest, room - 1, row) {
-      fills_exactly(types, holes, room, row.under(choice, fields.size))
+    if fills_exactly(types, fields + rest, room - choice_size(types, id, choice), row) {
+      fills_exactly(
+        types,
+        holes,
+        room,
+        row.under(choice, choice_size(types, id, choice), fields.size),
+      )
     }
   }
 }

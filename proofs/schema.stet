@@ -49,7 +49,11 @@ proof fn choice_has_a_value(types: [Type], id: Int, choice: Int) {
   values_make_a_row(types, field_types(types, id, choice))
   prove every row: Row {
     if is_row_of(types, field_types(types, id, choice), row) {
-      has_type(types, id, Tree { choice, fields: row.trees })
+      has_type(types, id, Tree {
+        choice,
+        own_size: meaning.choice_size(types, id, choice),
+        fields: row.trees,
+      })
     }
   }
 }

@@ -101,12 +101,12 @@ proof fn parts_at_holes_have_their_types(types: [Type], slots: [Slot], parts: [T
   }
 }
 
-proof fn step_uses_one_of_the_size(types: [Type], slots: [Slot], parts: [Tree], step: Step) {
+proof fn step_uses_its_size(types: [Type], slots: [Slot], parts: [Tree], step: Step) {
   require fit_slots(types, slots, parts),
     is_hole(slots, step.node),
     parts[step.node].choice == step.choice
   claim size_at_holes(after_step(types, slots, step), parts + parts[step.node].fields)
-    == size_at_holes(slots, parts) - 1
+    == size_at_holes(slots, parts) - choice_size(types, slots[step.node].type_id, step.choice)
 
   (node, type_id) = (step.node, slots[step.node].type_id)
   filled = Slot { type_id, choice: step.choice, first_field: slots.size }
@@ -120,24 +120,24 @@ proof fn step_uses_one_of_the_size(types: [Type], slots: [Slot], parts: [Tree], 
 }
 
 internal proof fn value_within_fits(schema: Schema, size: Int, trail: [Step], tree: Tree) {
-  require is_trail(schema, trail), is_value(schema, size, tree), standing(tree, trail) is :within
+  require is_trail(schema, trail),
+    is_value(schema, size, tree),
+    standing(schema, tree, trail) is :within
   claim fit_slots(schema.types, slots_of(schema, trail), parts_of(tree, trail))
-  claim size_at_holes(slots_of(schema, trail), parts_of(tree, trail)) == size - trail.size
+  claim size_at_holes(slots_of(schema, trail), parts_of(tree, trail))
+    == size - size_used(schema, trail)
 
   if trail.last() is some(step) {
     earlier = trail[..trail.size - 1]
     value_within_fits(schema, size, earlier, tree)
-    step_uses_one_of_the_size(
-      schema.types,
-      slots_of(schema, earlier),
-      parts_of(tree, earlier),
-      step,
-    )
+    step_uses_its_size(schema.types, slots_of(schema, earlier), parts_of(tree, earlier), step)
   }
 }
 
 internal proof fn value_within_is_counted(schema: Schema, size: Int, trail: [Step], tree: Tree) {
-  require is_trail(schema, trail), is_value(schema, size, tree), standing(tree, trail) is :within
+  require is_trail(schema, trail),
+    is_value(schema, size, tree),
+    standing(schema, tree, trail) is :within
   claim ways_to_finish(schema, size, trail) > 0
 
   (slots, parts) = (slots_of(schema, trail), parts_of(tree, trail))
@@ -146,37 +146,73 @@ internal proof fn value_within_is_counted(schema: Schema, size: Int, trail: [Ste
   meaning.values_are_counted(schema.types, holes_of(slots), parts_at_holes(slots, parts))
 }
 
-// True if no value within a trail's family has a choice at this node from `start` up to `end`.
+// True if a choice is tried after `previous` and before `next`. Either may be none, for no limit.
+internal spec fn is_between(
+  types: [Type],
+  id: Int,
+  previous: Int?,
+  choice: Int,
+  next: Int?,
+) -> Bool {
+  (if previous is some(last) { is_tried_before(types, id, last, choice) } else { true })
+    and if next is some(end) { is_tried_before(types, id, choice, end) } else { true }
+}
+
+// True if no value within a trail's family has a choice at this node that's between these two.
 internal spec fn are_unused(
   schema: Schema,
   size: Int,
   trail: [Step],
   node: Int,
-  start: Int,
-  end: Int,
+  previous: Int?,
+  next: Int?,
 ) -> Bool {
   every tree: Tree {
-    if is_value(schema, size, tree) and standing(tree, trail) is :within {
-      not start <= choice_at(tree, trail, node) < end
+    if is_value(schema, size, tree) and standing(schema, tree, trail) is :within {
+      not is_between(
+        schema.types,
+        type_at(schema, trail, node),
+        previous,
+        choice_at(tree, trail, node),
+        next,
+      )
     }
   }
 }
 
+internal proof fn used_choice_is_counted(
+  schema: Schema,
+  size: Int,
+  trail: [Step],
+  node: Int,
+  tree: Tree,
+) {
+  spec step = Step { node, choice: choice_at(tree, trail, node) }
+
+  require is_trail(schema, trail), is_hole(slots_of(schema, trail), node)
+  require is_value(schema, size, tree), standing(schema, tree, trail) is :within
+
+  claim ways_to_finish(schema, size, trail + [step]) > 0
+
+  value_within_fits(schema, size, trail, tree)
+  value_within_is_counted(schema, size, trail + [step], tree)
+}
+
 internal proof fn uncounted_choice_is_unused(schema: Schema, size: Int, trail: [Step], step: Step) {
   require is_trail(schema, trail + [step]), ways_to_finish(schema, size, trail + [step]) == 0
-  claim are_unused(schema, size, trail, step.node, step.choice, step.choice + 1)
-
-  prove every tree: Tree {
-    if is_value(schema, size, tree) { standing(tree, trail + [step]) is not :within }
+  claim every tree: Tree {
+    if is_value(schema, size, tree) and standing(schema, tree, trail) is :within {
+      choice_at(tree, trail, step.node) != step.choice
+    }
   } by {
-    value_within_is_counted(schema, size, trail + [step], tree)
+    used_choice_is_counted(schema, size, trail, step.node, tree)
   }
 }
 
 internal proof fn values_have_only_choices(schema: Schema, size: Int, trail: [Step], node: Int) {
   require is_trail(schema, trail), is_hole(slots_of(schema, trail), node)
   claim every tree: Tree {
-    if is_value(schema, size, tree) and standing(tree, trail) is :within {
+    if is_value(schema, size, tree) and standing(schema, tree, trail) is :within {
       is_choice(schema.types, slots_of(schema, trail)[node].type_id, choice_at(tree, trail, node))
     }
   } by {
@@ -201,9 +237,9 @@ internal proof fn every_number_fits(schema: Schema, size: Int, trail: [Step], st
     schema.types,
     holes_of(slots),
     [type_id] + others,
-    size - trail.size,
+    size - size_used(schema, trail),
   )
-  meaning.numbers_multiply_the_ways(schema.types, type_id, others, size - trail.size)
+  meaning.numbers_multiply_the_ways(schema.types, type_id, others, size - size_used(schema, trail))
 }
 
 internal proof fn uncounted_size_has_no_values(schema: Schema, size: Int) {
@@ -218,13 +254,18 @@ internal proof fn uncounted_size_has_no_values(schema: Schema, size: Int) {
   }
 }
 
-internal proof fn later_steps_keep_parts(tree: Tree, earlier: [Step], later: [Step]) {
+internal proof fn later_steps_keep_parts(
+  schema: Schema,
+  tree: Tree,
+  earlier: [Step],
+  later: [Step],
+) {
   require earlier.is_prefix_of(later)
   claim parts_of(tree, earlier).is_prefix_of(parts_of(tree, later))
-  claim if standing(tree, later) is :within { standing(tree, earlier) is :within }
+  claim if standing(schema, tree, later) is :within { standing(schema, tree, earlier) is :within }
 
   if later.size > earlier.size {
-    later_steps_keep_parts(tree, earlier, later[..later.size - 1])
+    later_steps_keep_parts(schema, tree, earlier, later[..later.size - 1])
   }
 }
 
@@ -265,18 +306,19 @@ proof fn parts_at_holes_split(slots: [Slot], parts: [Tree], node: Int) {
 }
 
 // Takes the values for the holes after a step, and returns those for the holes before it.
-spec fn undo_in_row(slots: [Slot], step: Step, row: [Tree]) -> [Tree] {
+spec fn undo_in_row(types: [Type], slots: [Slot], step: Step, row: [Tree]) -> [Tree] {
   if not 0 <= step.node < slots.size { return row }
   (at, others) = (holes_of(slots[..step.node]).size, holes_beside(slots, step.node).size)
   if others > row.size { return row }
-  row[..at] + [Tree { choice: step.choice, fields: row[others..] }] + row[at..others]
+  own_size = choice_size(types, slots[step.node].type_id, step.choice)
+  row[..at] + [Tree { choice: step.choice, own_size, fields: row[others..] }] + row[at..others]
 }
 
 // Returns the value that has a trail's choices, and these values at its holes.
 spec fn assemble(schema: Schema, trail: [Step], row: [Tree]) -> Tree {
-  step = trail.last() else return row.first() else Tree { choice: 0, fields: [] }
+  step = trail.last() else return row.first() else Tree { choice: 0, own_size: 1, fields: [] }
   earlier = trail[..trail.size - 1]
-  assemble(schema, earlier, undo_in_row(slots_of(schema, earlier), step, row))
+  assemble(schema, earlier, undo_in_row(schema.types, slots_of(schema, earlier), step, row))
 }
 
 proof fn undone_row_has_its_types(types: [Type], slots: [Slot], step: Step, row: [Tree]) {
@@ -289,7 +331,7 @@ proof fn undone_row_has_its_types(types: [Type], slots: [Slot], step: Step, row:
     row,
   )
 
-  claim meaning.have_types(types, holes_of(slots), undo_in_row(slots, step, row))
+  claim meaning.have_types(types, holes_of(slots), undo_in_row(types, slots, step, row))
 }
 
 proof fn step_restores_the_row(
@@ -301,7 +343,7 @@ proof fn step_restores_the_row(
 ) {
   require fit_slots(types, slots, parts), is_hole(slots, step.node)
   require holes_beside(slots, step.node).size <= row.size
-  require parts_at_holes(slots, parts) == undo_in_row(slots, step, row)
+  require parts_at_holes(slots, parts) == undo_in_row(types, slots, step, row)
   claim parts[step.node].choice == step.choice
   claim parts_at_holes(after_step(types, slots, step), parts + parts[step.node].fields) == row
 
@@ -324,7 +366,7 @@ proof fn assembled_value_is_within(schema: Schema, trail: [Step], row: [Tree]) {
   require is_trail(schema, trail),
     meaning.have_types(schema.types, holes_of(slots_of(schema, trail)), row)
 
-  claim has_type(schema.types, schema.root, tree) and standing(tree, trail) is :within
+  claim has_type(schema.types, schema.root, tree) and standing(schema, tree, trail) is :within
   claim parts_at_holes(slots_of(schema, trail), parts_of(tree, trail)) == row
 
   if trail.last() is some(step) {
@@ -332,7 +374,7 @@ proof fn assembled_value_is_within(schema: Schema, trail: [Step], row: [Tree]) {
     slots = slots_of(schema, earlier)
     step_swaps_a_hole_for_its_fields(schema, earlier, step)
     undone_row_has_its_types(schema.types, slots, step, row)
-    assembled_value_is_within(schema, earlier, undo_in_row(slots, step, row))
+    assembled_value_is_within(schema, earlier, undo_in_row(schema.types, slots, step, row))
     value_within_fits(schema, size_of(tree), earlier, tree)
     step_restores_the_row(schema.types, slots, parts_of(tree, earlier), step, row)
   }
@@ -341,15 +383,15 @@ proof fn assembled_value_is_within(schema: Schema, trail: [Step], row: [Tree]) {
 internal proof fn counted_family_has_a_value(schema: Schema, size: Int, trail: [Step]) {
   require is_trail(schema, trail), ways_to_finish(schema, size, trail) > 0
   claim any tree: Tree {
-    is_value(schema, size, tree) and standing(tree, trail) is :within
+    is_value(schema, size, tree) and standing(schema, tree, trail) is :within
   }
 
   holes = holes_of(slots_of(schema, trail))
-  meaning.counted_ways_have_values(schema.types, holes, size - trail.size)
+  meaning.counted_ways_have_values(schema.types, holes, size - size_used(schema, trail))
   prove every row: meaning.Row {
-    if meaning.fills_exactly(schema.types, holes, size - trail.size, row) {
+    if meaning.fills_exactly(schema.types, holes, size - size_used(schema, trail), row) {
       is_value(schema, size, assemble(schema, trail, row.trees))
-        and standing(assemble(schema, trail, row.trees), trail) is :within
+        and standing(schema, assemble(schema, trail, row.trees), trail) is :within
     }
   } by {
     tree = assemble(schema, trail, row.trees)
