@@ -44,11 +44,60 @@ name themselves and each other, in any order.
 | `record("Point", [("x", "Digit"), ("y", "Digit")])` | One alternative, named `Point` |
 | `list_of("List", "Digit")` | `nil`, or `cons` with a `head` and a `tail` |
 | `numbers("Digit", 0, 9)` | 0 to 9, including both. A wide range costs nothing until it's inspected |
+| `growing_numbers("Age", 0, 120, anchors: [18, 65])` | 0 to 120, with those near an anchor first. See below |
 
-It fails with a `SchemaError` if a name is unknown or repeated, or a type has no finite value.
+It fails with a `SchemaError` if a name is unknown or repeated, a type has no finite value, or an
+anchor is outside its range or repeated.
 
-A value's **size** is the number of alternatives and numbers in it, so `cons(7, nil)` has size 3.
-`smallfirst.count(schema, size)` says how many values have that size.
+A value's **size** is the sum over its alternatives and numbers. An alternative or a plain number
+counts 1, so `cons(7, nil)` has size 3. `smallfirst.count(schema, size)` says how many values have
+that size.
+
+## Growing numbers
+In a growing range, the simple numbers are small, and so come first. Its **anchors** are the numbers
+that you think simplest. If you give none, its one anchor is its number that's nearest to zero.
+
+- A number's size is 1 plus the binary digits in its distance from its nearest anchor. So an anchor
+  has size 1, distance 1 gives 2, distances 2 and 3 give 3, 4 to 7 give 4, and so on up to 65.
+- Numbers are tried by distance, then by their anchors as you listed them, and then above before
+  below. One that's equally near to two anchors belongs to the one listed first. From -5 to 9, the
+  order begins 0, 1, -1, 2, -2.
+- A property reads one as it does a plain number, and one that isn't read costs no extra run.
+
+This is [demo/overflow.stet](demo/overflow.stet), which `stet run demo/overflow.stet` runs:
+```stet
+import local/smallfirst { Input, Limits, Part, Schema, Verdict, growing_numbers, record }
+
+// This property is false: "the ends of a span can be added, to find its middle".
+fn ends_can_be_added(edit input: Input, span: Part) -> Verdict {
+  low = input.number(input.field(span, "low"))
+  high = input.number(input.field(span, "high"))
+  if low > high { :discarded } else { Verdict.of(low.checked_add(high) is not none) }
+}
+
+fn main() {
+  spans = Schema.new("Span", [
+    record("Span", [("low", "Index"), ("high", "Index")]),
+    growing_numbers("Index", 0, Int.max_value(), anchors: [0, Int.max_value()]),
+  ])
+
+  Console.print("{smallfirst.explore(spans, Limits { max_size: 12 }, ends_can_be_added)}")
+}
+```
+```text
+size 3: 2 passed, 1 failed, 1 discarded, in 4 runs
+Refuted by Span(9223372036854775807, 9223372036854775807), of size 3.
+```
+
+**Choose a growing range** for a wide one that your property reads, such as an amount or an index,
+and put an anchor wherever the code may change its behavior: at zero, at a threshold or at an end.
+For lists of -1000 to 1000, it takes 21 runs to refute "the sum is at least the first item" with
+`[0, -1]`, where a plain range takes 4 million to show `[-1000, -1000]`.
+
+**Choose a plain range** for a few numbers that are all as simple as each other, such as digits, or
+when every number has to be tried in every value up to `max_size`. Growing numbers share the size
+with the rest of the value, so those far from an anchor may be beyond `max_size` or the budget, and
+`:held` says nothing of them.
 
 ## Writing a property
 It gets an `Input` and the `Part` that stands for the whole value, and returns `:passed`, `:failed`
@@ -91,6 +140,11 @@ endless type a `max_size` that you mean. Every definition is counted, so for siz
 leave out those that the root doesn't use.
 
 A size is finished even after a value has failed, so set `max_runs` if you inspect a wide range.
+That goes for a growing one too, whose numbers double with each size.
+
+A growing range's width costs nothing in itself, and 200,000 anchors have been tried. A search of one
+that reads its number makes about 25 million runs a second. Thousands of anchors that are listed with
+ever wider gaps can slow that, to 2 microseconds a run for the first 2,000 squares.
 
 `Limits.cache_size` trades memory for speed on schemas with many types, but the counts that one run
 needs are always kept. They take about 50 MB for a record of 400 fields with a type each, and 900 MB
@@ -98,8 +152,8 @@ to walk a list of 1,000 bytes without reading them. Values are built and printed
 has been tried 50,000 levels deep.
 
 ## What's proved, and what isn't
-**Proved,** for every schema, size and budget. A run *stands for* the values of its size that agree
-with all that it filled in.
+**Proved,** for every schema, size and budget, with plain and growing ranges alike. A run *stands for*
+the values of its size that agree with all that it filled in.
 - **No smaller counterexample exists.** Every value that's smaller than the counterexample had a run
   that stood for it, and that run didn't fail. The same goes for every value up to `max_size` if the
   outcome is `:held` or `:vacuous`, and for those of the completed sizes if it's `:out_of_budget`.
@@ -110,6 +164,9 @@ with all that it filled in.
   stood for. The outcome is `:refuted` exactly when a run failed.
 - `count` and each completed size's `values` are right, whatever the cache has kept. So is the number
   of values that each run adds to its verdict's count.
+- **Every number of a growing range is counted exactly once, at its own size,** however its anchors
+  lie. That size is worked out from the rule above, one number at a time.
+- Reading a growing number only tries one that leaves some value of the current size.
 - If `is_exhaustive` is true, the type has no value beyond the completed sizes.
 - A run is one call of the property, and has that call's verdict. `runs` is the number of calls, and
   is never more than the budget.
@@ -125,7 +182,8 @@ with all that it filled in.
 - The prover needs a property to follow, so proved.stet gives it one that may ask anything about any
   of its Parts, in any order, and then give any verdict or fail. That leaves out a property that
   runs a search of its own, which is only tested.
-- They start from the Schema. That it matches your definitions is only tested.
+- They start from the Schema. That it matches your definitions is only tested, and that includes
+  the anchor that a growing range gets if you give none.
 - A count is "right" if it equals `ways_to_fill` in meaning.stet, which adds up the choices for one
   hole after another. That's proved to be 0 just when there are no values. That it's also what
   listing them would give is only tested.
@@ -136,16 +194,20 @@ with all that it filled in.
 
 **Only tested:**
 - The `passed`, `failed` and `discarded` totals in a report, and `values_covered()`.
-- That only what's inspected is filled in, and the order of the runs.
-- Which of the smallest counterexamples is reported, and its `pattern` and `family_size`.
+- That only what's inspected is filled in, and the order of the runs. For growing numbers, the step
+  from one to the next is proved to follow the order above, and the order of whole runs is tested.
+- Which of the smallest counterexamples is reported, including the growing numbers in it that
+  weren't inspected, and its `pattern` and `family_size`.
+- That the time and memory of a search don't depend on the width of a growing range.
 - That `is_exhaustive` is true whenever it could be, and that a good description is accepted.
 - That the cache stays near `cache_size`, or near what one run needs if that's more.
 - Which refusal a bad description gets, and what's printed.
 
 tests/model.tests compares whole searches with a plain one that builds and tries each value, on
 random types, properties and budgets, up to size 9. tests/large.tests checks each run against a
-separate count, up to size 40. The scripts in test/ run the widest and deepest searches, and check
-that keeping a Part, or copying or swapping an Input, doesn't compile.
+separate count, up to size 40. Both do so with growing ranges and without. growing.tests checks the
+sizes and order of small ranges against the rules. The scripts in test/ run the widest and
+deepest searches, and check that keeping a Part, or copying or swapping an Input, doesn't compile.
 
 To read the proofs, start with the claims on `explore`. meaning.stet and trail.stet define their
 terms, and the lemmas are in proofs/.

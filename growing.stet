@@ -78,7 +78,7 @@ internal spec fn has_none_larger(low: Int, high: Int, anchors: [Int], size: Int)
   every number in low..high + 1 { growing_size(anchors, number) <= size }
 }
 
-// The rest follows from these.
+// A search's stamp hashes this, so it has to tell any two ranges apart.
 pub GrowingRange is Shown {
   fn text(self) -> Text { "{@low} to {@high} from {@anchors}" }
 }
