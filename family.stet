@@ -126,7 +126,6 @@ internal fn Family.inspect(edit self, id: NodeId) {
 
   other_holes = @census.without_hole(@holes, @nodes[id].type_id)
   proof {
-    kept_bags_follow_the_trail(@census, old @census, @fills, @trail)
     trails.hole_is_among_the_holes(slots_of(@census.schema, @trail), id)
     rest_of_a_permutation(
       @census.holes_in(other_holes),

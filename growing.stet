@@ -90,11 +90,7 @@ internal fn GrowingRange.new(low: Int, high: Int, anchors: [Int]) -> GrowingRang
   rising = List<Size>.filled_by(anchors.size, at => at).sorted_by(at => anchors[at])
   zones = find_zones(low, high, anchors, rising)
   var reach: Distance = 0
-  for at, zone in zones {
-    invariant every done in 0..at { zones[done].reach() <= reach }
-
-    reach = max(reach, zone.reach())
-  }
+  for zone in zones { reach = max(reach, zone.reach()) }
 
   proof widest_zone_limits_sizes(low, high, anchors, zones, reach)
   GrowingRange {
@@ -115,7 +111,6 @@ fn find_zones(low: Int, high: Int, anchors: [Int], rising: [Size]) -> List<Zone>
 
   var zones = anchors.map(anchor => Zone { anchor, below: 0, above: 0 })
   for rank, at in rising {
-    invariant zones.size == anchors.size
     invariant every done in 0..rank {
       is_zone(low, high, anchors, rising[done], zones[rising[done]])
     }
@@ -152,15 +147,11 @@ fn find_next_wider(zones: [Zone]) -> List<Size> {
 
   var next_wider = List<Size>.filled(zones.size, zones.size)
   for at in reverse 0..zones.size {
+    // The later zones have their links already, so this one's search can follow them.
     invariant skips_no_wider_zone(zones, next_wider, at)
 
     var next: Size = at + 1
-    while next < zones.size and zones[next].reach() <= zones[at].reach() {
-      invariant at < next <= zones.size
-      invariant every skipped in at..next { zones[skipped].reach() <= zones[at].reach() }
-
-      next = next_wider[next]
-    }
+    while next < zones.size and zones[next].reach() <= zones[at].reach() { next = next_wider[next] }
 
     next_wider[at] = next
   }
@@ -201,7 +192,6 @@ fn GrowingRange.owner_of(self, number: Int) -> Size {
   proved require @has(number)
   claim result == nearest_anchor(@anchors, number)
 
-  proof zones_rise(@low, @high, @anchors, @zones, @rising, number)
   @rising[@rising.partition_point(at => @zones[at].highest() < number)]
 }
 

@@ -111,9 +111,6 @@ fn resolve_growing(name: Str, low: Int, high: Int, anchors: [Int]) -> GrowingRan
   var seen = Set<Int>()
   for at, anchor in anchors {
     invariant every done in 0..at { low <= anchors[done] <= high and seen.has(anchors[done]) }
-    invariant every done in 0..at {
-      every earlier in 0..done { anchors[earlier] != anchors[done] }
-    }
 
     if not low <= anchor <= high { fail :anchor_out_of_range(name, anchor) }
     if seen.has(anchor) { fail :repeated_anchor(name, anchor) }

@@ -20,7 +20,6 @@ proof fn distance_has_a_size(distance: Int, size: Int) {
   claim (1 + binary_digits(distance) < size) == (distance < first_distance(size))
   claim (1 + binary_digits(distance) <= size) == (distance < first_distance(size + 1))
 
-  digits_are_below_a_power(distance, size - 1)
   if size > 1 { digits_are_below_a_power(distance, size - 2) }
 }
 
@@ -36,12 +35,7 @@ proof fn sizes_begin_at_first_distance(size: Int) {
   distance_has_a_size(first_distance(size), size)
 }
 
-proof fn bit_width_counts_digits(number: u64) {
-  claim number.bit_width() == binary_digits(number)
-
-  digits_are_below_a_power(number, number.bit_width())
-  if number > 0 { digits_are_below_a_power(number, number.bit_width() - 1) }
-}
+proof fn bit_width_counts_digits(number: u64) { claim number.bit_width() == binary_digits(number) }
 
 proof fn digits_never_fall(a: Int, b: Int) {
   require a <= b
@@ -119,26 +113,6 @@ proof fn halfway_points_end_a_zone(
   prove every number in low..high + 1 {
     (nearest_anchor(anchors, number) == rising[rank])
       == (zone.anchor - zone.below <= number <= zone.anchor + zone.above)
-  } by {
-    prove any other in 0..rising.size { rising[other] == nearest_anchor(anchors, number) }
-  }
-}
-
-proof fn zones_rise(
-  low: Int,
-  high: Int,
-  anchors: [Int],
-  zones: [Zone],
-  rising: [Size],
-  number: Int,
-) {
-  require is_rising(anchors, rising),
-    are_zones(low, high, anchors, zones),
-    low <= number <= high,
-    anchors.size > 0
-  claim every rank in 0..rising.size {
-    (zones[rising[rank]].anchor + zones[rising[rank]].above < number)
-      == (anchors[rising[rank]] < anchors[nearest_anchor(anchors, number)])
   }
 }
 
@@ -148,13 +122,6 @@ proof fn widest_zone_limits_sizes(low: Int, high: Int, anchors: [Int], zones: [Z
   claim every number in low..high + 1 {
     growing_size(anchors, number) <= 1 + binary_digits(reach)
   } by {
-    prove is_zone(
-      low,
-      high,
-      anchors,
-      nearest_anchor(anchors, number),
-      zones[nearest_anchor(anchors, number)],
-    )
     digits_never_fall(anchor_distance(anchors, number), reach)
   }
 }

@@ -196,7 +196,6 @@ proof fn hole_can_move_to_the_front(types: [Type], holes: [Int], at: Int, room: 
     == ways_to_fill(types, [holes[at]] + (holes[at + 1..] + holes[..at]), room)
 
   holes_can_rotate(types, holes[..at], holes[at..], room)
-  prove holes[at..] + holes[..at] == [holes[at]] + (holes[at + 1..] + holes[..at])
 }
 
 internal proof fn order_of_holes_is_ignored(types: [Type], a: [Int], b: [Int], room: Int) {
@@ -279,7 +278,6 @@ internal proof fn growing_numbers_are_counted_by_size(
   claim ways_to_fill(types, [id], size)
     == choices(types, id).count(number => growing_size(anchors, number) == size)
 
-  first_hole_takes_a_choice(types, id, [], size)
   prove every number in choices(types, id) {
     ways_to_fill(types, field_types(types, id, number) + [], size - choice_size(types, id, number))
       == if growing_size(anchors, number) == size { 1 } else { 0 }
