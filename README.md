@@ -142,9 +142,9 @@ leave out those that the root doesn't use.
 A size is finished even after a value has failed, so set `max_runs` if you inspect a wide range.
 That goes for a growing one too, whose numbers double with each size.
 
-A growing range's width costs nothing in itself, and 200,000 anchors have been tried. A search of one
-that reads its number makes about 25 million runs a second. Thousands of anchors that are listed with
-ever wider gaps can slow that, to 2 microseconds a run for the first 2,000 squares.
+A growing range's width costs nothing in itself, and 200,000 anchors have been tried. A search of
+one that reads its number makes about 25 million runs a second. Thousands of anchors that are listed
+with ever wider gaps can slow that, to 2 microseconds a run for the first 2,000 squares.
 
 `Limits.cache_size` trades memory for speed on schemas with many types, but the counts that one run
 needs are always kept. They take about 50 MB for a record of 400 fields with a type each, and 900 MB
@@ -165,7 +165,7 @@ the values of its size that agree with all that it filled in.
 - `count` and each completed size's `values` are right, whatever the cache has kept. So is the number
   of values that each run adds to its verdict's count.
 - **Every number of a growing range is counted exactly once, at its own size,** however its anchors
-  lie. That size is worked out from the rule above, one number at a time.
+  lie. The claim takes each number's size from its nearest anchor, and shares no code with the count.
 - Reading a growing number only tries one that leaves some value of the current size.
 - If `is_exhaustive` is true, the type has no value beyond the completed sizes.
 - A run is one call of the property, and has that call's verdict. `runs` is the number of calls, and
@@ -206,8 +206,8 @@ the values of its size that agree with all that it filled in.
 tests/model.tests compares whole searches with a plain one that builds and tries each value, on
 random types, properties and budgets, up to size 9. tests/large.tests checks each run against a
 separate count, up to size 40. Both do so with growing ranges and without. growing.tests checks the
-sizes and order of small ranges against the rules. The scripts in test/ run the widest and
-deepest searches, and check that keeping a Part, or copying or swapping an Input, doesn't compile.
+sizes and order of small ranges against the rules. The scripts in test/ run the widest and deepest
+searches, and check that keeping a Part, or copying or swapping an Input, doesn't compile.
 
 To read the proofs, start with the claims on `explore`. meaning.stet and trail.stet define their
 terms, and the lemmas are in proofs/.
