@@ -9,7 +9,6 @@
 part proofs/family
 
 import big { Nat }
-import hint
 import ./census { BagId, Census, first_bag_is_empty, no_holes }
 import ./growing { GrowingRange }
 import ./meaning {
@@ -335,8 +334,6 @@ fn Family.next_that_fits(
   proved require previous is :hole or (previous is :number(last) and range.has(last))
   claim is_next_to_fit(@census, others, @room, range, previous.choice(), number_in(result))
   claim if result is some((number, size)) { size == growing_size(range.anchors, number) }
-
-  hint.no_inline()  // Other fills would pay for its registers.
 
   var smallest: Size = 1
   if previous is :number(last) {
