@@ -1,10 +1,14 @@
 # Notes
 
 ## Open questions about the spec
-None.
+- Should a search with a starting size take the smaller sizes on trust once a value fails? The
+  ticket doesn't lift rule 1, so it doesn't: it goes back and checks them, which repeats their runs.
+  If the budget runs out there, rules 1 and 5 leave no counterexample that it may show, though the
+  ticket asks for one. The outcome is then `:failed_at(size)`. Showing that value would mean
+  limiting rule 1 to the sizes from the starting size on.
 
 ## Rules that must always hold
-1. No counterexample is smaller than the one I'm shown, with growing numbers too.
+1. No counterexample is smaller than the one I'm shown, with growing numbers or a starting size too.
 2. The counterexample is a whole value of my type, and my property really fails on it.
 3. In each completed size, the passed, failed and discarded counts add up to the number of values
    of that size, and each is what trying those values one by one would give.
@@ -20,6 +24,9 @@ None.
    range. Reading one tries only the numbers that leave some value of the current size.
 10. A description with no growing range gets the same report as it did before there were any, as
     fast.
+11. A search in which nothing fails spends no run below its starting size, and each size that it
+    completes has the same counts and runs as in a search from size 1.
+12. A search with no starting size gets the same report as it did before there were any, as fast.
 
 ## Other rules
 - A value's size is the sum over its alternatives and numbers, and isn't its depth. An alternative
@@ -27,6 +34,14 @@ None.
   its nearest anchor.
 - The budget counts runs of the property, over all sizes together. Without `max_runs`, there's none.
 - A size in which a value fails is finished if the budget allows, and no larger one is started.
+- A starting size of 0 or 1 is the same as none, so its report can still end "up to size 0".
+- With a larger starting size and no failure, a report has only the completed sizes from there on.
+  It ends "from size A up to size B", which are the starting size and the last completed one, or
+  "Covered 0 values." if none was completed. It's never exhaustive, even if no value was skipped.
+- A starting size above the size limit or the type's largest value tests nothing, and isn't an error.
+- At its first failure, a search goes back to the sizes that it skipped, from size 1 and on the same
+  budget, before it finishes the size that failed. If a smaller value fails, that one's size is
+  finished instead. The report then lists sizes from 1, and its `runs` includes every run.
 - The package asks its importers for no access, such as `Random` or `tasks`. The price is the
   exception in rule 7.
 - Of several smallest counterexamples, the first found is reported. Alternatives are tried in the
