@@ -21,12 +21,24 @@ pub data Limits {
 
 // The verdicts so far in one size.
 type Tally {
+  size: Int,
+  values: Nat,
   passed: Nat = Nat.zero(),
   failed: Nat = Nat.zero(),
   discarded: Nat = Nat.zero(),
   runs: Int = 0,
   first_failure: Counterexample? = none,
-  is_cut_short: Bool = false,
+  // True once every value has a verdict.
+  is_complete: Bool,
+}
+
+// What came of running some sizes in a row.
+type Sweep {
+  // The sizes that were completed with no failure.
+  covered: List<CoveredSize>,
+  // The size after those, if a value failed or the budget ran out in it.
+  stopped_in: Tally?,
+  runs: Int,
 }
 
 fn Tally.add(edit self, verdict: Verdict, family_size: Nat) {
@@ -49,12 +61,25 @@ fn Tally.add(edit self, verdict: Verdict, family_size: Nat) {
 
 // The number of values was counted apart from the families, so if the two disagree, this package
 // has a bug and mustn't call the size covered.
-fn Tally.cover(self, size: Int, values: Nat) -> CoveredSize {
+fn Tally.cover(self) -> CoveredSize {
+  (size, values) = (@size, @values)
   if @passed.add(@failed).add(@discarded) != values {
     panic("the families of size {size} don't add up to its {values} values")
   }
 
   CoveredSize { size, values, passed: @passed, failed: @failed, discarded: @discarded, runs: @runs }
+}
+
+// True if a tally is for the size that an Input is in.
+spec fn Tally.is_for(self, input: Input) -> Bool {
+  @size == input.size()
+    and @values.value() == ways_to_fill(input.schema.types, [input.schema.root], @size)
+    and (@is_complete or @values.value() > 0)
+}
+
+// True of the values of a tally's size that have no verdict yet.
+spec fn Tally.awaits(self, input: Input, tree: Tree) -> Bool {
+  input.family.is_about(tree) and not @is_complete and not input.is_done_with(tree)
 }
 
 // True if some run's verdict was for this value, among others. Here `input` is as that run left it.
@@ -142,51 +167,25 @@ internal fn run<E>(
   last_size = min(limits.max_size, largest_size else limits.max_size)
 
   var input = Input.new(first_stamp(schema, limits), schema, limits.cache_size)
-  var covered = List<CoveredSize>(), runs = 0
-  for sizes_done in 0..last_size {
-    invariant covered.size == sizes_done
-
-    // A larger size is only begun if every smaller one was completed, with no failure.
-    invariant are_in_order_and_add_up(covered) and has_no_failure(covered)
-
-    // This lets `explore` rely on the budget without counting calls.
-    invariant if limits.max_runs is some(budget) { runs <= budget }
-    invariant runs == run_once.calls.size and not run_once returned :failed
-    invariant identical(input.schema, schema) and input.size() == sizes_done
-    invariant every run_once(earlier) returned _ { earlier.size() <= sizes_done }
-
-    invariant every tree: Tree {
-      if has_type(schema.types, schema.root, tree) and size_of(tree) <= sizes_done { was_run(tree) }
-    }
-
-    size = sizes_done + 1
-    values = input.start_next_size()
-    proof trail.uncounted_size_has_no_values(schema, size)
-    runs_left = limits.max_runs.map(budget => Size(budget - runs))
-    tally = if values.is_zero() {
-      Tally {}
-    } else {
-      run_size(edit input, size, runs_left, property)
-    }
-
-    runs += tally.runs
-
-    cut_short = if tally.is_cut_short { some(size) } else { none }
-    if cut_short is none { covered.push(tally.cover(size, values)) }
-
-    // A failure in a size that was cut short is still a smallest one.
-    if tally.first_failure is some(found) {
-      return Report.new(:refuted(found), covered, cut_short, runs, largest_size)
-    }
-
-    if cut_short is not none {
-      return Report.new(:out_of_budget, covered, cut_short, runs, largest_size)
-    }
+  sweep = run_sizes(edit input, last_size, limits.max_runs, property)
+  var covered = sweep.covered, runs = sweep.runs
+  var tally = sweep.stopped_in else {
+    has_passed = covered.any(each => not each.passed.is_zero())
+    return Report.new(if has_passed { :held } else { :vacuous }, covered, none, runs, largest_size)
   }
 
-  has_passed = covered.any(each => not each.passed.is_zero())
-  Report.new(if has_passed { :held } else { :vacuous }, covered, none, runs, largest_size)
+  found = tally.first_failure
+    else return Report.new(:out_of_budget, covered, tally.size, runs, largest_size)
+
+  // The size is finished so that its failures are counted. If the budget cuts it short, its first
+  // failure is still a smallest one.
+  runs += run_size(edit input, edit tally, left_of(limits.max_runs, runs), property)
+  if tally.is_complete { covered.push(tally.cover()) }
+  cut_short = if tally.is_complete { none } else { some(tally.size) }
+  Report.new(:refuted(found), covered, cut_short, runs, largest_size)
 }
+
+fn left_of(budget: Size?, runs: Int) -> Size? { budget.map(most => Size(most - runs)) }
 
 // Hashes all that a search is given, by FNV-1a. A random stamp would tell even identical searches
 // apart, but then every importer would have to grant `Random`, and pure code couldn't search.
@@ -199,39 +198,79 @@ fn first_stamp(schema: Schema, limits: Limits) -> Stamp {
   hash
 }
 
-// Runs the property on each family of a size that has some values. It carries on after a failure,
-// so that the failures are counted.
-fn run_size<E>(
+// Runs one size after another with a new Input, until a value fails or the budget runs out.
+fn run_sizes<E>(
   edit input: Input,
-  size: Int,
+  last_size: Size,
   runs_left: Size?,
   property: fn(edit Input, Part) -> Verdict fails E,
-) -> Tally fails E {
-  proved require input.run_start == [] and size == input.size()
-  proved require ways_to_fill(input.schema.types, [input.schema.root], size) > 0
+) -> Sweep fails E {
+  var covered = List<CoveredSize>(), runs = 0
+  for size in 1..last_size + 1 {
+    values = input.start_next_size()
+    var tally = Tally { size, is_complete: values.is_zero(), values }
+    runs += run_size(edit input, edit tally, left_of(runs_left, runs), property)
+    if tally.first_failure is not none or not tally.is_complete {
+      return Sweep { covered, stopped_in: tally, runs }
+    }
+
+    covered.push(tally.cover())
+  }
+
+  Sweep { covered, stopped_in: none, runs }
+}
+
+// Runs the property on each family that a tally still awaits, and returns how many runs that took.
+// It pauses after the size's first failure, and a second call carries on from there.
+fn run_size<E>(
+  edit input: Input,
+  edit tally: Tally,
+  runs_left: Size?,
+  property: fn(edit Input, Part) -> Verdict fails E,
+) -> Int fails E {
+  proved require tally.is_for(input)
   claim if runs_left is some(most) { run_once.calls.size <= most }
-  claim if succeeds { result.runs == run_once.calls.size }
-  claim if succeeds and runs_left is some(most) { result.runs <= most }
-  claim if succeeds and result.is_cut_short { result.runs == runs_left }
-  claim if succeeds and not result.is_cut_short { last Input.next_family returned false }
   claim if succeeds {
-    (result.first_failure is not none) == run_once returned :failed
+    result == run_once.calls.size and tally.runs == old tally.runs + result
   }
 
-  claim if succeeds and result.first_failure is some(found) {
-    found.size == size and is_real(old input.schema, found)
+  claim if succeeds and runs_left is some(most) { result <= most }
+
+  // It only leaves a size unfinished for its first failure, or a budget that's used up.
+  claim if succeeds and not tally.is_complete {
+    result == runs_left or (old tally.first_failure is none and tally.first_failure is not none)
   }
 
-  claim if succeeds and result.first_failure is none { result.failed.value() == 0 }
+  claim if succeeds and tally.is_complete and not old tally.is_complete {
+    last Input.next_family returned false
+  }
 
+  claim if succeeds and old tally.first_failure is none {
+    (tally.first_failure is not none) == run_once returned :failed
+  }
+
+  claim if succeeds and old tally.first_failure is none and tally.first_failure is some(found) {
+    found.size == tally.size and is_real(old input.schema, found)
+  }
+
+  claim if succeeds and tally.first_failure is none {
+    tally.failed.value() == old tally.failed.value()
+  }
+
+  claim tally.is_for(input)
   claim identical(input.schema, old input.schema) and input.size() == (old input).size()
   claim every run_once(after_run) returned _ {
     identical(after_run.schema, old input.schema) and after_run.size() == (old input).size()
   }
 
-  claim if succeeds and not result.is_cut_short {
+  // The values that it ran are just those that are no longer awaited.
+  claim every tree: Tree {
+    if was_run(tree) { (old tally).awaits(old input, tree) }
+  }
+
+  claim if succeeds {
     every tree: Tree {
-      if input.family.is_about(tree) { was_run(tree) }
+      tally.awaits(input, tree) == ((old tally).awaits(old input, tree) and not was_run(tree))
     }
   }
 
@@ -246,40 +285,35 @@ fn run_size<E>(
 
   claim if succeeds { Tally.add.calls.size == run_once.calls.size }
 
-  var tally = Tally {}
-  loop {
+  var runs = 0
+  while not tally.is_complete and runs_left != runs {
     invariant no_value_ran_twice()
-    invariant every run_once(earlier) returned _ {
-      every tree: Tree {
-        if earlier.stands_for(tree) { input.is_done_with(tree) }
-      }
+    invariant every tree: Tree {
+      if was_run(tree) { (old tally).awaits(old input, tree) }
     }
 
-    invariant tally.runs == run_once.calls.size and tally.runs == Tally.add.calls.size
-    invariant if runs_left is some(most) { tally.runs <= most }
-    invariant if tally.first_failure is some(found) {
-      found.size == size and is_real(old input.schema, found)
+    invariant every tree: Tree {
+      tally.awaits(input, tree) == ((old tally).awaits(old input, tree) and not was_run(tree))
     }
 
+    invariant runs == run_once.calls.size and runs == Tally.add.calls.size
+    invariant if runs_left is some(most) { runs <= most }
     invariant identical(input.schema, old input.schema) and input.size() == (old input).size()
     invariant every run_once(after_run) returned _ {
       identical(after_run.schema, old input.schema) and after_run.size() == (old input).size()
     }
 
-    invariant every tree: Tree {
-      if input.family.is_about(tree) and input.is_done_with(tree) { was_run(tree) }
-    }
-
-    if runs_left == tally.runs { return Tally { ..tally, is_cut_short: true } }
-
     verdict = run_once(edit input, property)
+    runs += 1
     tally.add(verdict, input.family_size())
-    if verdict == :failed and tally.first_failure is none {
-      tally.first_failure = input.counterexample(size)
-    }
+    is_first_failure = verdict == :failed and tally.first_failure is none
+    if is_first_failure { tally.first_failure = input.counterexample(tally.size) }
 
-    if not input.next_family() { return tally }
+    tally.is_complete = not input.next_family()
+    if is_first_failure { break }
   }
+
+  runs
 }
 
 // The property is only ever called here, so that claims can count its calls.
