@@ -27,32 +27,34 @@ pub data Counterexample {
 pub type Outcome =
   // This value fails, and no smaller one does.
   | refuted(Counterexample)
-  // Every size up to the limit was covered. No value failed, and at least one passed.
+  // Every size from the first to the limit was covered. No value failed, and at least one passed.
   | held
-  // Every size up to the limit was covered, but they had no values or all were discarded.
+  // Those sizes were covered, but they had no values or all were discarded.
   | vacuous
   // The budget ran out before any value failed. Only the report's completed sizes are covered.
   | out_of_budget
 
 pub type Report {
   pub readonly outcome: Outcome,
-  // The sizes that were completed, in order from 1.
+  // The size that the report begins at, which is the starting size or else 1.
+  pub readonly first_size: Size,
+  // The sizes that were completed, in order from the first.
   pub readonly covered: List<CoveredSize>,
   // The size that the budget ran out in. It isn't covered, even if it has the counterexample.
   pub readonly cut_short: Int?,
-  // True if the type has no value beyond the completed sizes.
+  // True if the type has no value outside the completed sizes, and those begin at 1.
   pub readonly is_exhaustive: Bool,
   // How many times the property was called, including in a size that was cut short.
   pub readonly runs: Int,
 }
-  claim are_in_order_and_add_up(@covered)
+  claim @first_size >= 1 and are_in_order_and_add_up(@first_size, @covered)
   // A size that was cut short is the one after the completed sizes, and so isn't among them.
-  claim if @cut_short is some(size) { size == @covered.size + 1 }
-  claim is_backed_by(@outcome, @covered, @cut_short)
+  claim if @cut_short is some(size) { size == @first_size + @covered.size }
+  claim is_backed_by(@outcome, @first_size, @covered, @cut_short)
 
-internal spec fn are_in_order_and_add_up(covered: [CoveredSize]) -> Bool {
+internal spec fn are_in_order_and_add_up(first_size: Int, covered: [CoveredSize]) -> Bool {
   every index, each in covered {
-    each.size == index + 1
+    each.size == first_size + index
       and each.passed.value() + each.failed.value() + each.discarded.value() == each.values.value()
   }
 }
@@ -61,10 +63,16 @@ internal spec fn has_no_failure(covered: [CoveredSize]) -> Bool {
   every each in covered { each.failed.value() == 0 }
 }
 
-internal spec fn is_backed_by(outcome: Outcome, covered: [CoveredSize], cut_short: Int?) -> Bool {
+internal spec fn is_backed_by(
+  outcome: Outcome,
+  first_size: Int,
+  covered: [CoveredSize],
+  cut_short: Int?,
+) -> Bool {
   match outcome {
     // Every smaller size was completed with no failure, and no larger one was begun.
-    :refuted(found) => found.size == (cut_short else covered.size)
+    :refuted(found) => first_size == 1
+      and found.size == (cut_short else covered.size)
       and every each in covered { each.size == found.size or each.failed.value() == 0 }
     :held => cut_short is none
       and has_no_failure(covered)
@@ -78,17 +86,23 @@ internal spec fn is_backed_by(outcome: Outcome, covered: [CoveredSize], cut_shor
 
 internal fn Report.new(
   take outcome: Outcome,
+  first_size: Size,
   take covered: List<CoveredSize>,
   cut_short: Int?,
   runs: Int,
   largest_size: Int?,
 ) -> Report {
-  proved require are_in_order_and_add_up(covered) and is_backed_by(outcome, covered, cut_short)
-  proved require if cut_short is some(size) { size == covered.size + 1 }
+  proved require first_size >= 1 and are_in_order_and_add_up(first_size, covered)
+  proved require is_backed_by(outcome, first_size, covered, cut_short)
+  proved require if cut_short is some(size) { size == first_size + covered.size }
 
-  is_exhaustive = largest_size == covered.size
-  Report { outcome, covered, cut_short, is_exhaustive, runs }
+  is_exhaustive = first_size == 1 and largest_size == covered.size
+  Report { outcome, first_size, covered, cut_short, is_exhaustive, runs }
 }
+
+// Returns the size after the completed ones, which is the starting size for a search that goes on
+// from this one.
+pub fn Report.next_size(self) -> Size { @first_size + @covered.size }
 
 // Returns the exact number of values in the completed sizes, including those that were discarded.
 pub fn Report.values_covered(self) -> Nat {
@@ -118,11 +132,20 @@ pub Report is Shown {
 fn Report.conclusion(self) -> Text {
   total = @values_covered()
   values = if total.to_u64() == 1 { "1 value" } else { "{total} values" }
-  extent = if @is_exhaustive { "the whole type" } else { "up to size {@covered.size}" }
+  extent = if @is_exhaustive {
+    ", the whole type"
+  } else if @first_size == 1 {
+    ", up to size {@covered.size}"
+  } else if @covered.last() is some(last) {
+    ", from size {@first_size} up to size {last.size}"
+  } else {
+    ""
+  }
+
   match @outcome {
-    :held => "Held. Covered {values}, {extent}."
-    :vacuous => "Nothing was tested, as no value passed or failed. Covered {values}, {extent}."
-    :out_of_budget => "Out of budget. Covered {values}, {extent}."
+    :held => "Held. Covered {values}{extent}."
+    :vacuous => "Nothing was tested, as no value passed or failed. Covered {values}{extent}."
+    :out_of_budget => "Out of budget. Covered {values}{extent}."
     :refuted(found) => {
       smallest = "Refuted by {found.value}, of size {found.size}."
       if found.pattern == "{found.value}" { return smallest }

@@ -4,12 +4,14 @@ import big { Nat }
 import ./input { Input, Part, Stamp }
 import ./meaning { Tree, has_none_larger, has_type, is_written_as, size_of, ways_to_fill }
 import ./report {
-  Counterexample, CoveredSize, Report, Verdict, are_in_order_and_add_up, has_no_failure,
+  Counterexample, CoveredSize, Outcome, Report, Verdict, are_in_order_and_add_up, has_no_failure,
 }
 import ./schema { Schema }
 import ./trail { is_value, ways_to_finish }
 
 pub data Limits {
+  // The size to begin at. 0 means the same as 1.
+  start_size: Size = 1,
   // The largest size to check. The search ends sooner if the type has no values that large.
   max_size: Size,
   // The budget, which is the most times that the property may be called, over all sizes.
@@ -165,24 +167,25 @@ internal fn run<E>(
   // Sizes with no values use up no budget, so a finite type has to end the search by itself.
   largest_size = schema.largest_size()
   last_size = min(limits.max_size, largest_size else limits.max_size)
+  first_size = max(limits.start_size, 1)
 
   var input = Input.new(first_stamp(schema, limits), schema, limits.cache_size)
-  sweep = run_sizes(edit input, last_size, limits.max_runs, property)
+  sweep = run_sizes(edit input, first_size, last_size, limits.max_runs, property)
   var covered = sweep.covered, runs = sweep.runs
   var tally = sweep.stopped_in else {
-    has_passed = covered.any(each => not each.passed.is_zero())
-    return Report.new(if has_passed { :held } else { :vacuous }, covered, none, runs, largest_size)
+    outcome = if covered.any(each => not each.passed.is_zero()) { Outcome.held } else { :vacuous }
+    return Report.new(outcome, first_size, covered, none, runs, largest_size)
   }
 
   found = tally.first_failure
-    else return Report.new(:out_of_budget, covered, tally.size, runs, largest_size)
+    else return Report.new(:out_of_budget, first_size, covered, tally.size, runs, largest_size)
 
   // The size is finished so that its failures are counted. If the budget cuts it short, its first
   // failure is still a smallest one.
   runs += run_size(edit input, edit tally, left_of(limits.max_runs, runs), property)
   if tally.is_complete { covered.push(tally.cover()) }
   cut_short = if tally.is_complete { none } else { some(tally.size) }
-  Report.new(:refuted(found), covered, cut_short, runs, largest_size)
+  Report.new(:refuted(found), first_size, covered, cut_short, runs, largest_size)
 }
 
 fn left_of(budget: Size?, runs: Int) -> Size? { budget.map(most => Size(most - runs)) }
@@ -201,12 +204,18 @@ fn first_stamp(schema: Schema, limits: Limits) -> Stamp {
 // Runs one size after another with a new Input, until a value fails or the budget runs out.
 fn run_sizes<E>(
   edit input: Input,
+  first_size: Size,
   last_size: Size,
   runs_left: Size?,
   property: fn(edit Input, Part) -> Verdict fails E,
 ) -> Sweep fails E {
+  if first_size > last_size { return Sweep { covered: [], stopped_in: none, runs: 0 } }
+
+  // The smaller sizes aren't run, but the counts of the larger ones are built from theirs.
+  for _ in 1..first_size { _ = input.start_next_size() }
+
   var covered = List<CoveredSize>(), runs = 0
-  for size in 1..last_size + 1 {
+  for size in first_size..last_size + 1 {
     values = input.start_next_size()
     var tally = Tally { size, is_complete: values.is_zero(), values }
     runs += run_size(edit input, edit tally, left_of(runs_left, runs), property)

@@ -1,0 +1,116 @@
+// Searches that are given a starting size, as a user of the package would write them.
+
+import smallfirst {
+  Input, Limits, Part, Report, Schema, Verdict, explore, growing_numbers, list_of, numbers,
+}
+
+const nothing_tested = "Nothing was tested, as no value passed or failed."
+
+fn digit_lists() -> Schema {
+  Schema.new("List", [list_of("List", "Digit"), numbers("Digit", 0, 9)])
+}
+
+fn small_range() -> Schema { Schema.new("N", [growing_numbers("N", -5, 9)]) }
+
+// Returns the values that a property sees, in order, and the report.
+fn read_each(schema: Schema, limits: Limits) -> (List<Text>, Report) {
+  var seen = List<Text>()
+  report = explore(schema, limits, (edit input, root) => {
+    seen.push("{input.value(root)}")
+    :passed
+  })
+
+  (seen, report)
+}
+
+fn read_digit_lists(limits: Limits) -> Report { read_each(digit_lists(), limits).1 }
+
+test "a search begins at its starting size, and its report names both ends" {
+  (start_size, max_size, sizes) = each((5, 7, "5 6 7"), (4, 8, "4 5 6 7 8"))
+  max_runs: Size? = if each(true, false) { none } else { 1100 }
+  (seen, report) = read_each(digit_lists(), Limits { start_size, max_size, max_runs })
+  expect seen.size == 1100 and report.runs == 1100 and report.first_size == start_size
+  expect report.covered.map(each => "{each.size}").join(" ") == sizes
+  expect "{report}" == """
+    size 5: 100 passed, 0 failed, 0 discarded, in 100 runs
+    size 7: 1000 passed, 0 failed, 0 discarded, in 1,000 runs
+    Held. Covered 1100 values, from size {start_size} up to size {max_size}.
+    """
+}
+
+test "a starting size of 0 or 1 is the same as none" {
+  (limits, ending) = each(
+    (Limits { max_size: 7 }, "Held. Covered 1111 values, up to size 7."),
+    (Limits { max_size: 7, max_runs: 0 }, "Out of budget. Covered 0 values, up to size 0."),
+    (Limits { max_size: 0 }, "passed or failed. Covered 0 values, up to size 0."),
+  )
+
+  report = read_digit_lists(Limits { ..limits, start_size: each(0, 1) })
+  expect report == read_digit_lists(limits) and "{report}".ends_with(ending)
+}
+
+test "the budget is only spent from the starting size on" {
+  expect "{read_digit_lists(Limits { start_size: 5, max_size: 7, max_runs: 100 })}" == """
+    size 5: 100 passed, 0 failed, 0 discarded, in 100 runs
+    size 7: cut short by the budget, not covered
+    Out of budget. Covered 100 values, from size 5 up to size 6.
+    """
+
+  expect "{read_digit_lists(Limits { start_size: 5, max_size: 7, max_runs: 99 })}" == """
+    size 5: cut short by the budget, not covered
+    Out of budget. Covered 0 values.
+    """
+
+  expect "{read_digit_lists(Limits { start_size: 4, max_size: 7, max_runs: 0 })}" == """
+    size 5: cut short by the budget, not covered
+    Out of budget. Covered 0 values, from size 4 up to size 4.
+    """
+}
+
+test "a finite type ends the search, which doesn't say that it covered the whole type" {
+  (seen, report) = read_each(small_range(), Limits { start_size: 4, max_size: 100 })
+  expect seen.join(" ") == "4 -4 5 -5 6 7 8 9" and not report.is_exhaustive
+  expect "{report}".ends_with("\nHeld. Covered 8 values, from size 4 up to size 5.")
+
+  // Here no value was skipped.
+  box = smallfirst.record("Box", [("bit", "Bit")])
+  boxes = Schema.new("Box", [box, growing_numbers("Bit", 0, 1)])
+  (_, whole) = read_each(boxes, Limits { start_size: 2, max_size: 100 })
+  expect "{whole}".ends_with("\nHeld. Covered 2 values, from size 2 up to size 3.")
+  expect not whole.is_exhaustive
+}
+
+test "a start beyond the limit or the largest value tests nothing, and doesn't count up to it" {
+  (schema, start_size, max_size) = each(
+    (small_range(), 6, 100),
+    (small_range(), 4, 3),
+    (small_range(), 1 << 56, 1 << 56),
+    (digit_lists(), 1 << 56, (1 << 56) - 1),
+  )
+
+  (seen, report) = read_each(schema, Limits { start_size, max_size })
+  expect seen.is_empty() and report.outcome == :vacuous and not report.is_exhaustive
+  expect "{report}" == "{nothing_tested} Covered 0 values." and report.next_size() == start_size
+}
+
+test "a large size costs one run if nothing is read" {
+  report = explore(digit_lists(), Limits { start_size: 41, max_size: 41 }, (_, _) => :passed)
+  expect report.runs == 1
+  expect "{report}".lines().last()
+    == "Held. Covered 100000000000000000000 values, from size 41 up to size 41."
+}
+
+test "a value that would pass below the starting size doesn't make a property hold" {
+  report = explore(digit_lists(), Limits { start_size: 3, max_size: 5 }, (edit input, list) => {
+    if input.is_a(list, "nil") { Verdict.passed } else { :discarded }
+  })
+
+  expect report.runs == 2
+  expect "{report}".ends_with("\n{nothing_tested} Covered 110 values, from size 3 up to size 5.")
+}
+
+test "going on from a report leaves no gap and repeats no completed size" {
+  first = read_digit_lists(each(Limits { max_size: 5 }, Limits { max_size: 7, max_runs: 50 }))
+  second = read_digit_lists(Limits { start_size: first.next_size(), max_size: 7 })
+  expect first.covered + second.covered == read_digit_lists(Limits { max_size: 7 }).covered
+}
