@@ -130,6 +130,32 @@ test "searches that only differ in their anchors are told apart" {
   }) == foreign_part
 }
 
+test "a search that has gone back is told from one that hasn't, or that has no starting size" {
+  sim.allow_panics(1)
+  limits = Limits { start_size: 2, max_size: 2 }
+  inner_limits = each(limits, Limits { max_size: 1 }, Limits { max_size: 2 })
+
+  // The first run fails, and the next two are those of the anchors, in size 1.
+  misused_run = each(2, 3)
+  _ = tasks.isolated(() => {
+    var runs = 0
+    explore(growing_from([0, 9]), limits, (edit outer, outer_number) => {
+      _ = outer.number(outer_number)
+      runs += 1
+      if runs == misused_run {
+        _ = explore(growing_from([0, 9]), inner_limits, (edit inner, _) => {
+          _ = inner.number(outer_number)
+          panic("the Part was accepted")
+        })
+      }
+
+      Verdict.of(runs > 1)
+    })
+  }) catch _ {}
+
+  expect runtime.last_stop()?.message == foreign_part
+}
+
 test "an inner search may inspect the outer value, through the outer Input" {
   report = explore(up_to(9), Limits { max_size: 1 }, (edit outer, digit) => {
     holds(up_to(1), (edit inner, bit) => Verdict.of(outer.number(digit) + inner.number(bit) < 5))

@@ -33,10 +33,13 @@ pub type Outcome =
   | vacuous
   // The budget ran out before any value failed. Only the report's completed sizes are covered.
   | out_of_budget
+  // A value of this size failed, but the budget ran out in the sizes below the starting size. It
+  // may not be a smallest counterexample, so it isn't shown.
+  | failed_at(Int)
 
 pub type Report {
   pub readonly outcome: Outcome,
-  // The size that the report begins at, which is the starting size or else 1.
+  // The size that the report begins at. It's 1 if a value failed or there's no starting size.
   pub readonly first_size: Size,
   // The sizes that were completed, in order from the first.
   pub readonly covered: List<CoveredSize>,
@@ -81,6 +84,10 @@ internal spec fn is_backed_by(
       and has_no_failure(covered)
       and every each in covered { each.passed.value() == 0 }
     :out_of_budget => cut_short is not none and has_no_failure(covered)
+    :failed_at(size) => first_size == 1
+      and cut_short is some(unfinished)
+      and unfinished < size
+      and has_no_failure(covered)
   }
 }
 
@@ -103,6 +110,10 @@ internal fn Report.new(
 // Returns the size after the completed ones, which is the starting size for a search that goes on
 // from this one.
 pub fn Report.next_size(self) -> Size { @first_size + @covered.size }
+
+internal spec fn Report.has_covered(self, size: Int) -> Bool {
+  @first_size <= size < @first_size + @covered.size
+}
 
 // Returns the exact number of values in the completed sizes, including those that were discarded.
 pub fn Report.values_covered(self) -> Nat {
@@ -146,6 +157,9 @@ fn Report.conclusion(self) -> Text {
     :held => "Held. Covered {values}{extent}."
     :vacuous => "Nothing was tested, as no value passed or failed. Covered {values}{extent}."
     :out_of_budget => "Out of budget. Covered {values}{extent}."
+    :failed_at(size) => {
+      "Failed at size {size}, but the budget ran out before the smaller sizes were checked."
+    }
     :refuted(found) => {
       smallest = "Refuted by {found.value}, of size {found.size}."
       if found.pattern == "{found.value}" { return smallest }

@@ -10,7 +10,8 @@ import ./schema { Schema }
 import ./trail { is_value, ways_to_finish }
 
 pub data Limits {
-  // The size to begin at. 0 means the same as 1.
+  // The size to begin at, where 0 is the same as 1. Smaller sizes are only run once a value has
+  // failed, to find a smallest counterexample.
   start_size: Size = 1,
   // The largest size to check. The search ends sooner if the type has no values that large.
   max_size: Size,
@@ -169,7 +170,7 @@ internal fn run<E>(
   last_size = min(limits.max_size, largest_size else limits.max_size)
   first_size = max(limits.start_size, 1)
 
-  var input = Input.new(first_stamp(schema, limits), schema, limits.cache_size)
+  var input = Input.new(first_stamp(schema, limits, 0), schema, limits.cache_size)
   sweep = run_sizes(edit input, first_size, last_size, limits.max_runs, property)
   var covered = sweep.covered, runs = sweep.runs
   var tally = sweep.stopped_in else {
@@ -177,24 +178,50 @@ internal fn run<E>(
     return Report.new(outcome, first_size, covered, none, runs, largest_size)
   }
 
-  found = tally.first_failure
+  var found = tally.first_failure
     else return Report.new(:out_of_budget, first_size, covered, tally.size, runs, largest_size)
+
+  // A size that was skipped may have a smaller counterexample. Those come before the rest of this
+  // size, which could use up the budget and leave no counterexample that's known to be smallest.
+  if first_size > 1 {
+    var lower_input = Input.new(first_stamp(schema, limits, runs), schema, limits.cache_size)
+    lower = run_sizes(edit lower_input, 1, first_size - 1, left_of(limits.max_runs, runs), property)
+    runs += lower.runs
+    if lower.stopped_in is some(smaller) {
+      found = smaller.first_failure else return Report.new(
+        :failed_at(tally.size),
+        1,
+        lower.covered,
+        smaller.size,
+        runs,
+        largest_size,
+      )
+
+      input = lower_input
+      tally = copy smaller
+      covered = lower.covered
+    } else {
+      covered = lower.covered + covered
+    }
+  }
 
   // The size is finished so that its failures are counted. If the budget cuts it short, its first
   // failure is still a smallest one.
   runs += run_size(edit input, edit tally, left_of(limits.max_runs, runs), property)
   if tally.is_complete { covered.push(tally.cover()) }
   cut_short = if tally.is_complete { none } else { some(tally.size) }
-  Report.new(:refuted(found), first_size, covered, cut_short, runs, largest_size)
+  Report.new(:refuted(found), 1, covered, cut_short, runs, largest_size)
 }
 
 fn left_of(budget: Size?, runs: Int) -> Size? { budget.map(most => Size(most - runs)) }
 
 // Hashes all that a search is given, by FNV-1a. A random stamp would tell even identical searches
 // apart, but then every importer would have to grant `Random`, and pure code couldn't search.
-fn first_stamp(schema: Schema, limits: Limits) -> Stamp {
+//
+// A search that goes back takes a second Input, which `runs_before` tells from the first.
+fn first_stamp(schema: Schema, limits: Limits, runs_before: Int) -> Stamp {
   var hash: u64 = 0xcbf2_9ce4_8422_2325
-  for byte in "{schema.root} {schema.types} {limits}".bytes {
+  for byte in "{schema.root} {schema.types} {limits} {runs_before}".bytes {
     hash = (hash ^ u64(byte)) *% 0x100_0000_01b3
   }
 

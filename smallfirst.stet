@@ -80,7 +80,8 @@ pub fn count(schema: Schema, size: Size) -> Nat {
 }
 
 // Checks a property on every value of the schema, one size after another, and stops after the
-// first size in which a value fails.
+// first size in which a value fails. It begins at `limits.start_size`, and only goes back to the
+// sizes below that if a value fails, so that the counterexample is still a smallest one.
 //
 // The property gets an Input and the Part that stands for the whole value. Its verdict settles
 // every value of the current size that agrees with the parts that it inspected, so it has to depend
@@ -115,7 +116,7 @@ pub fn explore<E>(
 spec fn vouches_for(report: Report, limits: Limits, size: Int) -> Bool {
   match report.outcome {
     :refuted(found) => size < found.size
-    :held | :vacuous => size <= limits.max_size or report.is_exhaustive
-    :out_of_budget => size <= report.covered.size
+    :held | :vacuous => limits.start_size <= size <= limits.max_size or report.is_exhaustive
+    :out_of_budget | :failed_at(_) => report.has_covered(size)
   }
 }

@@ -114,3 +114,62 @@ test "going on from a report leaves no gap and repeats no completed size" {
   second = read_digit_lists(Limits { start_size: first.next_size(), max_size: 7 })
   expect first.covered + second.covered == read_digit_lists(Limits { max_size: 7 }).covered
 }
+
+fn sum_is_at_least_first(edit input: Input, list: Part) -> Verdict {
+  var items = List<Int>(), rest = list
+  while input.is_a(rest, "cons") {
+    items.push(input.number(input.field(rest, "head")))
+    rest = input.field(rest, "tail")
+  }
+
+  Verdict.of(items.is_empty() or items.sum() >= items[0])
+}
+
+fn check_sums(start_size: Size, max_runs: Size? = none) -> Report {
+  lists = Schema.new("List", [list_of("List", "Item"), growing_numbers("Item", -1000, 1000)])
+  explore(lists, Limits { start_size, max_size: 100, max_runs }, sum_is_at_least_first)
+}
+
+const smallest_sum = "\nRefuted by cons(0, cons(-1, nil)), of size 6."
+
+test "a failure gets the report that a search from size 1 would give" {
+  report = check_sums(each(5, 6))
+  expect "{report}".ends_with(smallest_sum) and report == check_sums(1)
+}
+
+test "a smaller counterexample is found below the starting size" {
+  report = check_sums(each(7, 8, 20))
+  expect "{report}".ends_with(smallest_sum) and "{report}" == "{check_sums(1)}"
+  expect report.runs > check_sums(1).runs
+}
+
+test "the skipped sizes get the budget before the rest of the size that failed" {
+  // Size 5 takes 5 runs, size 6 fails in the second of its 12, and the skipped sizes take 4.
+  expect "{check_sums(5, 11)}".ends_with(smallest_sum) and check_sums(5, 11) == check_sums(1, 11)
+
+  // Size 41 could never be finished.
+  report = explore(digit_lists(), Limits { start_size: 41, max_size: 41 }, (edit input, list) => {
+    Verdict.of("{input.value(list)}" == "nil")
+  })
+
+  expect report.runs == 12 and "{report}".ends_with("\nRefuted by cons(0, nil), of size 3.")
+}
+
+test "a failure that isn't known to be smallest is reported, but not as a counterexample" {
+  report = check_sums(5, 10)
+  expect report.outcome == :failed_at(6) and report.runs == 10
+  expect "{report}" == """
+    size 1: 1 passed, 0 failed, 0 discarded, in 1 run
+    size 3: 1 passed, 0 failed, 0 discarded, in 1 run
+    size 4: cut short by the budget, not covered
+    Failed at size 6, but the budget ran out before the smaller sizes were checked.
+    """
+
+  expect check_sums(5, 7).outcome == :failed_at(6) and check_sums(5, 6).outcome == :out_of_budget
+}
+
+test "going back over sizes with no values needs no budget" {
+  boxes = Schema.new("Box", [smallfirst.record("Box", [("bit", "Bit")]), numbers("Bit", 0, 1)])
+  report = explore(boxes, Limits { start_size: 2, max_size: 2, max_runs: 1 }, (_, _) => :failed)
+  expect report.outcome is :refuted(found) and "{found.value}" == "Box(0)"
+}
