@@ -168,3 +168,47 @@ test "it holds in some fixed cases with growing ranges, which reach large sizes"
   expect reports.count(report => report.values_covered().to_u64() is none) >= 3
   expect reports.count(report => report.outcome is :refuted(found) and found.size >= 20) >= 5
 }
+
+test "each size has the same counts and runs as in a search from size 1" (seed: u64) {
+  set_time_limit(120s)
+  var rng = random.new(seed)
+  types = if rng.below(2) == 0 {
+    random_growing_types(edit rng, 300)
+  } else {
+    random_types(edit rng)
+  }
+
+  (property, max_looks) = (u64(rng.below(1 << 40)), rng.below(7))
+  (all_runs, whole) =
+    search_leniently(types, property, max_looks, Limits { max_size, max_runs: 500 })
+
+  skipped = rng.below(whole.covered.size + 1)
+  saved = whole.covered[..skipped].sum(each => each.runs)
+  cache_size = if rng.below(2) == 0 { 0 } else { 99 }
+  limits = Limits { start_size: skipped + 1, max_size, max_runs: 500 - saved, cache_size }
+  (runs, report) = search_leniently(types, property, max_looks, limits)
+  expect runs == all_runs[saved..] and report.covered == whole.covered[skipped..]
+  expect report.cut_short == whole.cut_short
+}
+
+// Searches with a random property whose failures are discarded. Returns its runs and the report.
+fn search_leniently(
+  types: [Sketch],
+  property: u64,
+  max_looks: Int,
+  limits: Limits,
+) -> (List<Trial>, Report) {
+  var runs = List<Trial>()
+  report = smallfirst.explore(to_schema(types), limits, (edit input, root) => {
+    run = random_property(
+      types,
+      property,
+      at => look_in_input(edit input, root, types, at),
+      max_looks,
+    )
+    runs.push(run)
+    if run.verdict == :failed { Verdict.discarded } else { run.verdict }
+  })
+
+  (runs, report)
+}

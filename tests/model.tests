@@ -75,17 +75,37 @@ fn Level.family(self, run: Trial) -> List<Value> {
   family
 }
 
-// Tries each size in turn, until one has a failure or they get too large to try one by one.
-fn plain_search(types: [Sketch], seed: u64) -> List<Level> {
+fn Level.has_failure(self) -> Bool { @count(:failed) > 0 }
+
+// Tries each size in turn, until one from `start_size` on has a failure, or they get too large to
+// try one by one.
+fn plain_search(types: [Sketch], seed: u64, start_size: Int) -> List<Level> {
   var levels = List<Level>()
   for size in 1..=9 {
     values = all_values(types, 0, size)
     trials = values.map(value => random_property(types, seed, at => look_in_value(value, at.path)))
     levels.push(Level { values, trials })
-    if values.size > 100 or trials.any(trial => trial.verdict == :failed) { break }
+    if values.size > 100 or (size >= start_size and levels[size - 1].has_failure()) { break }
   }
 
   levels
+}
+
+data Run { size: Int, trial: Trial }
+
+// Lists the runs of a search that has no budget. After its first failure, it makes the runs that a
+// search from size 1 would, but for those that it has made already.
+fn planned_runs(levels: [Level], start_size: Int) -> List<Run> {
+  var all = List<Run>()
+  for index, level in levels {
+    all.append(level.runs().map(trial => Run { size: index + 1, trial }))
+  }
+
+  upward = all.filter(run => run.size >= start_size)
+  failure = upward.find_where(run => run.trial.verdict == :failed) else return upward
+  smallest = all.first_where(run => run.trial.verdict == :failed) else panic("one of them failed")
+  made = upward[..failure + 1]
+  made + all.filter(run => run.size <= smallest.size and not made.has(run))
 }
 
 // Expects that the package agrees with the plain search.
@@ -98,63 +118,65 @@ fn compare(types: [Sketch], seed: u64, levels: [Level], limits: Limits) -> Repor
     trial.verdict
   })
 
-  var runs = levels.flat_map(level => level.runs())
-  if limits.max_runs is some(budget) { runs.truncate(budget) }
-  expect calls == runs and report.runs == runs.size
+  planned = planned_runs(levels, limits.start_size)
+  runs = planned.first_items(limits.max_runs else planned.size)
+  expect calls == runs.map(run => run.trial) and report.runs == runs.size
 
-  var needed = 0, total = 0, cut_short: Int? = none
+  failures = runs.filter(run => run.trial.verdict == :failed)
+  failure = failures.min_by(run => run.size)
+  cut_short = planned.get(runs.size)?.size
+  largest = largest_size(types, 0)
+  first_size = if failure is none { max(limits.start_size, 1) } else { 1 }
+  last_size = if cut_short is some(size) {
+    size - 1
+  } else {
+    failure?.size else min(levels.size, largest else levels.size)
+  }
+
+  var total = 0
   for index, level in levels {
-    needed += level.families()
-    if limits.max_runs is some(budget) and needed > budget {
-      cut_short = index + 1
-      break
-    }
-
-    total += level.values.size
-    expect "{smallfirst.count(schema, index + 1)}" == "{level.values.size}"
-    if index >= report.covered.size {
-      expect report.is_exhaustive and level.values.is_empty()
+    size = index + 1
+    expect "{smallfirst.count(schema, size)}" == "{level.values.size}"
+    if not first_size <= size <= last_size {
+      expect not report.is_exhaustive or level.values.is_empty()
       continue
     }
 
-    covered = report.covered[index]
-    expect covered.size == index + 1 and covered.runs == level.families()
+    total += level.values.size
+    covered = report.covered[size - first_size]
+    expect covered.size == size and covered.runs == level.families()
     expect "{covered.values}" == "{level.values.size}"
     expect "{covered.passed}" == "{level.count(:passed)}"
     expect "{covered.failed}" == "{level.count(:failed)}"
     expect "{covered.discarded}" == "{level.count(:discarded)}"
   }
 
-  expect report.cut_short == cut_short and report.covered.size < (cut_short else levels.size + 1)
-  expect "{report.values_covered()}" == "{total}"
-
-  largest = largest_size(types, 0)
-  last_size = if cut_short is some(size) {
-    size - 1
-  } else {
-    min(levels.size, largest else levels.size)
-  }
-
-  expect report.covered.size == last_size and report.is_exhaustive == (largest == last_size)
+  expect report.cut_short == cut_short and "{report.values_covered()}" == "{total}"
+  expect report.first_size == first_size
+  expect report.covered.size == max(last_size + 1 - first_size, 0)
+  expect report.is_exhaustive == (first_size == 1 and largest == last_size)
   if report.is_exhaustive {
     for extra in 1..=3 {
       expect all_values(types, 0, report.covered.size + extra).is_empty()
     }
   }
 
-  if runs.first_where(run => run.verdict == :failed) is some(first_failure) {
+  if failure is some(unsettled) and cut_short is some(size) and size < unsettled.size {
+    expect report.outcome == :failed_at(unsettled.size)
+  } else if failure is some(smallest) {
     :refuted(found) = report.outcome else panic("a failure wasn't reported")
-    family = levels[levels.size - 1].family(first_failure)
+    family = levels[smallest.size - 1].family(smallest.trial)
     first = family.min_by(
       value => choices_in(types, 0, value).map(((id, choice)) => types[id].turn_of(choice))
     )
-    expect found.size == levels.size and first == found.value
-    expect found.pattern == pattern_of(found.value, [], first_failure)
+    expect levels.find_where(level => level.has_failure()) == found.size - 1
+    expect first == found.value
+    expect found.pattern == pattern_of(found.value, [], smallest.trial)
     expect "{found.family_size}" == "{family.size}"
   } else if cut_short is not none {
     expect report.outcome == :out_of_budget
   } else {
-    has_passed = levels.any(level => level.count(:passed) > 0)
+    has_passed = levels[first_size - 1..].any(level => level.count(:passed) > 0)
     expect report.outcome == if has_passed { Outcome.held } else { :vacuous }
   }
 
@@ -163,15 +185,17 @@ fn compare(types: [Sketch], seed: u64, levels: [Level], limits: Limits) -> Repor
 
 // Compares them with no budget, with budgets around what's needed, and with the smallest cache.
 // Returns the reports.
-fn compare_for_seed(seed: u64, has_growing: Bool = false) -> List<Report> {
+fn compare_for_seed(seed: u64, has_growing: Bool = false, has_start: Bool = false) -> List<Report> {
   var rng = random.new(seed)
   types = if has_growing { random_growing_types(edit rng, 12) } else { random_types(edit rng) }
   property = u64(rng.below(1 << 40))
-  levels = plain_search(types, property)
-  needed = levels.sum(level => level.families())
+  wanted_start = if has_start { 2 + rng.below(6) } else { 1 }
+  levels = plain_search(types, property, wanted_start)
+  start_size = min(wanted_start, levels.size + 1)
+  needed = planned_runs(levels, start_size).size
   budgets: List<Size?> = [none, needed, max(needed - 1, 0), rng.below(needed + 1)]
-  var limits = budgets.map(max_runs => Limits { max_size: levels.size, max_runs })
-  limits.push(Limits { max_size: levels.size, cache_size: 0 })
+  var limits = budgets.map(max_runs => Limits { start_size, max_size: levels.size, max_runs })
+  limits.push(Limits { start_size, max_size: levels.size, cache_size: 0 })
   limits.map(each => compare(types, property, levels, each))
 }
 
@@ -208,4 +232,24 @@ test "they agree on some fixed cases with growing ranges, which reach every outc
   expect reports.count(report => report.is_exhaustive) >= 20
   expect outcomes.count(each => each is :refuted(found) and found.size >= 5) >= 20
   expect outcomes.count(each => each is :refuted(found) and found.family_size.to_u64() != 1) >= 20
+}
+
+test "they agree when there's a starting size" (seed: u64, has_growing: Bool) {
+  set_time_limit(120s)
+  expect compare_for_seed(seed, has_growing, has_start: true).size == 5
+}
+
+test "they agree on some fixed cases with a starting size, which reach every outcome" {
+  set_time_limit(120s)
+  reports = List
+    .filled_by(1000, seed => compare_for_seed(u64(seed), seed % 2 == 0, has_start: true))
+    .flat_map(each => each)
+  outcomes = reports.map(report => report.outcome)
+  expect outcomes.has(:held) and outcomes.has(:vacuous) and outcomes.has(:out_of_budget)
+  expect outcomes.count(each => each is :failed_at(_)) >= 20
+
+  // Only a counterexample from below the starting size leaves runs that are in no completed size.
+  finished = reports.filter(report => report.outcome is :refuted(_) and report.cut_short is none)
+  from_below = finished.count(report => report.runs > report.covered.sum(each => each.runs))
+  expect from_below >= 20 and finished.size - from_below >= 20
 }
