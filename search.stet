@@ -41,7 +41,6 @@ type Sweep {
   covered: List<CoveredSize>,
   // The size after those, if a value failed or the budget ran out in it.
   stopped_in: Tally?,
-  runs: Int,
 }
 
 fn Tally.add(edit self, verdict: Verdict, family_size: Nat) {
@@ -94,6 +93,22 @@ internal spec fn has_failed(tree: Tree) -> Bool {
   any run_once(input) returned :failed { input.stands_for(tree) }
 }
 
+internal spec fn has_failed_at(size: Int) -> Bool {
+  any run_once(input) returned :failed { input.size() == size }
+}
+
+internal spec fn ran_none_below(size: Int) -> Bool {
+  every run_once(input) returned _ { input.size() >= size }
+}
+
+// True if a report's sizes end at the size limit, or leave no larger value to check.
+internal spec fn has_reached_the_end(schema: Schema, limits: Limits, report: Report) -> Bool {
+  last_size = report.first_size + report.covered.size - 1
+  if report.first_size == 1 { return last_size == limits.max_size or report.is_exhaustive }
+  last_size == max(limits.max_size, report.first_size - 1)
+    or has_none_larger(schema.types, schema.root, last_size)
+}
+
 // True if a counterexample is a whole value of the stated size, from the family of a run that
 // failed.
 internal spec fn is_real(schema: Schema, found: Counterexample) -> Bool {
@@ -115,6 +130,12 @@ internal spec fn no_value_ran_twice() -> Bool {
   }
 }
 
+internal spec fn have_right_counts(schema: Schema, covered: [CoveredSize]) -> Bool {
+  every each in covered {
+    each.values.value() == ways_to_fill(schema.types, [schema.root], each.size)
+  }
+}
+
 internal fn run<E>(
   schema: Schema,
   limits: Limits,
@@ -125,12 +146,26 @@ internal fn run<E>(
   claim if succeeds and limits.max_runs is some(budget) { result.runs <= budget }
 
   // No failure goes unreported, and none is made up.
-  claim if succeeds { (result.outcome is :refuted(_)) == run_once returned :failed }
+  claim if succeeds {
+    (result.outcome is :refuted(_) | :failed_at(_)) == run_once returned :failed
+  }
 
   // It only stops early for a reason: a failure, a budget that's used up, or the end of the type.
   claim if succeeds and result.cut_short is not none { result.runs == limits.max_runs }
   claim if succeeds and result.outcome is :held | :vacuous {
-    result.covered.size == limits.max_size or result.is_exhaustive
+    has_reached_the_end(schema, limits, result)
+  }
+
+  claim if succeeds {
+    if run_once returned :failed {
+      result.first_size == 1
+    } else {
+      result.first_size == max(limits.start_size, 1) and ran_none_below(limits.start_size)
+    }
+  }
+
+  claim if succeeds and result.outcome is :failed_at(size) {
+    has_failed_at(size) and result.cut_short is some(cut) and cut < limits.start_size
   }
 
   claim if succeeds and result.is_exhaustive {
@@ -140,7 +175,7 @@ internal fn run<E>(
   // Each value of a completed size is reached by a run.
   claim if succeeds {
     every tree: Tree {
-      if has_type(schema.types, schema.root, tree) and size_of(tree) <= result.covered.size {
+      if has_type(schema.types, schema.root, tree) and result.has_covered(size_of(tree)) {
         was_run(tree)
       }
     }
@@ -150,20 +185,19 @@ internal fn run<E>(
 
   claim if succeeds and result.outcome is :refuted(found) { is_real(schema, found) }
 
-  // A run that fails is of the counterexample's size, so none of a smaller value does.
+  // A run that fails is of the reported size, unless it's the one that sent the search back to a
+  // smaller counterexample. So none of a smaller value does.
   claim if succeeds {
     every run_once(input) returned verdict {
       identical(input.schema, schema)
         and (verdict is not :failed
-          or (result.outcome is :refuted(found) and found.size == input.size()))
+          or (result.outcome is :failed_at(size) and size == input.size())
+          or (result.outcome is :refuted(found)
+            and (found.size == input.size() or found.size < limits.start_size <= input.size())))
     }
   }
 
-  claim if succeeds {
-    every each in result.covered {
-      each.values.value() == ways_to_fill(schema.types, [schema.root], each.size)
-    }
-  }
+  claim if succeeds { have_right_counts(schema, result.covered) }
 
   // Sizes with no values use up no budget, so a finite type has to end the search by itself.
   largest_size = schema.largest_size()
@@ -171,8 +205,9 @@ internal fn run<E>(
   first_size = max(limits.start_size, 1)
 
   var input = Input.new(first_stamp(schema, limits, 0), schema, limits.cache_size)
-  sweep = run_sizes(edit input, first_size, last_size, limits.max_runs, property)
-  var covered = sweep.covered, runs = sweep.runs
+  var runs = 0
+  sweep = run_sizes(edit input, first_size, last_size, edit runs, limits.max_runs, property)
+  var covered = sweep.covered
   var tally = sweep.stopped_in else {
     outcome = if covered.any(each => not each.passed.is_zero()) { Outcome.held } else { :vacuous }
     return Report.new(outcome, first_size, covered, none, runs, largest_size)
@@ -185,8 +220,7 @@ internal fn run<E>(
   // size, which could use up the budget and leave no counterexample that's known to be smallest.
   if first_size > 1 {
     var lower_input = Input.new(first_stamp(schema, limits, runs), schema, limits.cache_size)
-    lower = run_sizes(edit lower_input, 1, first_size - 1, left_of(limits.max_runs, runs), property)
-    runs += lower.runs
+    lower = run_sizes(edit lower_input, 1, first_size - 1, edit runs, limits.max_runs, property)
     if lower.stopped_in is some(smaller) {
       found = smaller.first_failure else return Report.new(
         :failed_at(tally.size),
@@ -207,13 +241,11 @@ internal fn run<E>(
 
   // The size is finished so that its failures are counted. If the budget cuts it short, its first
   // failure is still a smallest one.
-  runs += run_size(edit input, edit tally, left_of(limits.max_runs, runs), property)
+  run_size(edit input, edit tally, edit runs, limits.max_runs, property)
   if tally.is_complete { covered.push(tally.cover()) }
   cut_short = if tally.is_complete { none } else { some(tally.size) }
   Report.new(:refuted(found), 1, covered, cut_short, runs, largest_size)
 }
-
-fn left_of(budget: Size?, runs: Int) -> Size? { budget.map(most => Size(most - runs)) }
 
 // Hashes all that a search is given, by FNV-1a. A random stamp would tell even identical searches
 // apart, but then every importer would have to grant `Random`, and pure code couldn't search.
@@ -233,48 +265,132 @@ fn run_sizes<E>(
   edit input: Input,
   first_size: Size,
   last_size: Size,
-  runs_left: Size?,
+  edit runs: Int,
+  max_runs: Size?,
   property: fn(edit Input, Part) -> Verdict fails E,
 ) -> Sweep fails E {
-  if first_size > last_size { return Sweep { covered: [], stopped_in: none, runs: 0 } }
+  spec schema = old input.schema
+
+  proved require input.size() == 0 and first_size >= 1
+  proved require if max_runs is some(budget) { runs <= budget }
+  claim if max_runs is some(budget) { run_once.calls.size <= budget - old runs }
+  claim if succeeds { runs == old runs + run_once.calls.size }
+  claim if succeeds and max_runs is some(budget) { runs <= budget }
+  claim identical(input.schema, schema)
+  claim no_value_ran_twice()
+
+  claim if succeeds {
+    are_in_order_and_add_up(first_size, result.covered)
+      and has_no_failure(result.covered)
+      and have_right_counts(schema, result.covered)
+  }
+
+  claim every run_once(earlier) returned _ {
+    identical(earlier.schema, schema) and first_size <= earlier.size() <= last_size
+  }
+
+  claim if succeeds and result.stopped_in is none {
+    result.covered.size == max(last_size + 1 - first_size, 0) and not run_once returned :failed
+  }
+
+  claim if succeeds and result.stopped_in is some(tally) {
+    tally.is_for(input)
+      and tally.size == first_size + result.covered.size
+      and tally.size <= last_size
+      and if tally.first_failure is some(found) {
+        found.size == tally.size and is_real(schema, found)
+      } else {
+        runs == max_runs and not run_once returned :failed
+      }
+  }
+
+  claim if succeeds {
+    every run_once(earlier) returned verdict {
+      verdict is not :failed or earlier.size() == input.size()
+    }
+  }
+
+  // Each value of a completed size is reached by a run.
+  claim if succeeds {
+    every tree: Tree {
+      if has_type(schema.types, schema.root, tree)
+          and first_size <= size_of(tree) < first_size + result.covered.size {
+        was_run(tree)
+      }
+    }
+  }
+
+  // The size that it stopped in can be taken up just where it was left.
+  claim if succeeds and result.stopped_in is some(tally) {
+    every tree: Tree {
+      tally.awaits(input, tree) == (input.family.is_about(tree) and not was_run(tree))
+    }
+  }
+
+  if first_size > last_size { return Sweep { covered: [], stopped_in: none } }
 
   // The smaller sizes aren't run, but the counts of the larger ones are built from theirs.
-  for _ in 1..first_size { _ = input.start_next_size() }
+  for skipped in 1..first_size {
+    invariant identical(input.schema, schema) and input.size() == skipped - 1
 
-  var covered = List<CoveredSize>(), runs = 0
+    _ = input.start_next_size()
+  }
+
+  var covered = List<CoveredSize>()
   for size in first_size..last_size + 1 {
+    invariant covered.size == size - first_size
+
+    // A larger size is only begun if every earlier one was completed, with no failure.
+    invariant are_in_order_and_add_up(first_size, covered) and has_no_failure(covered)
+    invariant have_right_counts(schema, covered)
+
+    // This lets `explore` rely on the budget without counting calls.
+    invariant if max_runs is some(budget) { runs <= budget }
+    invariant runs == old runs + run_once.calls.size and not run_once returned :failed
+    invariant identical(input.schema, schema) and input.size() == size - 1
+    invariant every run_once(earlier) returned _ {
+      identical(earlier.schema, schema) and first_size <= earlier.size() < size
+    }
+
+    invariant every tree: Tree {
+      if has_type(schema.types, schema.root, tree) and first_size <= size_of(tree) < size {
+        was_run(tree)
+      }
+    }
+
     values = input.start_next_size()
+    proof trail.uncounted_size_has_no_values(schema, size)
     var tally = Tally { size, is_complete: values.is_zero(), values }
-    runs += run_size(edit input, edit tally, left_of(runs_left, runs), property)
+    run_size(edit input, edit tally, edit runs, max_runs, property)
     if tally.first_failure is not none or not tally.is_complete {
-      return Sweep { covered, stopped_in: tally, runs }
+      return Sweep { covered, stopped_in: tally }
     }
 
     covered.push(tally.cover())
   }
 
-  Sweep { covered, stopped_in: none, runs }
+  Sweep { covered, stopped_in: none }
 }
 
-// Runs the property on each family that a tally still awaits, and returns how many runs that took.
+// Runs the property on each family that a tally still awaits, and adds those runs to `runs`.
 // It pauses after the size's first failure, and a second call carries on from there.
 fn run_size<E>(
   edit input: Input,
   edit tally: Tally,
-  runs_left: Size?,
+  edit runs: Int,
+  max_runs: Size?,
   property: fn(edit Input, Part) -> Verdict fails E,
-) -> Int fails E {
+) fails E {
   proved require tally.is_for(input)
-  claim if runs_left is some(most) { run_once.calls.size <= most }
-  claim if succeeds {
-    result == run_once.calls.size and tally.runs == old tally.runs + result
-  }
-
-  claim if succeeds and runs_left is some(most) { result <= most }
+  proved require if max_runs is some(budget) { runs <= budget }
+  claim if max_runs is some(budget) { run_once.calls.size <= budget - old runs }
+  claim if succeeds { runs == old runs + run_once.calls.size }
+  claim if succeeds and max_runs is some(budget) { runs <= budget }
+  claim if succeeds { tally.runs == old tally.runs + run_once.calls.size }
 
   // It only leaves a size unfinished for its first failure, or a budget that's used up.
   claim if succeeds and not tally.is_complete {
-    result == runs_left or (old tally.first_failure is none and tally.first_failure is not none)
+    runs == max_runs or (old tally.first_failure is none and tally.first_failure is not none)
   }
 
   claim if succeeds and tally.is_complete and not old tally.is_complete {
@@ -321,8 +437,7 @@ fn run_size<E>(
 
   claim if succeeds { Tally.add.calls.size == run_once.calls.size }
 
-  var runs = 0
-  while not tally.is_complete and runs_left != runs {
+  while not tally.is_complete and max_runs != runs {
     invariant no_value_ran_twice()
     invariant every tree: Tree {
       if was_run(tree) { (old tally).awaits(old input, tree) }
@@ -332,8 +447,8 @@ fn run_size<E>(
       tally.awaits(input, tree) == ((old tally).awaits(old input, tree) and not was_run(tree))
     }
 
-    invariant runs == run_once.calls.size and runs == Tally.add.calls.size
-    invariant if runs_left is some(most) { runs <= most }
+    invariant runs == old runs + run_once.calls.size and runs == old runs + Tally.add.calls.size
+    invariant if max_runs is some(budget) { runs <= budget }
     invariant identical(input.schema, old input.schema) and input.size() == (old input).size()
     invariant every run_once(after_run) returned _ {
       identical(after_run.schema, old input.schema) and after_run.size() == (old input).size()
@@ -348,8 +463,6 @@ fn run_size<E>(
     tally.is_complete = not input.next_family()
     if is_first_failure { break }
   }
-
-  runs
 }
 
 // The property is only ever called here, so that claims can count its calls.

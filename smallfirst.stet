@@ -91,10 +91,25 @@ pub fn explore<E>(
   limits: Limits,
   property: fn(edit Input, Part) -> Verdict fails E,
 ) -> Report fails E {
+  claim if succeeds { result.runs == search.run_once.calls.size }
   claim if succeeds and limits.max_runs is some(budget) { result.runs <= budget }
   claim if succeeds and result.cut_short is not none { result.runs == limits.max_runs }
   claim if succeeds and result.outcome is :held | :vacuous {
-    result.covered.size == limits.max_size or result.is_exhaustive
+    search.has_reached_the_end(schema, limits, result)
+  }
+
+  // Only a failure takes a search, or its report, below the starting size.
+  claim if succeeds {
+    if result.outcome is :refuted(_) | :failed_at(_) {
+      result.first_size == 1
+    } else {
+      result.first_size == max(limits.start_size, 1) and search.ran_none_below(limits.start_size)
+    }
+  }
+
+  // A counterexample is only held back if the budget ran out below the starting size.
+  claim if succeeds and result.outcome is :failed_at(size) {
+    search.has_failed_at(size) and result.cut_short is some(cut) and cut < limits.start_size
   }
 
   // A value that the report vouches for was never skipped, and never failed.
