@@ -65,6 +65,27 @@ fn covers_a_record_of_every_int() -> Bool {
     and report.values_covered() == Nat.from_u64(1).shl(20 * 64)
 }
 
+fn starts_high_and_goes_back() -> Bool {
+  size = 1_000_000
+  chain = choice("Chain", [alternative("end"), alternative("link", [("next", "Chain")])])
+  chains = Schema.new("Chain", [chain])
+  held = smallfirst.explore(chains, Limits { start_size: size, max_size: size }, (_, _) => :passed)
+
+  // Only the first run fails, so the search goes back over every size that it skipped.
+  depth = 50_000
+  var calls = 0
+  refuted = smallfirst.explore(chains, Limits { start_size: depth, max_size: size }, (_, _) => {
+    calls += 1
+    Verdict.of(calls > 1)
+  })
+
+  held.outcome == :held
+    and held.runs == 1
+    and refuted.outcome is :refuted(found)
+    and found.size == depth
+    and refuted.runs == depth
+}
+
 fn main() -> u8 {
   if not covers_many_options() {
     Log.line("a record of 18 optional fields wasn't covered exactly")
@@ -83,6 +104,11 @@ fn main() -> u8 {
 
   if not covers_a_record_of_every_int() {
     Log.line("a record of 20 growing Ints wasn't covered exactly")
+    return 1
+  }
+
+  if not starts_high_and_goes_back() {
+    Log.line("a search with a very large starting size didn't take just the runs that it needs")
     return 1
   }
 
