@@ -124,20 +124,65 @@ or `:discarded` (it doesn't apply to this value).
 | `report.outcome` | Meaning |
 |-|-|
 | `:refuted(found)` | `found.value` fails, and nothing smaller does. `found.pattern` shows what was inspected, and `found.family_size` counts the values of that size that fit it |
-| `:held` | Every size up to `max_size` was covered. Nothing failed, and something passed |
+| `:held` | Every size from the start up to `max_size` was covered. Nothing failed, and something passed |
 | `:vacuous` | Those sizes were covered, but had no values or all were discarded |
 | `:out_of_budget` | The property was called `max_runs` times, and nothing had failed yet |
+| `:failed_at(size)` | A value of that size failed, but the budget ran out below the starting size. See below |
 
 `report.covered` has the `values`, `passed`, `failed` and `discarded` counts of each completed size,
 as `big.Nat`s, and `report.values_covered()` is their total. `report.cut_short` is the size that the
 budget ran out in, which is in neither. `report.is_exhaustive` says that the type has no other values.
+
+## Going on from a report
+Give `Limits` a `start_size`, and the search begins there. 0 and 1 are the same as giving none.
+To go on from a report, start at `report.next_size()`, which is the size after its completed ones.
+
+- **If it held,** that's one more than the size in its last line. Raise `max_size` too.
+- **If it ran out of budget,** that's the size that was cut short. It's run again from its beginning,
+  so give a budget that's enough for all of it, or you'll get no further.
+
+This is from [demo/going_on.stet](demo/going_on.stet), which does both:
+```stet
+first = explore(lists, Limits { max_size: 3 }, has_only_digits)
+
+further = Limits { start_size: first.next_size(), max_size: 7, max_runs: 500 }
+second = explore(lists, further, has_only_digits)
+
+third = explore(lists, Limits { start_size: second.next_size(), max_size: 7 }, has_only_digits)
+Console.print("{first}\n\n{second}\n\n{third}")
+```
+```text
+size 1: 1 passed, 0 failed, 0 discarded, in 1 run
+size 3: 10 passed, 0 failed, 0 discarded, in 10 runs
+Held. Covered 11 values, up to size 3.
+
+size 5: 100 passed, 0 failed, 0 discarded, in 100 runs
+size 7: cut short by the budget, not covered
+Out of budget. Covered 100 values, from size 4 up to size 6.
+
+size 7: 1000 passed, 0 failed, 0 discarded, in 1,000 runs
+Held. Covered 1000 values, from size 7 up to size 7.
+```
+If nothing fails, no smaller size is run, and the report says nothing of them. It begins at
+`report.first_size`, and `is_exhaustive` is false. A start above `max_size`, or above the type's
+largest value, gives `:vacuous` without a run.
+
+**If a value fails, the search goes back** to the sizes that it skipped, since it can't know that
+you've checked them with this property. So the counterexample is still a smallest one, and the report
+lists the sizes from 1. Those runs come out of the same budget, before the rest of the size that
+failed. If it runs out among them with no smaller failure found, the outcome is `:failed_at(size)`:
+```text
+Failed at size 6, but the budget ran out before the smaller sizes were checked.
+```
+The property is false then. To see a counterexample, repeat the search with a larger budget.
 
 ## Speed
 A built program makes about 2 million runs a second on trees of size 29 that it inspects in full,
 and counts trees up to size 2,000 in under 0.1 s. The budget limits runs and not counting, which
 takes time in proportion to at least the square of `max_size` for a type that branches. So give an
 endless type a `max_size` that you mean. Every definition is counted, so for sizes in the thousands,
-leave out those that the root doesn't use.
+leave out those that the root doesn't use. A starting size saves the runs of the smaller sizes, but
+they're still counted.
 
 A size is finished even after a value has failed, so set `max_runs` if you inspect a wide range.
 That goes for a growing one too, whose numbers double with each size.
@@ -152,16 +197,19 @@ to walk a list of 1,000 bytes without reading them. Values are built and printed
 has been tried 50,000 levels deep.
 
 ## What's proved, and what isn't
-**Proved,** for every schema, size and budget, with plain and growing ranges alike. A run *stands for*
-the values of its size that agree with all that it filled in.
+**Proved,** for every schema, starting size, limit and budget, with plain and growing ranges alike.
+A run *stands for* the values of its size that agree with all that it filled in.
 - **No smaller counterexample exists.** Every value that's smaller than the counterexample had a run
-  that stood for it, and that run didn't fail. The same goes for every value up to `max_size` if the
-  outcome is `:held` or `:vacuous`, and for those of the completed sizes if it's `:out_of_budget`.
+  that stood for it, and that run didn't fail. That includes those below the starting size. The same
+  goes for every value from the starting size up to `max_size` if the outcome is `:held` or
+  `:vacuous`, and for those of the completed sizes if it's `:out_of_budget` or `:failed_at`.
+- **If nothing fails, no run is below the starting size.**
 - In a completed size, each value had exactly one run that stood for it.
 - What `is_a`, `name`, `field`, `number` and `value` answer is true of every value that the run
   stands for.
 - The counterexample is a whole value of the type, has the stated size, and is one that a failed run
-  stood for. The outcome is `:refuted` exactly when a run failed.
+  stood for. The outcome is `:refuted` or `:failed_at` exactly when a run failed. It's only
+  `:failed_at` if a run of that size failed, and the budget ran out below the starting size.
 - `count` and each completed size's `values` are right, whatever the cache has kept. So is the number
   of values that each run adds to its verdict's count.
 - **Every number of a growing range is counted exactly once, at its own size,** however its anchors
@@ -170,8 +218,8 @@ the values of its size that agree with all that it filled in.
 - If `is_exhaustive` is true, the type has no value beyond the completed sizes.
 - A run is one call of the property, and has that call's verdict. `runs` is the number of calls, and
   is never more than the budget.
-- The completed sizes are 1, 2, 3 and so on. One is only cut short when the whole budget is used, and
-  it's never among them.
+- The completed sizes go up one by one from the starting size, or from 1 if a value failed. One is
+  only cut short when the whole budget is used, and it's never among them.
 - `:held` means that some completed size has a `passed` count above 0, and `:vacuous` that none has.
 - Every type in a Schema has a finite value, even one that the root never uses.
 
@@ -182,6 +230,8 @@ the values of its size that agree with all that it filled in.
 - The prover needs a property to follow, so proved.stet gives it one that may ask anything about any
   of its Parts, in any order, and then give any verdict or fail. That leaves out a property that
   runs a search of its own, which is only tested.
+- That the property is never called outside a run is proved of `search.run`. `explore` only passes
+  its arguments on to that.
 - They start from the Schema. That it matches your definitions is only tested, and that includes
   the anchor that a growing range gets if you give none.
 - A count is "right" if it equals `ways_to_fill` in meaning.stet, which adds up the choices for one
@@ -194,6 +244,7 @@ the values of its size that agree with all that it filled in.
 
 **Only tested:**
 - The `passed`, `failed` and `discarded` totals in a report, and `values_covered()`.
+- That a size has the same totals and runs, whatever size the search started at.
 - That only what's inspected is filled in, and the order of the runs. For growing numbers, the step
   from one to the next is proved to follow the order above, and the order of whole runs is tested.
 - Which of the smallest counterexamples is reported, including the growing numbers in it that
@@ -204,8 +255,9 @@ the values of its size that agree with all that it filled in.
 - Which refusal a bad description gets, and what's printed.
 
 tests/model.tests compares whole searches with a plain one that builds and tries each value, on
-random types, properties and budgets, up to size 9. tests/large.tests checks each run against a
-separate count, up to size 40. Both do so with growing ranges and without. growing.tests checks the
+random types, properties, budgets and starting sizes, up to size 9. tests/large.tests checks each run
+against a separate count, and compares searches that have a starting size with those from size 1, up
+to size 40. Both do so with growing ranges and without. growing.tests checks the
 sizes and order of small ranges against the rules. The scripts in test/ run the widest and deepest
 searches, and check that keeping a Part, or copying or swapping an Input, doesn't compile.
 
