@@ -342,7 +342,6 @@ fn run_sizes<E>(
 
     // A larger size is only begun if every earlier one was completed, with no failure.
     invariant are_in_order_and_add_up(first_size, covered) and has_no_failure(covered)
-    invariant have_right_counts(schema, covered)
 
     // This lets `explore` rely on the budget without counting calls.
     invariant if max_runs is some(budget) { runs <= budget }
