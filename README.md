@@ -197,46 +197,51 @@ to walk a list of 1,000 bytes without reading them. Values are built and printed
 has been tried 50,000 levels deep.
 
 ## What's proved, and what isn't
-**Proved,** for every schema, starting size, limit and budget, with plain and growing ranges alike.
-A run *stands for* the values of its size that agree with all that it filled in.
-- **No smaller counterexample exists.** Every value that's smaller than the counterexample had a run
-  that stood for it, and that run didn't fail. That includes those below the starting size. The same
-  goes for every value from the starting size up to `max_size` if the outcome is `:held` or
-  `:vacuous`, and for those of the completed sizes if it's `:out_of_budget` or `:failed_at`.
+A *run* is one call of your property. It *stands for* every value of the current size that agrees
+with the parts that it filled in, and its verdict goes to all of them.
+
+**Proved,** for every schema, starting size, limit and budget, with plain and growing ranges alike:
+- **No smaller counterexample exists,** even below the starting size. Every smaller value had a run
+  that stood for it, and that run didn't fail.
+- **The counterexample is real.** It's a whole value of the type, it has the stated size, and a run
+  that stood for it failed.
+- **No value is missed or run twice.** In a completed size, exactly one run stood for each value.
+  If the outcome is `:held` or `:vacuous`, that goes for every value from the starting size up to
+  `max_size`.
+- **No failure is lost or made up.** The outcome is `:refuted` or `:failed_at` exactly when a run
+  failed. It's only `:failed_at` if a run of that size failed, and the budget then ran out below the
+  starting size.
 - **If nothing fails, no run is below the starting size.**
-- In a completed size, each value had exactly one run that stood for it.
+- **The budget holds.** `runs` is the number of times that your property was called, and is never
+  more than `max_runs`. A size is only cut short when the whole budget is used.
+- The completed sizes go up one by one from the starting size, or from 1 if a value failed. A size
+  that was cut short is never among them.
 - What `is_a`, `name`, `field`, `number` and `value` answer is true of every value that the run
   stands for.
-- The counterexample is a whole value of the type, has the stated size, and is one that a failed run
-  stood for. The outcome is `:refuted` or `:failed_at` exactly when a run failed. It's only
-  `:failed_at` if a run of that size failed, and the budget ran out below the starting size.
-- `count` and each completed size's `values` are right, whatever the cache has kept. So is the number
-  of values that each run adds to its verdict's count.
+- `count` and each completed size's `values` are right, whatever `cache_size` is. So is the number
+  of values that each run stands for.
 - **Every number of a growing range is counted exactly once, at its own size,** however its anchors
-  lie. The claim takes each number's size from its nearest anchor, and shares no code with the count.
-- Reading a growing number only tries one that leaves some value of the current size.
-- If `is_exhaustive` is true, the type has no value beyond the completed sizes.
-- A run is one call of the property, and has that call's verdict. `runs` is the number of calls, and
-  is never more than the budget.
-- The completed sizes go up one by one from the starting size, or from 1 if a value failed. One is
-  only cut short when the whole budget is used, and it's never among them.
+  lie. No run is spent on a number that can't be part of a value of the current size.
+- If `is_exhaustive` is true, the type has no value outside the completed sizes.
 - `:held` means that some completed size has a `passed` count above 0, and `:vacuous` that none has.
+  That count is only tested, so it isn't proved that `:held` means that a run passed.
 - Every type in a Schema has a finite value, even one that the root never uses.
 
 **Where the proofs stop:**
-- They're about calls that return. That a search ends, and only panics for a misuse, is only tested.
-- A run's verdict only holds for the values that it stands for if the property depends on nothing
+- They're about searches that return a report. It isn't proved that a search ends, is quick or
+  doesn't crash. One that fails at a large starting size can take minutes, or run out of stack, even
+  if the smallest counterexample is tiny. REVIEWS.md has examples.
+- A run's verdict only holds for the values that it stands for if your property depends on nothing
   but the Input's answers. That's up to you.
-- The prover needs a property to follow, so proved.stet gives it one that may ask anything about any
-  of its Parts, in any order, and then give any verdict or fail. That leaves out a property that
-  runs a search of its own, which is only tested.
-- That the property is never called outside a run is proved of `search.run`. `explore` only passes
-  its arguments on to that.
+- They cover a property that asks anything about any of its Parts, in any order, and then gives any
+  verdict or fails. One that runs a search of its own is only tested.
+- The count of your property's calls is proved of `search.run`, an inner function. `explore` does
+  nothing but call it.
 - They start from the Schema. That it matches your definitions is only tested, and that includes
   the anchor that a growing range gets if you give none.
-- A count is "right" if it equals `ways_to_fill` in meaning.stet, which adds up the choices for one
-  hole after another. That's proved to be 0 just when there are no values. That it's also what
-  listing them would give is only tested.
+- A count is "right" if it equals a simple formula, `ways_to_fill` in meaning.stet. That's proved to
+  be 0 just when there are no values. That it's the number that you'd get by listing the values is
+  only tested.
 
 **Checked on every call,** with a panic if it fails:
 - A size's passed, failed and discarded counts add up to its number of values.
@@ -245,6 +250,7 @@ A run *stands for* the values of its size that agree with all that it filled in.
 **Only tested:**
 - The `passed`, `failed` and `discarded` totals in a report, and `values_covered()`.
 - That a size has the same totals and runs, whatever size the search started at.
+- That going on from `next_size()` skips no size, and repeats no completed one.
 - That only what's inspected is filled in, and the order of the runs. For growing numbers, the step
   from one to the next is proved to follow the order above, and the order of whole runs is tested.
 - Which of the smallest counterexamples is reported, including the growing numbers in it that
@@ -262,4 +268,4 @@ sizes and order of small ranges against the rules. The scripts in test/ run the 
 searches, and check that keeping a Part, or copying or swapping an Input, doesn't compile.
 
 To read the proofs, start with the claims on `explore`. meaning.stet and trail.stet define their
-terms, and the lemmas are in proofs/.
+terms, proved.stet has the stand-in for your property, and the lemmas are in proofs/.
