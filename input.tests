@@ -156,6 +156,41 @@ test "a search that has gone back is told from one that hasn't, or that has no s
   expect runtime.last_stop()?.message == foreign_part
 }
 
+// The property is false, since it needs a tail that it has just found to be `nil` to be a `cons`.
+// With `has_slip`, it asks the inner Input about that tail, where it should ask the outer one.
+fn search_inside_search(head: Int, has_slip: Bool) -> Text {
+  limits = Limits { max_size: 5 }
+  report = explore(lists(9), limits, (edit outer, list) => {
+    if outer.is_a(list, "nil") or outer.number(outer.field(list, "head")) != head {
+      return :discarded
+    }
+
+    tail = outer.field(list, "tail")
+    if outer.is_a(tail, "cons") { return :discarded }
+    second = explore(lists(9), limits, (edit inner, own) => {
+      if inner.is_a(own, "nil") or inner.is_a(inner.field(own, "tail"), "nil") { return :discarded }
+      Verdict.of(if has_slip { inner.is_a(tail, "cons") } else { outer.is_a(tail, "cons") })
+    })
+
+    Verdict.of(second.outcome == :held)
+  })
+
+  "{report}"
+}
+
+test "a search that's ahead in sizes and behind in runs hasn't got equally far" {
+  sim.allow_panics(1)
+  head = each(0..10)
+  expect search_inside_search(head, has_slip: false)
+    .ends_with("\nRefuted by cons({head}, nil), of size 3.")
+
+  ending = tasks.isolated(() => search_inside_search(head, has_slip: true)) catch _ {
+    runtime.last_stop()?.message else "stopped"
+  }
+
+  expect ending == foreign_part
+}
+
 test "an inner search may inspect the outer value, through the outer Input" {
   report = explore(up_to(9), Limits { max_size: 1 }, (edit outer, digit) => {
     holds(up_to(1), (edit inner, bit) => Verdict.of(outer.number(digit) + inner.number(bit) < 5))
