@@ -191,6 +191,59 @@ test "a search that's ahead in sizes and behind in runs hasn't got equally far" 
   expect ending == foreign_part
 }
 
+type SmallSize = Int where 1 <= it <= 4
+type EarlyRun = Int where 1 <= it <= 6
+
+// How a search goes. A size takes several runs if it's read, and one if it isn't. A run that fails
+// sends the search back to any sizes that it skipped.
+data Course { sizes_read: List<SmallSize>, failing_run: EarlyRun? }
+data Progress { size: Int, runs: Int }
+
+fn follow(course: Course, limits: Limits, visit: fn(edit Input, Part, Progress)) {
+  var runs = 0
+  _ = explore(growing_from([0]), limits, (edit input, number) => {
+    runs += 1
+    size = input.family.census.size
+    if course.sizes_read.any(each => each == size) { _ = input.number(number) }
+    visit(edit input, number, Progress { size, runs })
+    Verdict.of(course.failing_run != runs)
+  })
+}
+
+fn stages_of(course: Course, limits: Limits) -> List<Progress> {
+  var stages = List<Progress>()
+  follow(course, limits, (_, _, progress) => stages.push(progress))
+  stages
+}
+
+test "at every stage of two searches, a Part is only accepted at the same size and run" (
+  outer: Course,
+  inner: Course,
+  start_size: SmallSize,
+) {
+  set_time_limit(120s)
+  sim.allow_panics(1000)
+  limits = Limits { start_size, max_size: 4 }
+  for given_at in stages_of(outer, limits) {
+    for asked_at in stages_of(inner, limits) {
+      ending = tasks.isolated(() => {
+        follow(outer, limits, (_, part, outer_progress) => {
+          if outer_progress != given_at { return }
+          follow(inner, limits, (edit input, _, inner_progress) => {
+            if inner_progress == asked_at { _ = input.number(part) }
+          })
+        })
+
+        "accepted"
+      }) catch _ {
+        runtime.last_stop()?.message else "stopped"
+      }
+
+      expect ending == if given_at == asked_at { "accepted" } else { foreign_part }
+    }
+  }
+}
+
 test "an inner search may inspect the outer value, through the outer Input" {
   report = explore(up_to(9), Limits { max_size: 1 }, (edit outer, digit) => {
     holds(up_to(1), (edit inner, bit) => Verdict.of(outer.number(digit) + inner.number(bit) < 5))
