@@ -17,7 +17,8 @@
 6. Only the parts that my property inspects are filled in, so values that differ only elsewhere
    cost one run between them.
 7. A Part that I give to another search's Input is refused, unless the two searches have the same
-   schema and limits and have got equally far.
+   schema and limits and have got equally far: they're at the same size, and have made the same
+   number of runs.
 8. Every number of a growing range is counted exactly once, at its own size, however its anchors
    lie.
 9. Neither counting nor searching takes time or memory in proportion to the width of a growing

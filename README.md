@@ -115,8 +115,9 @@ or `:discarded` (it doesn't apply to this value).
   because it's applied to values that were never built. Nothing checks this.
 - A property may run a search of its own, but a Part only works with the Input that it came from,
   and it's a panic to give it to another. Two searches with the same schema and the same limits
-  can't be told apart while they've got equally far, as in their first run, and a mix-up there can
-  end in a false `:held`. So give an inner search different limits, if only another `cache_size`.
+  can't be told apart while they're at the same size and have made the same number of runs, as in
+  their first run, and a mix-up there can end in a false `:held`. So give an inner search different
+  limits, if only another `cache_size`.
 - A misspelled alternative or field is a panic. A panic or a failure in the property ends the search
   with no report, so catch a failure and return `:failed` if it should be a counterexample.
 
@@ -245,7 +246,8 @@ with the parts that it filled in, and its verdict goes to all of them.
 
 **Checked on every call,** with a panic if it fails:
 - A size's passed, failed and discarded counts add up to its number of values.
-- A Part comes from this Input. That compares a 64-bit hash, and has the exception given above.
+- A Part comes from this Input. That compares a 64-bit hash of the schema, the limits, the size and
+  the number of runs, and so has the exception given above.
 
 **Only tested:**
 - The `passed`, `failed` and `discarded` totals in a report, and `values_covered()`.

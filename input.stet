@@ -3,6 +3,7 @@
 part proofs/input
 
 import big { Nat }
+import random
 import ./family { Family, Node, NodeId }
 import ./meaning { Tree, case_at, is_written_as, ways_to_fill }
 import ./report { Counterexample }
@@ -15,12 +16,18 @@ import ./value { Value }
 pub check Part { stamp: Stamp, node: NodeId }
 
 // Stands for one run of one search, so that an Input can tell its own Parts from those of a search
-// that runs inside or around it. It goes up from one run to the next.
-internal type Stamp = u64
+// that runs inside or around it. It's one word, as a larger Part slows every question.
+type Stamp = u64
+
+// A hash of a search's schema and limits.
+internal type SearchHash = u64
 
 // The value under test. It's unique because a copy could be inspected without that being recorded.
 pub unique type Input {
-  stamp: Stamp,
+  search: SearchHash,
+  // A hash of the search and the current size.
+  size_hash: u64 = 0,
+  stamp: Stamp = 0,
   internal readonly schema: read Schema,
   internal readonly family: Family,
   // What was filled in as this run began.
@@ -167,10 +174,10 @@ fn case_of(schema: Schema, node: Node) -> read Case {
 }
 
 // Starts at size 0, which has no values.
-internal fn Input.new(stamp: Stamp, schema: Schema, max_bags: Size) -> Input {
+internal fn Input.new(search: SearchHash, schema: Schema, max_bags: Size) -> Input {
   claim identical(result.schema, schema) and result.size() == 0
 
-  Input { stamp, schema, family: Family.new(schema, max_bags) }
+  Input { search, schema, family: Family.new(schema, max_bags) }
 }
 
 // Moves on to the next size, with nothing filled in, and returns how many values it has.
@@ -179,10 +186,15 @@ internal fn Input.start_next_size(edit self) -> Nat {
   claim @run_start == [] and @family.trail == []
   claim result.value() == ways_to_fill(@schema.types, [@schema.root], @size())
 
-  @stamp +%= 1
+  // The sizes' hashes have to be unrelated, or a difference in runs could make up for one in size.
+  var mixer = random.stream(@search, @family.census.size + 1)
+  @size_hash = mixer.next()
   @run_start = proof_only([])
   @family.start_next_size()
 }
+
+// Marks the Parts of the run that comes after so many others of the whole search.
+internal fn Input.stamp_run(edit self, runs_before: Int) { @stamp = @size_hash +% u64(runs_before) }
 
 internal fn Input.root(self) -> Part {
   claim result.stamp == @stamp and result.node == 0
@@ -255,7 +267,6 @@ internal fn Input.next_family(edit self) -> Bool {
     }
   }
 
-  @stamp +%= 1
   has_more = @family.next()
   @run_start = proof_only(@family.trail)
   has_more

@@ -1,7 +1,7 @@
 // Runs a property on each family of each size, and adds up its verdicts.
 
 import big { Nat }
-import ./input { Input, Part, Stamp }
+import ./input { Input, Part, SearchHash }
 import ./meaning { Tree, has_none_larger, has_type, is_written_as, size_of, ways_to_fill }
 import ./report {
   Counterexample, CoveredSize, Outcome, Report, Verdict, are_in_order_and_add_up, has_no_failure,
@@ -204,7 +204,8 @@ internal fn run<E>(
   last_size = min(limits.max_size, largest_size else limits.max_size)
   first_size = max(limits.start_size, 1)
 
-  var input = Input.new(first_stamp(schema, limits, 0), schema, limits.cache_size)
+  hash = hash_search(schema, limits)
+  var input = Input.new(hash, schema, limits.cache_size)
   var runs = 0
   sweep = run_sizes(edit input, first_size, last_size, edit runs, limits.max_runs, property)
   var covered = sweep.covered
@@ -219,7 +220,7 @@ internal fn run<E>(
   // A size that was skipped may have a smaller counterexample. Those come before the rest of this
   // size, which could use up the budget and leave no counterexample that's known to be smallest.
   if first_size > 1 {
-    var lower_input = Input.new(first_stamp(schema, limits, runs), schema, limits.cache_size)
+    var lower_input = Input.new(hash, schema, limits.cache_size)
     lower = run_sizes(edit lower_input, 1, first_size - 1, edit runs, limits.max_runs, property)
     if lower.stopped_in is some(smaller) {
       found = smaller.first_failure else return Report.new(
@@ -249,11 +250,9 @@ internal fn run<E>(
 
 // Hashes all that a search is given, by FNV-1a. A random stamp would tell even identical searches
 // apart, but then every importer would have to grant `Random`, and pure code couldn't search.
-//
-// A search that goes back takes a second Input, which `runs_before` tells from the first.
-fn first_stamp(schema: Schema, limits: Limits, runs_before: Int) -> Stamp {
+fn hash_search(schema: Schema, limits: Limits) -> SearchHash {
   var hash: u64 = 0xcbf2_9ce4_8422_2325
-  for byte in "{schema.root} {schema.types} {limits} {runs_before}".bytes {
+  for byte in "{schema.root} {schema.types} {limits}".bytes {
     hash = (hash ^ u64(byte)) *% 0x100_0000_01b3
   }
 
@@ -453,7 +452,7 @@ fn run_size<E>(
       identical(after_run.schema, old input.schema) and after_run.size() == (old input).size()
     }
 
-    verdict = run_once(edit input, property)
+    verdict = run_once(edit input, runs, property)
     runs += 1
     tally.add(verdict, input.family_size())
     is_first_failure = verdict == :failed and tally.first_failure is none
@@ -467,11 +466,13 @@ fn run_size<E>(
 // The property is only ever called here, so that claims can count its calls.
 internal fn run_once<E>(
   edit input: Input,
+  runs_before: Int,
   property: fn(edit Input, Part) -> Verdict fails E,
 ) -> Verdict fails E {
   claim identical(input.schema, old input.schema) and input.size() == (old input).size()
   claim input.run_start == old input.run_start
 
+  input.stamp_run(runs_before)
   root = input.root()
   property(edit input, root)
 }
