@@ -1,0 +1,99 @@
+// Checks that a failure among very large values is reported, in 10 seconds and 2 GB for each
+// search.
+
+import smallfirst {
+  Input, Limits, Part, Report, Schema, SchemaError, Verdict, alternative, choice, explore, numbers,
+}
+import tasks
+
+// Says whether a search takes so many runs and has this last line, and logs why if it doesn't.
+fn reports(runs: Int, ending: Str, search: concurrent fn() -> Report fails SchemaError) -> Bool {
+  limits = tasks.Limits { cpu: :total(10s), memory: 2_000_000_000 }
+  (seen_runs, text) = tasks.isolated(limits, f: () => {
+    report = search()
+    (report.runs, "\n{report}")
+  }) catch tasks.StopReport(stop) {
+    Log.line("no report ({stop}), where it should end: {ending.first_bytes(80)}")
+    return false
+  }
+
+  if seen_runs == runs and text.ends_with("\n{ending}") { return true }
+  Log.line("{seen_runs} runs, and not {runs}, or it doesn't end: {ending.first_bytes(80)}")
+  false
+}
+
+fn only(size: Size, max_runs: Size? = none) -> Limits {
+  Limits { start_size: size, max_size: size, max_runs }
+}
+
+fn expressions() -> Schema {
+  Schema.new("Expr", [
+    choice("Expr", [
+      alternative("add", [("left", "Expr"), ("right", "Expr")]),
+      alternative("neg", [("inner", "Expr")]),
+      alternative("lit", [("digit", "Digit")]),
+    ]),
+    numbers("Digit", 0, 9),
+  ])
+}
+
+fn trees(is_fork_first: Bool) -> Schema {
+  (fork, leaf) = (alternative("fork", [("left", "Tree"), ("right", "Tree")]), alternative("leaf"))
+  Schema.new("Tree", [choice("Tree", if is_fork_first { [fork, leaf] } else { [leaf, fork] })])
+}
+
+fn chains() -> Schema {
+  link = alternative("link", [("next", "Chain")])
+  Schema.new("Chain", [choice("Chain", [alternative("end"), link])])
+}
+
+fn fail_at_the_end(edit input: Input, chain: Part) -> Verdict {
+  var rest = chain
+  while input.is_a(rest, "link") { rest = input.field(rest, "next") }
+  :failed
+}
+
+fn finds_a_small_expression() -> Bool {
+  reports(6, "Refuted by add(lit(0), lit(0)), of size 5. Only add(_, _) was inspected.", () => {
+    explore(expressions(), only(1500, max_runs: 100), (edit input, root) => {
+      Verdict.of(input.name(root) != "add")
+    })
+  })
+}
+
+fn finds_a_small_tree(is_fork_first: Bool) -> Bool {
+  reports(3, "Refuted by fork(leaf, leaf), of size 3. Only fork(_, _) was inspected.", () => {
+    explore(trees(is_fork_first), only(2001), (edit input, root) => {
+      Verdict.of(input.name(root) != "fork")
+    })
+  })
+}
+
+fn finds_a_short_chain() -> Bool {
+  unread = reports(2, "Refuted by end, of size 1. Only _ was inspected.", () => {
+    explore(chains(), only(1_000_000), (_, _) => :failed)
+  })
+
+  unsettled = reports(
+    1,
+    "Failed at size 1000000, but the budget ran out before the smaller sizes were checked.",
+    () => explore(chains(), only(1_000_000, max_runs: 1), (_, _) => :failed),
+  )
+
+  followed = reports(2, "Refuted by end, of size 1.", () => {
+    explore(chains(), only(1_000_000), fail_at_the_end)
+  })
+
+  unread and unsettled and followed
+}
+
+fn main() -> u8 {
+  results = [
+    finds_a_small_expression(),
+    finds_a_small_tree(is_fork_first: true),
+    finds_a_small_tree(is_fork_first: false),
+    finds_a_short_chain(),
+  ]
+
+  if results.has(false) { 1 } else { 0 }
+}
