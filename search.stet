@@ -185,6 +185,11 @@ internal fn run<E>(
 
   claim if succeeds and result.outcome is :refuted(found) { is_real(schema, found) }
 
+  // A value that fails can be far larger than the one that's shown, so no other is written out.
+  claim if succeeds {
+    Input.counterexample.calls.size == if result.outcome is :refuted(_) { 1 } else { 0 }
+  }
+
   // A run that fails is of the reported size, unless it's the one that sent the search back to a
   // smaller counterexample. So none of a smaller value does.
   claim if succeeds {
