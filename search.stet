@@ -30,7 +30,9 @@ type Tally {
   failed: Nat = Nat.zero(),
   discarded: Nat = Nat.zero(),
   runs: Int = 0,
-  first_failure: Counterexample? = none,
+  has_failure: Bool = false,
+  // True while the Input is still as the first run that failed left it.
+  is_paused: Bool = false,
   // True once every value has a verdict.
   is_complete: Bool,
 }
@@ -81,7 +83,19 @@ spec fn Tally.is_for(self, input: Input) -> Bool {
 
 // True of the values of a tally's size that have no verdict yet.
 spec fn Tally.awaits(self, input: Input, tree: Tree) -> Bool {
-  input.family.is_about(tree) and not @is_complete and not input.is_done_with(tree)
+  input.family.is_about(tree)
+    and not @is_complete
+    and not input.is_done_with(tree)
+    and not (@is_paused and input.stands_for(tree))
+}
+
+// True if an Input still stands for the values of a run that failed.
+spec fn is_at_a_failure(input: Input) -> Bool {
+  any run_once(failed) returned :failed {
+    identical(failed.schema, input.schema)
+      and failed.size() == input.size()
+      and failed.family.trail == input.family.trail
+  }
 }
 
 // True if some run's verdict was for this value, among others. Here `input` is as that run left it.
@@ -219,8 +233,9 @@ internal fn run<E>(
     return Report.new(outcome, first_size, covered, none, runs, largest_size)
   }
 
-  var found = tally.first_failure
-    else return Report.new(:out_of_budget, first_size, covered, tally.size, runs, largest_size)
+  if not tally.has_failure {
+    return Report.new(:out_of_budget, first_size, covered, tally.size, runs, largest_size)
+  }
 
   // A size that was skipped may have a smaller counterexample. Those come before the rest of this
   // size, which could use up the budget and leave no counterexample that's known to be smallest.
@@ -228,14 +243,10 @@ internal fn run<E>(
     var lower_input = Input.new(hash, schema, limits.cache_size)
     lower = run_sizes(edit lower_input, 1, first_size - 1, edit runs, limits.max_runs, property)
     if lower.stopped_in is some(smaller) {
-      found = smaller.first_failure else return Report.new(
-        :failed_at(tally.size),
-        1,
-        lower.covered,
-        smaller.size,
-        runs,
-        largest_size,
-      )
+      if not smaller.has_failure {
+        outcome = Outcome.failed_at(tally.size)
+        return Report.new(outcome, 1, lower.covered, smaller.size, runs, largest_size)
+      }
 
       input = lower_input
       tally = copy smaller
@@ -244,6 +255,8 @@ internal fn run<E>(
       covered = lower.covered + covered
     }
   }
+
+  found = input.counterexample(tally.size)
 
   // The size is finished so that its failures are counted. If the budget cuts it short, its first
   // failure is still a smallest one.
@@ -301,8 +314,10 @@ fn run_sizes<E>(
     tally.is_for(input)
       and tally.size == first_size + result.covered.size
       and tally.size <= last_size
-      and if tally.first_failure is some(found) {
-        found.size == tally.size and is_real(schema, found)
+      and not tally.is_complete
+      and tally.is_paused == tally.has_failure
+      and if tally.has_failure {
+        is_at_a_failure(input)
       } else {
         runs == max_runs and not run_once returned :failed
       }
@@ -365,9 +380,7 @@ fn run_sizes<E>(
     proof trail.uncounted_size_has_no_values(schema, size)
     var tally = Tally { size, is_complete: values.is_zero(), values }
     run_size(edit input, edit tally, edit runs, max_runs, property)
-    if tally.first_failure is not none or not tally.is_complete {
-      return Sweep { covered, stopped_in: tally }
-    }
+    if not tally.is_complete { return Sweep { covered, stopped_in: tally } }
 
     covered.push(tally.cover())
   }
@@ -376,7 +389,7 @@ fn run_sizes<E>(
 }
 
 // Runs the property on each family that a tally still awaits, and adds those runs to `runs`.
-// It pauses after the size's first failure, and a second call carries on from there.
+// It pauses at the size's first failure, and a second call carries on from there.
 fn run_size<E>(
   edit input: Input,
   edit tally: Tally,
@@ -384,7 +397,7 @@ fn run_size<E>(
   max_runs: Size?,
   property: fn(edit Input, Part) -> Verdict fails E,
 ) fails E {
-  proved require tally.is_for(input)
+  proved require tally.is_for(input) and not (tally.is_paused and tally.is_complete)
   proved require if max_runs is some(budget) { runs <= budget }
   claim if max_runs is some(budget) { run_once.calls.size <= budget - old runs }
   claim if succeeds { runs == old runs + run_once.calls.size }
@@ -392,25 +405,23 @@ fn run_size<E>(
   claim if succeeds { tally.runs == old tally.runs + run_once.calls.size }
 
   // It only leaves a size unfinished for its first failure, or a budget that's used up.
-  claim if succeeds and not tally.is_complete {
-    runs == max_runs or (old tally.first_failure is none and tally.first_failure is not none)
-  }
+  claim if succeeds and not tally.is_complete { runs == max_runs or tally.is_paused }
 
   claim if succeeds and tally.is_complete and not old tally.is_complete {
     last Input.next_family returned false
   }
 
-  claim if succeeds and old tally.first_failure is none {
-    (tally.first_failure is not none) == run_once returned :failed
+  claim if succeeds {
+    tally.has_failure == (old tally.has_failure or run_once returned :failed)
   }
 
-  claim if succeeds and old tally.first_failure is none and tally.first_failure is some(found) {
-    found.size == tally.size and is_real(old input.schema, found)
+  claim if succeeds {
+    tally.is_paused == (tally.has_failure and not old tally.has_failure)
   }
 
-  claim if succeeds and tally.first_failure is none {
-    tally.failed.value() == old tally.failed.value()
-  }
+  claim if succeeds and tally.is_paused { is_at_a_failure(input) and not tally.is_complete }
+
+  claim if succeeds and not tally.has_failure { tally.failed.value() == old tally.failed.value() }
 
   claim tally.is_for(input)
   claim identical(input.schema, old input.schema) and input.size() == (old input).size()
@@ -440,6 +451,11 @@ fn run_size<E>(
 
   claim if succeeds { Tally.add.calls.size == run_once.calls.size }
 
+  if tally.is_paused {
+    tally.is_paused = false
+    tally.is_complete = not input.next_family()
+  }
+
   while not tally.is_complete and max_runs != runs {
     invariant no_value_ran_twice()
     invariant every tree: Tree {
@@ -460,11 +476,13 @@ fn run_size<E>(
     verdict = run_once(edit input, runs, property)
     runs += 1
     tally.add(verdict, input.family_size())
-    is_first_failure = verdict == :failed and tally.first_failure is none
-    if is_first_failure { tally.first_failure = input.counterexample(tally.size) }
+    if verdict == :failed and not tally.has_failure {
+      tally.has_failure = true
+      tally.is_paused = true
+      return
+    }
 
     tally.is_complete = not input.next_family()
-    if is_first_failure { break }
   }
 }
 
