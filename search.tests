@@ -83,6 +83,23 @@ test "a counterexample is completed without splitting its family" {
   expect tallies(report).last() == "5: 90+10+0 in 10"
 }
 
+test "the holes of a nested record are filled in at every level" {
+  images = Schema.new("Image", [
+    record("Image", [("top", "Row"), ("bottom", "Row")]),
+    record("Row", [("left", "Bit"), ("right", "Bit")]),
+    numbers("Bit", 0, 1),
+  ])
+
+  report = explore(images, Limits { max_size: 100_000, max_runs: 10 }, (edit input, image) => {
+    Verdict.of(input.number(input.field(input.field(image, "top"), "left")) != 1)
+  })
+
+  expect "{report}" == """
+    size 7: 8 passed, 8 failed, 0 discarded, in 2 runs
+    Refuted by Image(Row(1, 0), Row(0, 0)), of size 7. Only Image(Row(1, _), _) was inspected.
+    """
+}
+
 test "a property can take each value whole" {
   var seen = List<Text>()
   _ = explore(trees(), Limits { max_size: 5 }, (edit input, tree) => {

@@ -1,12 +1,14 @@
 // Checks that a failure among very large values is reported, in 10 seconds and 2 GB for each
 // search.
 
+import big { Nat }
 import smallfirst {
-  Input, Limits, Part, Report, Schema, SchemaError, Verdict, alternative, choice, explore, numbers,
+  Definition, Input, Limits, Part, Report, Schema, SchemaError, Verdict, alternative, choice,
+  explore, numbers, record,
 }
 import tasks
 
-// Says whether a search takes so many runs and has this last line, and logs why if it doesn't.
+// Says whether a search takes so many runs and has these last lines, and logs why if it doesn't.
 fn reports(runs: Int, ending: Str, search: concurrent fn() -> Report fails SchemaError) -> Bool {
   limits = tasks.Limits { cpu: :total(10s), memory: 2_000_000_000 }
   (seen_runs, text) = tasks.isolated(limits, f: () => {
@@ -87,12 +89,52 @@ fn finds_a_short_chain() -> Bool {
   unread and unsettled and followed
 }
 
+fn row_of(name: Str, count: Size, item: Str) -> Definition {
+  record(name, List.filled_by(count, n => "{n}").map(field => (field[..], item)))
+}
+
+// Each level is a record's name and its width. The fields of the last are bits.
+fn search_image(levels: [(Str, Size)]) -> Report {
+  var definitions: List<Definition> = [numbers("Bit", 0, 1)], item = "Bit"[..]
+  for (name, width) in reverse levels {
+    definitions.push(row_of(name, width, item))
+    item = name
+  }
+
+  limits = Limits { max_size: 100_000, max_runs: 10 }
+  explore(Schema.new(item, definitions), limits, (edit input, image) => {
+    var first = image
+    for _ in levels { first = input.field(first, "0") }
+    Verdict.of(input.number(first) != 1)
+  })
+}
+
+// Returns the report that the first bit of an image should get, when it fails for being 1.
+fn image_report(levels: [(Str, Size)], size: Int, bits: Size) -> Text {
+  var value = "1", blank = "0", pattern = "1"
+  for (name, width) in reverse levels {
+    value = "{name}({value}{", {blank}".repeat(width - 1)})"
+    blank = "{name}({blank}{", {blank}".repeat(width - 1)})"
+    pattern = "{name}({pattern}{", _".repeat(width - 1)})"
+  }
+
+  half = Nat.from_u64(1).shl(bits - 1)
+  "size {size}: {half} passed, {half} failed, 0 discarded, in 2 runs\n"
+    + "Refuted by {value}, of size {size}. Only {pattern} was inspected."
+}
+
+fn shows_an_image(levels: [(Str, Size)], size: Int, bits: Size) -> Bool {
+  reports(2, image_report(levels, size, bits), () => search_image(levels))
+}
+
 fn main() -> u8 {
   results = [
     finds_a_small_expression(),
     finds_a_small_tree(is_fork_first: true),
     finds_a_small_tree(is_fork_first: false),
     finds_a_short_chain(),
+    shows_an_image([("Image", 256), ("Row", 256)], size: 65_793, bits: 65_536),
+    shows_an_image([("Image", 100), ("Row", 100), ("Pixel", 3)], size: 40_101, bits: 30_000),
   ]
 
   if results.has(false) { 1 } else { 0 }
