@@ -28,6 +28,8 @@
 11. A search in which nothing fails spends no run below its starting size, and each size that it
     completes has the same counts and runs as in a search from size 1.
 12. A search with no starting size gets the same report as it did before there were any, as fast.
+13. A failure costs about what the same runs would cost if they passed, plus writing out the
+    counterexample that I'm shown.
 
 ## Other rules
 - A value's size is the sum over its alternatives and numbers, and isn't its depth. An alternative

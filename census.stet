@@ -262,6 +262,18 @@ internal fn Census.value_count(self) -> Nat {
   @values[@schema.root].at(@size)
 }
 
+// Returns the size of a type's smallest values, or the next size if it has none so far.
+internal fn Census.smallest_size(self, id: TypeId) -> Size {
+  @values[id].terms.find_where(count => not count.is_zero()) else @size + 1
+}
+
+// Says which of the `count` sizes from `start` have values of a type. It leaves out those after the
+// last size that has any.
+internal fn Census.has_values_from(self, id: TypeId, start: Size, count: Size) -> List<Bool> {
+  terms = @values[id].terms[..]
+  terms[min(start, terms.size)..].first_items(count).map(term => not term.is_zero())
+}
+
 // Returns how many ways there are to fill a bag's holes with values whose sizes add up to `room`.
 internal fn Census.ways(self, bag: BagId, room: Int) -> Nat {
   require room <= @size

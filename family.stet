@@ -14,7 +14,7 @@ import ./growing { GrowingRange }
 import ./meaning {
   Tree, case_types, choice_size, field_types, growing_size, grows_before, is_choice, ways_to_fill,
 }
-import ./schema { Field, Schema, Type, TypeId }
+import ./schema { Case, Field, Schema, Type, TypeId }
 import ./trail as trails {
   Slot, Step, are_unused, choice_at, holes_beside, holes_of, is_between, is_hole, is_trail,
   is_value, leads_to_values, size_used, slots_of, standing, type_at, ways_to_finish,
@@ -26,6 +26,16 @@ internal type NodeId = Size
 // A case's fields are consecutive nodes.
 internal type Content = hole | number(Int) | case(Size, NodeId)
 internal data Node { type_id: TypeId, content: Content = :hole }
+
+internal fn case_of(schema: Schema, node: Node) -> read Case {
+  from schema
+
+  described = schema.types[node.type_id]
+  match (described.shape, node.content) {
+    (:cases(cases), :case(index, _)) => cases[index]
+    else => panic("{described.name} is a number, and has no alternatives or fields")
+  }
+}
 
 // What's needed to undo a fill, or to make it differently.
 type Fill { node: NodeId, nodes_before: Size, room_before: Int, other_holes: BagId }
@@ -39,7 +49,7 @@ internal type Family {
   fills: List<Fill>,
   holes: BagId,
   // How much of the size is left for the holes.
-  room: Int,
+  internal readonly room: Int,
   // The census's bags are cleared out when it has more than this many.
   max_bags: Int,
   // The choice that each fill made.
@@ -97,7 +107,8 @@ internal fn Family.count(self) -> Nat {
   @census.ways(@holes, @room)
 }
 
-internal fn Family.fill_count(self) -> Size { @fills.size }
+// Returns the nodes that aren't holes, in the order that they were filled.
+internal fn Family.filled_nodes(self) -> List<NodeId> { @fills.map(fill => fill.node) }
 
 // Fills a node if it's a hole.
 internal fn Family.inspect(edit self, id: NodeId) {
@@ -171,30 +182,6 @@ internal fn Family.next(edit self) -> Bool {
   proof root_is_the_only_hole(@census)
   @holes = @census.with_hole(no_holes, @census.schema.root)
   false
-}
-
-// Undoes the latest fills, until just this many are left.
-internal fn Family.undo_down_to(edit self, fill_count: Size) {
-  proved require @knows_its_holes() and fill_count <= @trail.size
-  claim @knows_its_holes() and @trail == (old @trail)[..fill_count]
-
-  while @fills.size > fill_count {
-    // Each undo leaves the family that there was before that fill.
-    invariant @knows_its_holes()
-      and fill_count <= @trail.size <= old @trail.size
-      and @trail == (old @trail)[..@trail.size]
-
-    (_, fill) = @undo_last_fill()
-    @holes = @census.with_hole(fill.other_holes, @nodes[fill.node].type_id)
-
-    // The node is a hole again, so its type is back among the holes.
-    proof {
-      slots = slots_of(@census.schema, @trail)
-      trails.hole_is_among_the_holes(slots, fill.node)
-      prove @nodes[fill.node].type_id == slots[fill.node].type_id
-      prove @census.is_bag_of(@holes, holes_beside(slots, fill.node) + [slots[fill.node].type_id])
-    }
-  }
 }
 
 // Returns what the node held, and the fill. The caller has to set `holes`.

@@ -4,7 +4,8 @@ part proofs/input
 
 import big { Nat }
 import random
-import ./family { Family, Node, NodeId }
+import ./draft { Draft }
+import ./family { Family, NodeId, case_of }
 import ./meaning { Tree, case_at, is_written_as, ways_to_fill }
 import ./report { Counterexample }
 import ./schema { Case, Schema }
@@ -163,16 +164,6 @@ pub fn Input.value(edit self, part: Part) -> Value {
   }
 }
 
-fn case_of(schema: Schema, node: Node) -> read Case {
-  from schema
-
-  described = schema.types[node.type_id]
-  match (described.shape, node.content) {
-    (:cases(cases), :case(index, _)) => cases[index]
-    else => panic("{described.name} is a number, and has no alternatives or fields")
-  }
-}
-
 // Starts at size 0, which has no values.
 internal fn Input.new(search: SearchHash, schema: Schema, max_bags: Size) -> Input {
   claim identical(result.schema, schema) and result.size() == 0
@@ -214,46 +205,23 @@ internal fn Input.family_size(self) -> Nat {
   @family.count()
 }
 
-// Describes the current family and its first value, for a run that has just failed.
-internal fn Input.counterexample(edit self, size: Int) -> Counterexample {
-  require size == @family.census.size
-  claim @family.trail == old @family.trail and result.size == size
-  claim result.family_size.value() == ways_to_finish(@schema, size, @family.trail)
-  claim if ways_to_fill(@schema.types, [@schema.root], size) > 0 {
-    any tree: Tree {
-      (old self).stands_for(tree) and is_written_as(@schema.types, @schema.root, tree, result.value)
-    }
+// Describes the current family and its first value, for a run that has failed.
+internal fn Input.counterexample(self) -> Counterexample {
+  proved require ways_to_fill(@schema.types, [@schema.root], @size()) > 0
+  claim result.size == @size()
+  claim result.family_size.value() == ways_to_finish(@schema, @size(), @family.trail)
+  claim any tree: Tree {
+    @stands_for(tree) and is_written_as(@schema.types, @schema.root, tree, result.value)
   }
 
-  var pattern = ""
-  @write_pattern(0, edit pattern)
-
-  // The property didn't ask for the fills that complete the value, so they're undone, or they'd
-  // split its family.
-  fill_count = @family.fill_count()
-  value = @value(@root())
-  proof whole_value_is_in_the_family(self, old self, value)
-  @family.undo_down_to(fill_count)
-
-  Counterexample { value, size, pattern, family_size: @family_size() }
-}
-
-// allow(may-not-terminate): Each level is a filled node, and there are no more of those than the
-// current size.
-fn Input.write_pattern(self, id: NodeId, edit out: Text) {
-  match @family.nodes[id].content {
-    :hole => out.add("_")
-    :number(number) => out.add_int(number)
-    :case(_, first_field) => {
-      case = case_of(@schema, @family.nodes[id])
-      out.add(case.name)
-      for position in 0..case.fields.size {
-        out.add(if position == 0 { "(" } else { ", " })
-        @write_pattern(first_field + position, edit out)
-      }
-
-      if not case.fields.is_empty() { out.add(")") }
-    }
+  var draft = Draft.of(@family)
+  pattern = "{draft.value()}"
+  draft.complete(@family.census)
+  Counterexample {
+    value: draft.value(),
+    size: @family.census.size,
+    pattern,
+    family_size: @family_size(),
   }
 }
 

@@ -256,7 +256,7 @@ internal fn run<E>(
     }
   }
 
-  found = input.counterexample(tally.size)
+  found = input.counterexample()
 
   // The size is finished so that its failures are counted. If the budget cuts it short, its first
   // failure is still a smallest one.

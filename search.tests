@@ -100,6 +100,17 @@ test "the holes of a nested record are filled in at every level" {
     """
 }
 
+test "a hole skips an alternative whose fields have no values that are small enough" {
+  schema = Schema.new("Maybe", [
+    choice("Maybe", [alternative("two", [("a", "Box"), ("b", "Box")]), alternative("neither")]),
+    record("Box", [("bit", "Bit")]),
+    numbers("Bit", 0, 1),
+  ])
+
+  report = explore(schema, Limits { max_size: 9 }, (_, _) => :failed)
+  expect report.outcome is :refuted(found) and "{found.value}" == "neither"
+}
+
 test "a property can take each value whole" {
   var seen = List<Text>()
   _ = explore(trees(), Limits { max_size: 5 }, (edit input, tree) => {

@@ -66,34 +66,3 @@ proof fn narrowing_keeps_parts(later: Input, earlier: Input) {
 
   trail.later_steps_keep_types(later.schema, earlier.family.trail, later.family.trail)
 }
-
-proof fn whole_value_is_in_the_family(later: Input, earlier: Input, value: Value) {
-  spec schema = later.schema
-
-  require later.narrows(earlier)
-  require every tree: Tree {
-    if later.stands_for(tree) {
-      is_written_as(schema.types, later.type_at(0), later.at_node(tree, 0), value)
-    }
-  }
-
-  claim if ways_to_fill(schema.types, [schema.root], later.size()) > 0 {
-    any tree: Tree {
-      earlier.stands_for(tree) and is_written_as(schema.types, schema.root, tree, value)
-    }
-  }
-
-  if ways_to_fill(schema.types, [schema.root], later.size()) == 0 { return }
-  prove trail.holes_of(trail.slots_of(schema, [])) == [schema.root]
-  trail.counted_family_has_a_value(schema, later.size(), later.family.trail)
-  trail.later_steps_keep_types(schema, [], later.family.trail)
-  narrowing_keeps_parts(later, earlier)
-  prove later.type_at(0) == schema.root
-  prove every tree: Tree {
-    if later.stands_for(tree) {
-      earlier.stands_for(tree) and is_written_as(schema.types, schema.root, tree, value)
-    }
-  } by {
-    trail.later_steps_keep_parts(schema, tree, [], later.family.trail)
-  }
-}

@@ -191,6 +191,50 @@ test "each size has the same counts and runs as in a search from size 1" (seed: 
   expect report.cut_short == whole.cut_short
 }
 
+// A property that reads a whole value gets the first choices that fit, from left to right. The one
+// here fails by its count of runs, so its holes usually have more room than they need.
+fn compare_with_reading_it_all(seed: u64) -> Report {
+  var rng = random.new(seed)
+  types = if rng.below(2) == 0 {
+    random_growing_types(edit rng, 300)
+  } else {
+    random_types(edit rng)
+  }
+
+  (property, max_looks, failing_run) = (u64(rng.below(1 << 40)), rng.below(7), 1 + rng.below(100))
+  limits = Limits { max_size, max_runs: failing_run }
+  var whole: Value? = none
+  reports = [false, true].map(reads_it_all => {
+    var runs = 0
+    smallfirst.explore(to_schema(types), limits, (edit input, root) => {
+      _ = random_property(
+        types,
+        property,
+        at => look_in_input(edit input, root, types, at),
+        max_looks,
+      )
+      runs += 1
+      if runs == failing_run and reads_it_all { whole = input.value(root) }
+      Verdict.of(runs < failing_run)
+    })
+  })
+
+  expect whole == if reports[0].outcome is :refuted(found) { some(found.value) } else { none }
+  reports[0]
+}
+
+test "a counterexample's holes get what reading them would have given" (seed: u64) {
+  set_time_limit(120s)
+  expect compare_with_reading_it_all(seed).covered.size <= max_size
+}
+
+test "they do in some fixed cases, which leave many values to choose from" {
+  set_time_limit(120s)
+  outcomes = List.filled_by(500, seed => compare_with_reading_it_all(u64(seed)).outcome)
+  expect outcomes.count(each => each is :refuted(found) and found.family_size.bit_length() > 10)
+    >= 30
+}
+
 // Searches with a random property whose failures are discarded. Returns its runs and the report.
 fn search_leniently(
   types: [Sketch],
