@@ -89,6 +89,27 @@ fn finds_a_short_chain() -> Bool {
   unread and unsettled and followed
 }
 
+// Only the first run fails, so the chain that's shown is as long as the starting size. The others
+// read nothing, since following every shorter chain would take hours.
+fn shows_a_long_chain(is_followed: Bool) -> Bool {
+  size = 1_000_000
+  chain = "{"link(".repeat(size - 1)}end{")".repeat(size - 1)}"
+  unread = if is_followed { "" } else { " Only _ was inspected." }
+  reports(size, "Refuted by {chain}, of size {size}.{unread}", () => {
+    var runs = 0
+    explore(chains(), only(size), (edit input, root) => {
+      runs += 1
+      if runs > 1 {
+        :passed
+      } else if is_followed {
+        fail_at_the_end(edit input, root)
+      } else {
+        :failed
+      }
+    })
+  })
+}
+
 fn row_of(name: Str, count: Size, item: Str) -> Definition {
   record(name, List.filled_by(count, n => "{n}").map(field => (field[..], item)))
 }
@@ -133,6 +154,8 @@ fn main() -> u8 {
     finds_a_small_tree(is_fork_first: true),
     finds_a_small_tree(is_fork_first: false),
     finds_a_short_chain(),
+    shows_a_long_chain(is_followed: true),
+    shows_a_long_chain(is_followed: false),
     shows_an_image([("Image", 256), ("Row", 256)], size: 65_793, bits: 65_536),
     shows_an_image([("Image", 100), ("Row", 100), ("Pixel", 3)], size: 40_101, bits: 30_000),
   ]
