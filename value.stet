@@ -3,26 +3,37 @@
 // An alternative has its name, and then its fields in the order that they were defined.
 pub type Value = number(Int) | alternative(Text, List<Value>)
 
-// Prints as `cons(7, nil)`.
+// An alternative whose fields are being written.
+type Unfinished { fields: [Value], written: Size = 0 }
+
+// Prints as `cons(7, nil)`. It doesn't recurse, since a value can be deeper than the stack.
 pub Value is Shown {
   fn text(self) -> Text {
-    var out = ""
-    @write(edit out)
+    var out = "", unfinished = List<Unfinished>()
+    @begin_writing(edit out, edit unfinished)
+    while unfinished.pop() is some(innermost) {
+      if innermost.written == innermost.fields.size {
+        out.add(")")
+        continue
+      }
+
+      out.add(if innermost.written == 0 { "(" } else { ", " })
+      unfinished.push(Unfinished { ..innermost, written: innermost.written + 1 })
+      innermost.fields[innermost.written].begin_writing(edit out, edit unfinished)
+    }
+
     out
   }
 }
 
-fn Value.write(self, edit out: Text) {
+fn Value.begin_writing(self, edit out: Text, edit unfinished: List<Unfinished>) {
+  from self
+
   match self {
     :number(number) => out.add_int(number)
     :alternative(name, fields) => {
       out.add(name)
-      for position, field in fields {
-        out.add(if position == 0 { "(" } else { ", " })
-        field.write(edit out)
-      }
-
-      if not fields.is_empty() { out.add(")") }
+      if not fields.is_empty() { unfinished.push(Unfinished { fields }) }
     }
   }
 }
