@@ -47,6 +47,7 @@
   finished instead. The report then lists sizes from 1, and its `runs` includes every run.
 - The package asks its importers for no access, such as `Random` or `tasks`. The price is the
   exception in rule 7.
+- A panic that the property doesn't catch ends the search, with no report.
 - Of several smallest counterexamples, the first found is reported. Alternatives are tried in the
   order written and plain numbers from low to high, in the order that the property inspects them.
 - Growing numbers are tried by distance, then by their anchors as listed, and then above before

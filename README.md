@@ -119,7 +119,44 @@ or `:discarded` (it doesn't apply to this value).
   their first run, and a mix-up there can end in a false `:held`. So give an inner search different
   limits, if only another `cache_size`.
 - A misspelled alternative or field is a panic. A panic or a failure in the property ends the search
-  with no report, so catch a failure and return `:failed` if it should be a counterexample.
+  with no report, so catch a failure and return `:failed` if it should be a counterexample. The next
+  section does that for a panic.
+
+## Finding the value that makes your code panic
+Read what the code needs from the Input first, then call the code in `tasks.isolated`, and return
+`:failed` if it was stopped. It's your program that uses `tasks`, so the package needs no access.
+This is [demo/panicking.stet](demo/panicking.stet), which `stet run demo/panicking.stet` runs:
+```stet
+import local/smallfirst { Input, Limits, Part, Schema, Verdict, explore, list_of, numbers }
+import tasks
+
+// The code under test, which divides by zero if it's given 7.
+fn share(item: Int) -> Int { 100 / (item - 7) }
+
+fn second_item_has_a_share(edit input: Input, list: Part) -> Verdict {
+  if input.is_a(list, "nil") { return :discarded }
+  rest = input.field(list, "tail")
+  if input.is_a(rest, "nil") { return :discarded }
+
+  // The Input can't be read in isolation, so what the code needs is read first.
+  second = input.number(input.field(rest, "head"))
+  _ = tasks.isolated(() => share(second)) catch tasks.StopReport(_) { return :failed }
+  :passed
+}
+
+fn main() {
+  lists = Schema.new("List", [list_of("List", "Digit"), numbers("Digit", 0, 9)])
+  Console.print("{explore(lists, Limits { max_size: 9 }, second_item_has_a_share)}")
+}
+```
+```text
+size 1: 0 passed, 0 failed, 1 discarded, in 1 run
+size 3: 0 passed, 0 failed, 10 discarded, in 1 run
+size 5: 90 passed, 10 failed, 0 discarded, in 10 runs
+Refuted by cons(0, cons(7, nil)), of size 5. Only cons(_, cons(7, _)) was inspected.
+```
+Each panic is also logged to standard error, with its line. If the code needs the whole value, read
+it with `input.value`. In a test, first call `sim.allow_panics(n)`, or the panic fails the test.
 
 ## Reading the report
 | `report.outcome` | Meaning |
