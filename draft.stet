@@ -2,46 +2,94 @@
 //
 // Nothing here recurses, since a value can be deeper than the stack.
 
+part proofs/draft
+
 import ./census { Census }
-import ./family { Content, Family, Node, NodeId, case_of }
+import ./family { Content, Family, Node, NodeId, case_of, show_slots }
 import ./fit { Fitter, Needs, no_needs }
-import ./schema { Field, Schema }
+import ./meaning { Tree, case_at, choice_size, field_types, is_choice, is_written_as }
+import ./schema { Field, Schema, Type }
+import ./trail as trails {
+  Step, holes_of, is_hole, is_trail, is_value, parts_of, size_used, slots_of, standing,
+}
 import ./value { Value }
 
 internal type Draft {
-  schema: read Schema,
+  internal readonly schema: read Schema,
   nodes: List<Node>,
   // The nodes that aren't holes, in the order that they were filled.
   filled: List<NodeId>,
   // How much of the size is left for the holes.
   room: Int,
+  internal readonly size: ProofOnly<Int>,
+  // The choice that each fill made.
+  internal readonly trail: ProofOnly<List<Step>>,
+}
+  claim is_trail(@schema, @trail) and show_slots(@schema.types, @nodes, slots_of(@schema, @trail))
+  claim are_nodes_of(@filled, @trail) and @room == @size - size_used(@schema, @trail)
+  claim every method {
+    identical(@schema, old @schema) and @size == old @size and (old @trail).is_prefix_of(@trail)
+  }
+
+internal spec fn Draft.hole_count(self) -> Int { @nodes.count(node => node.content is :hole) }
+
+// True of the values of its size that agree with all that has been filled in.
+internal spec fn Draft.stands_for(self, tree: Tree) -> Bool {
+  is_value(@schema, @size, tree) and standing(@schema, tree, @trail) is :within
 }
 
 // A hole that's waiting to be filled, and the needs of it and those to its right.
 type Waiting { node: NodeId, needs: Needs }
 
 internal fn Draft.of(family: Family) -> Draft {
+  claim identical(result.schema, family.census.schema) and result.size == family.census.size
+  claim result.trail == family.trail
+
   Draft {
     schema: family.census.schema,
     nodes: family.nodes,
     filled: family.filled_nodes(),
     room: family.room,
+    size: proof_only(family.census.size),
+    trail: proof_only(family.trail),
   }
 }
 
 // Gives each hole, from left to right, the first choice that leaves some value of the right size.
 internal fn Draft.complete(edit self, census: Census) {
+  proved require trails.ways_to_finish(@schema, @size, @trail) > 0
+  claim @hole_count() == 0 and any tree: Tree { @stands_for(tree) }
+
+  proof holes_are_those_of_the_trail(self)
   holes = @holes_in_order()
   var fitter = Fitter.new(census, holes.map(id => @nodes[id].type_id), @room)
 
   // The leftmost is last.
   var waiting = List<Waiting>()
-  for id in reverse holes { @add_waiting(edit waiting, id, edit fitter) }
+  for at, id in reverse holes {
+    invariant waiting.size == holes.size - at
+
+    @add_waiting(edit waiting, id, edit fitter)
+  }
 
   while waiting.pop() is some(hole) {
+    // Every hole is waiting, and the last one takes all of the room that's left.
+    invariant waiting.size == @hole_count() and (waiting.size > 0 or @room == 0)
+    invariant identical(@schema, old @schema) and @size == old @size
+    invariant (old @trail).is_prefix_of(@trail)
+
     first_field = @nodes.size
     @fill_with_first_fit(hole.node, needs_of(waiting), edit fitter)
-    for id in reverse first_field..@nodes.size { @add_waiting(edit waiting, id, edit fitter) }
+    for id in reverse first_field..@nodes.size {
+      invariant waiting.size == @hole_count() - (id - first_field)
+
+      @add_waiting(edit waiting, id, edit fitter)
+    }
+  }
+
+  proof {
+    holes_are_those_of_the_trail(self)
+    trails.counted_family_has_a_value(@schema, @size, @trail)
   }
 }
 
@@ -53,6 +101,8 @@ fn Draft.add_waiting(self, edit waiting: List<Waiting>, node: NodeId, edit fitte
 
 // Returns the holes from left to right.
 fn Draft.holes_in_order(self) -> List<NodeId> {
+  claim result.size == @hole_count()
+
   var positions = List.filled(@nodes.size, 0), position = 0
   var unvisited: List<NodeId> = [0]
   while unvisited.pop() is some(id) {
@@ -66,6 +116,8 @@ fn Draft.holes_in_order(self) -> List<NodeId> {
 
   var holes = List<NodeId>()
   for id, node in @nodes {
+    invariant holes.size == @nodes[..id].count(each => each.content is :hole)
+
     if node.content is :hole { holes.push(id) }
   }
 
@@ -73,6 +125,12 @@ fn Draft.holes_in_order(self) -> List<NodeId> {
 }
 
 fn Draft.fill_with_first_fit(edit self, id: NodeId, others: Needs, edit fitter: Fitter) {
+  spec node_count = old @nodes.size
+
+  claim @nodes.size >= node_count
+  claim @hole_count() == (old self).hole_count() - 1 + @nodes.size - node_count
+  claim if others == no_needs and @nodes.size == node_count { @room == 0 }
+
   match @schema.types[@nodes[id].type_id].shape {
     :numbers(low, _) => if fitter.can_fill(others, @room - 1) {
       return @fill(id, :number(low), 1, [])
@@ -94,20 +152,44 @@ fn Draft.fill_with_first_fit(edit self, id: NodeId, others: Needs, edit fitter: 
 }
 
 fn Draft.fill(edit self, id: NodeId, content: Content, own_size: Size, fields: [Field]) {
+  spec step = Step { node: id, choice: content.choice() else 0 }
+
   require @nodes[id].content is :hole
+  proved require can_take(@schema.types, @nodes, id, content, own_size, fields)
+  claim @nodes.size == old @nodes.size + fields.size and @room == old @room - own_size
+  claim @hole_count() == (old self).hole_count() - 1 + fields.size
 
   @nodes[id].content = content
-  for field in fields { @nodes.push(Node { type_id: field.type_id }) }
+  spec before = @nodes
+  for at, field in fields {
+    invariant @nodes.size == before.size + at and @nodes[..before.size] == before
+    invariant @nodes.count(node => node.content is :hole) == (old self).hole_count() - 1 + at
+
+    @nodes.push(Node { type_id: field.type_id })
+  }
+
   @filled.push(id)
+  @trail = proof_only(@trail + [step])
   @room -= own_size
 }
 
 // Returns the value, with an alternative named `_` for each hole.
 internal fn Draft.value(self) -> Value {
+  claim if @hole_count() == 0 {
+    every tree: Tree {
+      if @stands_for(tree) { is_written_as(@schema.types, @schema.root, tree, result) }
+    }
+  }
+
+  proof holes_are_those_of_the_trail(self)
   var values = List.filled(@nodes.size, Value.alternative("_", []))
 
   // A fill's fields were the last nodes when it was made, and were only filled after it.
-  for id in reverse @filled {
+  for at, id in reverse @filled {
+    // Each hole that the earlier fills leave has its whole value.
+    invariant if @hole_count() == 0 { @has_values_for(@trail[..at], values) }
+
+    spec before = values
     value: Value = match @nodes[id].content {
       :hole => panic("a fill leaves no hole")
       :number(number) => :number(number)
@@ -117,6 +199,10 @@ internal fn Draft.value(self) -> Value {
     }
 
     values[id] = value
+    proof {
+      trails.later_steps_keep_fills(@schema, @trail, at)
+      if @hole_count() == 0 { undoing_a_fill_joins_its_values(self, at, before, values) }
+    }
   }
 
   values.remove(0)

@@ -108,7 +108,11 @@ internal fn Family.count(self) -> Nat {
 }
 
 // Returns the nodes that aren't holes, in the order that they were filled.
-internal fn Family.filled_nodes(self) -> List<NodeId> { @fills.map(fill => fill.node) }
+internal fn Family.filled_nodes(self) -> List<NodeId> {
+  claim result.size == @trail.size and every at in 0..result.size { result[at] == @trail[at].node }
+
+  @fills.map(fill => fill.node)
+}
 
 // Fills a node if it's a hole.
 internal fn Family.inspect(edit self, id: NodeId) {

@@ -216,7 +216,14 @@ internal fn Input.counterexample(self) -> Counterexample {
 
   var draft = Draft.of(@family)
   pattern = "{draft.value()}"
+  prove trail.holes_of(trail.slots_of(@schema, [])) == [@schema.root]
   draft.complete(@family.census)
+  prove every tree: Tree {
+    if draft.stands_for(tree) { @stands_for(tree) }
+  } by {
+    trail.later_steps_keep_parts(@schema, tree, @family.trail, draft.trail)
+  }
+
   Counterexample {
     value: draft.value(),
     size: @family.census.size,

@@ -10,7 +10,7 @@ internal spec fn Content.choice(self) -> Int? {
   }
 }
 
-spec fn Content.suits(self, types: [Type], type_id: Int) -> Bool {
+internal spec fn Content.suits(self, types: [Type], type_id: Int) -> Bool {
   is_number = 0 <= type_id < types.size and types[type_id].shape is not :cases(_)
   self is :hole or (self is :number(_)) == is_number
 }

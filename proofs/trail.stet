@@ -399,3 +399,17 @@ internal proof fn counted_family_has_a_value(schema: Schema, size: Int, trail: [
     value_within_fits(schema, size_of(tree), trail, tree)
   }
 }
+
+// A step's node keeps its type, its choice and its fields, whatever steps come after it.
+internal proof fn later_steps_keep_fills(schema: Schema, trail: [Step], at: Int) {
+  require is_trail(schema, trail), 0 <= at < trail.size
+  claim is_trail(schema, trail[..at + 1]) and is_trail(schema, trail[..at])
+  claim 0 <= trail[at].node < slots_of(schema, trail).size
+  claim slots_of(schema, trail)[trail[at].node] == Slot {
+    type_id: type_at(schema, trail[..at], trail[at].node),
+    choice: trail[at].choice,
+    first_field: slots_of(schema, trail[..at]).size,
+  }
+
+  if at < trail.size - 1 { later_steps_keep_fills(schema, trail[..trail.size - 1], at) }
+}
