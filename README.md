@@ -273,8 +273,6 @@ with the parts that it filled in, and its verdict goes to all of them.
   but the Input's answers. That's up to you.
 - They cover a property that asks anything about any of its Parts, in any order, and then gives any
   verdict or fails. One that runs a search of its own is only tested.
-- The count of your property's calls is proved of `search.run`, an inner function. `explore` does
-  nothing but call it.
 - They start from the Schema. That it matches your definitions is only tested, and that includes
   the anchor that a growing range gets if you give none.
 - A count is "right" if it equals a simple formula, `ways_to_fill` in meaning.stet. That's proved to

@@ -48,22 +48,16 @@ pub fn run_once_watched(edit input: Input, runs_before: Int) -> Verdict {
 }
 
 // The property is never called in any other way. This returns the report, and how many calls the
-// property counted for itself. It calls `search.run`, which is all that `explore` does, since the
-// prover doesn't follow the closure through that further call.
+// property counted for itself.
 pub fn explore_watched(schema: Schema, limits: Limits) -> (Report, Int) {
   claim if succeeds { result.0.runs == result.1 }
   claim if succeeds and limits.max_runs is some(budget) { result.1 <= budget }
 
   var calls = 0
-  report = search.run(schema, limits, (edit input, root) => {
+  report = explore(schema, limits, (edit input, root) => {
     calls += 1
     any_property(edit input, root)
   })
 
   (report, calls)
-}
-
-// This call has the claims on `explore` proved for any property.
-pub fn explore_any(schema: Schema, limits: Limits) -> Report {
-  explore(schema, limits, any_property)
 }
