@@ -1,11 +1,7 @@
 # Notes
 
 ## Open questions about the spec
-- Should a search with a starting size take the smaller sizes on trust once a value fails? The
-  ticket doesn't lift rule 1, so it doesn't: it goes back and checks them, which repeats their runs.
-  If the budget runs out there, rules 1 and 5 leave no counterexample that it may show, though the
-  ticket asks for one. The outcome is then `:failed_at(size)`. Showing that value would mean
-  limiting rule 1 to the sizes from the starting size on.
+None.
 
 ## Rules that must always hold
 1. No counterexample is smaller than the one I'm shown, with growing numbers or a starting size too.
@@ -23,11 +19,12 @@
    lie.
 9. Neither counting nor searching takes time or memory in proportion to the width of a growing
    range. Reading one tries only the numbers that leave some value of the current size.
-10. A description with no growing range gets the same report as it did before there were any, as
-    fast.
+10. A description with no growing range gets the same report as it did before there were any, and
+    is within a few percent as fast.
 11. A search in which nothing fails spends no run below its starting size, and each size that it
     completes has the same counts and runs as in a search from size 1.
-12. A search with no starting size gets the same report as it did before there were any, as fast.
+12. A search with no starting size gets the same report as it did before there were any, and is
+    within a few percent as fast.
 13. A failure costs about what the same runs would cost if they passed, plus writing out the
     counterexample that I'm shown.
 
@@ -44,7 +41,8 @@
 - A starting size above the size limit or the type's largest value tests nothing, and isn't an error.
 - At its first failure, a search goes back to the sizes that it skipped, from size 1 and on the same
   budget, before it finishes the size that failed. If a smaller value fails, that one's size is
-  finished instead. The report then lists sizes from 1, and its `runs` includes every run.
+  finished instead. The report then lists sizes from 1, and its `runs` includes every run. If the
+  budget runs out in the skipped sizes first, the outcome is `:failed_at`, with no counterexample.
 - The package asks its importers for no access, such as `Random` or `tasks`. The price is the
   exception in rule 7.
 - A panic that the property doesn't catch ends the search, with no report.

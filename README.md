@@ -179,6 +179,8 @@ To go on from a report, start at `report.next_size()`, which is the size after i
 - **If it ran out of budget,** that's the size that was cut short. It's run again from its beginning,
   so give a budget that's enough for all of it, or you'll get no further.
 
+Either way, **the budget must also cover the smaller sizes if a value fails,** as explained below.
+
 This is from [demo/going_on.stet](demo/going_on.stet), which does both:
 ```stet
 first = explore(lists, Limits { max_size: 3 }, has_only_digits)
@@ -212,7 +214,12 @@ failed. If it runs out among them with no smaller failure found, the outcome is 
 ```text
 Failed at size 6, but the budget ran out before the smaller sizes were checked.
 ```
-The property is false then. To see a counterexample, repeat the search with a larger budget.
+The property is false then. To see a counterexample, repeat the search with a budget that covers the
+smaller sizes too. **That can be out of reach:** a property that reads all of a list of digits, and
+first fails at 20 items, needs 10^19 runs for the shorter lists. But a property can print the failing
+value itself, with `Log.line("{input.value(root)}")` just before it returns `:failed`. That value
+may not be a smallest one. Reading it inspects all of it, so set `max_runs`, or each value that fails
+in the last size takes a run, and is printed.
 
 ## Speed
 A built program makes about 2 million runs a second on trees of size 29 that it inspects in full,
@@ -222,6 +229,10 @@ endless type a `max_size` that you mean. Every definition is counted, so for siz
 leave out those that the root doesn't use. A starting size saves the runs of the smaller sizes, but
 they're still counted.
 
+A failure costs about what the same runs would if they passed, plus writing out the one
+counterexample that's shown. A search that goes back counts the smaller sizes a second time, which
+can double the time and memory that counting takes.
+
 A size is finished even after a value has failed, so set `max_runs` if you inspect a wide range.
 That goes for a growing one too, whose numbers double with each size.
 
@@ -229,10 +240,15 @@ A growing range's width costs nothing in itself, and 200,000 anchors have been t
 one that reads its number makes about 25 million runs a second. Thousands of anchors that are listed
 with ever wider gaps can slow that, to 2 microseconds a run for the first 2,000 squares.
 
-`Limits.cache_size` trades memory for speed on schemas with many types, but the counts that one run
-needs are always kept. They take about 50 MB for a record of 400 fields with a type each, and 900 MB
-to walk a list of 1,000 bytes without reading them. Values are built and printed by recursion, which
-has been tried 50,000 levels deep.
+`Limits.cache_size` trades memory for speed on schemas with many types. **Raise it** if a search is
+slow and its runs leave many different combinations of types unread, as with a record of optional
+fields. 14 optional fields with a type each, up to size 60, take 25 seconds with the default of
+32,768, and 3 with a cache size of 10 million.
+
+The counts that one run needs are always kept. They take about 50 MB for a record of 400 fields with
+a type each, 900 MB to walk a list of 1,000 bytes without reading them, and 1.4 GB for a record of
+256 records of 256 bits. A counterexample can be of any depth, and a million levels have been tried.
+`input.value` recurses, and runs out of stack at about half of that.
 
 ## What's proved, and what isn't
 A *run* is one call of your property. It *stands for* every value of the current size that agrees
@@ -250,8 +266,9 @@ with the parts that it filled in, and its verdict goes to all of them.
   failed. It's only `:failed_at` if a run of that size failed, and the budget then ran out below the
   starting size.
 - **If nothing fails, no run is below the starting size.**
-- **The budget holds.** `runs` is the number of times that your property was called, and is never
-  more than `max_runs`. A size is only cut short when the whole budget is used.
+- **The budget holds.** The `runs` that `explore` reports are the calls that your property counts for
+  itself, and are never more than `max_runs`. A size is only cut short when the whole budget is used.
+- **The search writes out one counterexample if it's refuted, and none otherwise.**
 - The completed sizes go up one by one from the starting size, or from 1 if a value failed. A size
   that was cut short is never among them.
 - What `is_a`, `name`, `field`, `number` and `value` answer is true of every value that the run
@@ -267,8 +284,7 @@ with the parts that it filled in, and its verdict goes to all of them.
 
 **Where the proofs stop:**
 - They're about searches that return a report. It isn't proved that a search ends, is quick or
-  doesn't crash. One that fails at a large starting size can take minutes, or run out of stack, even
-  if the smallest counterexample is tiny. REVIEWS.md has examples.
+  doesn't crash.
 - A run's verdict only holds for the values that it stands for if your property depends on nothing
   but the Input's answers. That's up to you.
 - They cover a property that asks anything about any of its Parts, in any order, and then gives any
@@ -292,6 +308,9 @@ with the parts that it filled in, and its verdict goes to all of them.
   from one to the next is proved to follow the order above, and the order of whole runs is tested.
 - Which of the smallest counterexamples is reported, including the growing numbers in it that
   weren't inspected, and its `pattern` and `family_size`.
+- That a failure costs about what passing does, and that a counterexample's holes always have a
+  choice that fits. If one didn't, that would be a panic.
+- That two searches are told apart whenever they're at different sizes or runs.
 - That the time and memory of a search don't depend on the width of a growing range.
 - That `is_exhaustive` is true whenever it could be, and that a good description is accepted.
 - That the cache stays near `cache_size`, or near what one run needs if that's more.
@@ -301,8 +320,9 @@ tests/model.tests compares whole searches with a plain one that builds and tries
 random types, properties, budgets and starting sizes, up to size 9. tests/large.tests checks each run
 against a separate count, and compares searches that have a starting size with those from size 1, up
 to size 40. Both do so with growing ranges and without. growing.tests checks the
-sizes and order of small ranges against the rules. The scripts in test/ run the widest and deepest
-searches, and check that keeping a Part, or copying or swapping an Input, doesn't compile.
+sizes and order of small ranges against the rules, and tests/cost.tests compares the steps of failing
+and passing searches. The scripts in test/ run the widest and deepest searches and failures, and
+check that keeping a Part, or copying or swapping an Input, doesn't compile.
 
 To read the proofs, start with the claims on `explore`. meaning.stet and trail.stet define their
 terms, proved.stet has the stand-in for your property, and the lemmas are in proofs/.
