@@ -75,7 +75,6 @@ internal fn Draft.complete(edit self, census: Census) {
   while waiting.pop() is some(hole) {
     // Every hole is waiting, and the last one takes all of the room that's left.
     invariant waiting.size == @hole_count() and (waiting.size > 0 or @room == 0)
-    invariant identical(@schema, old @schema) and @size == old @size
     invariant (old @trail).is_prefix_of(@trail)
 
     first_field = @nodes.size
@@ -87,10 +86,7 @@ internal fn Draft.complete(edit self, census: Census) {
     }
   }
 
-  proof {
-    holes_are_those_of_the_trail(self)
-    trails.counted_family_has_a_value(@schema, @size, @trail)
-  }
+  proof trails.counted_family_has_a_value(@schema, @size, @trail)
 }
 
 fn needs_of(waiting: [Waiting]) -> Needs { waiting.last()?.needs else no_needs }

@@ -101,16 +101,10 @@ proof fn joined_values_are_parts(
   (type_id, part) = (slots[step.node].type_id, parts[step.node])
   fields = field_types(schema.types, type_id, step.choice)
   prove part.choice == step.choice and meaning.has_type(schema.types, type_id, part)
-  prove every at in 0..fields.size {
-    slots_of(schema, trail + [step])[slots.size + at] == trails.Slot { type_id: fields[at] }
-      and parts_of(tree, trail + [step])[slots.size + at] == part.fields[at]
-  }
 
   prove every at in 0..fields.size {
     is_written_as(schema.types, fields[at], part.fields[at], before[slots.size + at])
   }
-
-  prove is_written_as(schema.types, type_id, part, after[step.node])
 }
 
 proof fn undoing_a_fill_joins_its_values(draft: Draft, at: Int, before: [Value], after: [Value]) {
@@ -120,7 +114,6 @@ proof fn undoing_a_fill_joins_its_values(draft: Draft, at: Int, before: [Value],
 
   (earlier, step) = (draft.trail[..at], draft.trail[at])
   trails.later_steps_keep_fills(draft.schema, draft.trail, at)
-  prove draft.trail[..at + 1] == earlier + [step]
   prove every tree: Tree {
     if draft.stands_for(tree) { are_parts_of(draft.schema, tree, earlier, after) }
   } by {
