@@ -53,8 +53,10 @@ fn compare_costs(seed: u64, always_fails: Bool) {
   failed_size = explore(schema, Limits { ..limits, max_runs: 0 }, (_, _) => :passed).next_size()
   (_, passing) = measure(() => explore(schema, Limits { max_size: failed_size }, (_, _) => :passed))
 
-  // A search that goes back counts the smaller sizes a second time.
-  expect failing <= 2 * passing + steps_for_each_part * found.size
+  // A search that goes back counts the smaller sizes a second time. Sharing out spare room among
+  // the holes is like a third count, which a property that only depends on its Input never needs.
+  countings = if always_fails { 2 } else { 3 }
+  expect failing <= countings * passing + steps_for_each_part * found.size
 }
 
 test "a failure costs about what passing does, and a little for each part that's shown" (
@@ -64,3 +66,5 @@ test "a failure costs about what passing does, and a little for each part that's
   set_time_limit(120s)
   compare_costs(seed, always_fails)
 }
+
+test "it does when 28 holes share 89 of spare room" { compare_costs(10304659866607452249, false) }
