@@ -38,7 +38,8 @@ None.
 - With a larger starting size and no failure, a report has only the completed sizes from there on.
   It ends "from size A up to size B", which are the starting size and the last completed one, or
   "Covered 0 values." if none was completed. It's never exhaustive, even if no value was skipped.
-- A starting size above the size limit or the type's largest value tests nothing, and isn't an error.
+- A starting size above the size limit or the type's largest value tests nothing, and isn't an
+  error.
 - At its first failure, a search goes back to the sizes that it skipped, from size 1 and on the same
   budget, before it finishes the size that failed. If a smaller value fails, that one's size is
   finished instead. The report then lists sizes from 1, and its `runs` includes every run. If the

@@ -169,15 +169,16 @@ it with `input.value`. In a test, first call `sim.allow_panics(n)`, or the panic
 
 `report.covered` has the `values`, `passed`, `failed` and `discarded` counts of each completed size,
 as `big.Nat`s, and `report.values_covered()` is their total. `report.cut_short` is the size that the
-budget ran out in, which is in neither. `report.is_exhaustive` says that the type has no other values.
+budget ran out in, which is in neither. `report.is_exhaustive` says that the type has no other
+values.
 
 ## Going on from a report
 Give `Limits` a `start_size`, and the search begins there. 0 and 1 are the same as giving none.
 To go on from a report, start at `report.next_size()`, which is the size after its completed ones.
 
 - **If it held,** that's one more than the size in its last line. Raise `max_size` too.
-- **If it ran out of budget,** that's the size that was cut short. It's run again from its beginning,
-  so give a budget that's enough for all of it, or you'll get no further.
+- **If it ran out of budget,** that's the size that was cut short. It's run again from its
+  beginning, so give a budget that's enough for all of it, or you'll get no further.
 
 Either way, **the budget must also cover the smaller sizes if a value fails,** as explained below.
 
@@ -208,18 +209,20 @@ If nothing fails, no smaller size is run, and the report says nothing of them. I
 largest value, gives `:vacuous` without a run.
 
 **If a value fails, the search goes back** to the sizes that it skipped, since it can't know that
-you've checked them with this property. So the counterexample is still a smallest one, and the report
-lists the sizes from 1. Those runs come out of the same budget, before the rest of the size that
-failed. If it runs out among them with no smaller failure found, the outcome is `:failed_at(size)`:
+you've checked them with this property. So the counterexample is still a smallest one, and the
+report lists the sizes from 1. Those runs come out of the same budget, before the rest of the size
+that failed. If it runs out among them with no smaller failure found, the outcome is
+`:failed_at(size)`:
 ```text
 Failed at size 6, but the budget ran out before the smaller sizes were checked.
 ```
 The property is false then. To see a counterexample, repeat the search with a budget that covers the
 smaller sizes too. **That can be out of reach:** a property that reads all of a list of digits, and
-first fails at 20 items, needs 10^19 runs for the shorter lists. But a property can print the failing
-value itself, with `Log.line("{input.value(root)}")` just before it returns `:failed`. That value
-may not be a smallest one. Reading it inspects all of it, so set `max_runs`, or each value that fails
-in the last size takes a run, and is printed.
+first fails at 20 items, needs 10^19 runs for the shorter lists. But a property can print the
+failing value itself, with `Log.line("{input.value(root)}")` just before it returns `:failed`. That
+value may not be a smallest one. Printing it inspects all of it, so each value that fails then takes
+a run. So set `max_runs`, and for a very large value, print only the parts that the property has
+read.
 
 ## Speed
 A built program makes about 2 million runs a second on trees of size 29 that it inspects in full,
@@ -231,7 +234,8 @@ they're still counted.
 
 A failure costs about what the same runs would if they passed, plus writing out the one
 counterexample that's shown. A search that goes back counts the smaller sizes a second time, which
-can double the time and memory that counting takes.
+can double the time and memory that counting takes. A property that depends on more than its Input,
+such as one that only fails in its first call, can make the counterexample slower to complete.
 
 A size is finished even after a value has failed, so set `max_runs` if you inspect a wide range.
 That goes for a growing one too, whose numbers double with each size.
@@ -247,8 +251,8 @@ fields. 14 optional fields with a type each, up to size 60, take 25 seconds with
 
 The counts that one run needs are always kept. They take about 50 MB for a record of 400 fields with
 a type each, 900 MB to walk a list of 1,000 bytes without reading them, and 1.4 GB for a record of
-256 records of 256 bits. A counterexample can be of any depth, and a million levels have been tried.
-`input.value` recurses, and runs out of stack at about half of that.
+256 records of 256 bits. A counterexample is built and printed at any depth, and a million levels
+have been tried. `input.value` recurses, and can run out of stack at a few hundred thousand.
 
 ## What's proved, and what isn't
 A *run* is one call of your property. It *stands for* every value of the current size that agrees
@@ -266,8 +270,9 @@ with the parts that it filled in, and its verdict goes to all of them.
   failed. It's only `:failed_at` if a run of that size failed, and the budget then ran out below the
   starting size.
 - **If nothing fails, no run is below the starting size.**
-- **The budget holds.** The `runs` that `explore` reports are the calls that your property counts for
-  itself, and are never more than `max_runs`. A size is only cut short when the whole budget is used.
+- **The budget holds.** The `runs` that `explore` reports are the calls that your property counts
+  for itself, and are never more than `max_runs`. A size is only cut short when the whole budget is
+  used.
 - **The search writes out one counterexample if it's refuted, and none otherwise.**
 - The completed sizes go up one by one from the starting size, or from 1 if a value failed. A size
   that was cut short is never among them.
@@ -317,12 +322,12 @@ with the parts that it filled in, and its verdict goes to all of them.
 - Which refusal a bad description gets, and what's printed.
 
 tests/model.tests compares whole searches with a plain one that builds and tries each value, on
-random types, properties, budgets and starting sizes, up to size 9. tests/large.tests checks each run
-against a separate count, and compares searches that have a starting size with those from size 1, up
-to size 40. Both do so with growing ranges and without. growing.tests checks the
-sizes and order of small ranges against the rules, and tests/cost.tests compares the steps of failing
-and passing searches. The scripts in test/ run the widest and deepest searches and failures, and
-check that keeping a Part, or copying or swapping an Input, doesn't compile.
+random types, properties, budgets and starting sizes, up to size 9. tests/large.tests checks each
+run against a separate count, and compares searches that have a starting size with those from size
+1, up to size 40. Both do so with growing ranges and without. growing.tests checks the sizes and
+order of small ranges against the rules, and tests/cost.tests compares the steps of failing and
+passing searches. The scripts in test/ run the widest and deepest searches and failures, and check
+that keeping a Part, or copying or swapping an Input, doesn't compile.
 
 To read the proofs, start with the claims on `explore`. meaning.stet and trail.stet define their
 terms, proved.stet has the stand-in for your property, and the lemmas are in proofs/.
