@@ -26,8 +26,6 @@ internal type SearchHash = u64
 // The value under test. It's unique because a copy could be inspected without that being recorded.
 pub unique type Input {
   search: SearchHash,
-  // A hash of the search and the current size.
-  size_hash: u64 = 0,
   stamp: Stamp = 0,
   internal readonly schema: read Schema,
   internal readonly family: Family,
@@ -177,15 +175,17 @@ internal fn Input.start_next_size(edit self) -> Nat {
   claim @run_start == [] and @family.trail == []
   claim result.value() == ways_to_fill(@schema.types, [@schema.root], @size())
 
-  // The sizes' hashes have to be unrelated, or a difference in runs could make up for one in size.
-  var mixer = random.stream(@search, @family.census.size + 1)
-  @size_hash = mixer.next()
   @run_start = proof_only([])
   @family.start_next_size()
 }
 
-// Marks the Parts of the run that comes after so many others of the whole search.
-internal fn Input.stamp_run(edit self, runs_before: Int) { @stamp = @size_hash +% u64(runs_before) }
+// Sets the stamp for the current size, and for how many runs the whole search has made. It then
+// goes up by one with each family.
+internal fn Input.set_stamp(edit self, runs: Int) {
+  // The sizes' hashes have to be unrelated, or a difference in runs could make up for one in size.
+  var mixer = random.stream(@search, @family.census.size)
+  @stamp = mixer.next() +% u64(runs)
+}
 
 internal fn Input.root(self) -> Part {
   claim result.stamp == @stamp and result.node == 0
@@ -242,6 +242,7 @@ internal fn Input.next_family(edit self) -> Bool {
     }
   }
 
+  @stamp +%= 1
   has_more = @family.next()
   @run_start = proof_only(@family.trail)
   has_more

@@ -40,11 +40,11 @@ fn any_property(edit input: Input, root: Part) -> Verdict {
 }
 
 // A run is one call of the property, and has that call's verdict.
-pub fn run_once_watched(edit input: Input, runs_before: Int) -> Verdict {
+pub fn run_once_watched(edit input: Input) -> Verdict {
   claim any_property.calls.size == 1
   claim if succeeds { last any_property returned verdict and verdict == result }
 
-  search.run_once(edit input, runs_before, any_property)
+  search.run_once(edit input, any_property)
 }
 
 // The property is never called in any other way. This returns the report, and how many calls the

@@ -456,6 +456,7 @@ fn run_size<E>(
     tally.is_complete = not input.next_family()
   }
 
+  input.set_stamp(runs)
   while not tally.is_complete and max_runs != runs {
     invariant no_value_ran_twice()
     invariant every tree: Tree {
@@ -473,7 +474,7 @@ fn run_size<E>(
       identical(after_run.schema, old input.schema) and after_run.size() == (old input).size()
     }
 
-    verdict = run_once(edit input, runs, property)
+    verdict = run_once(edit input, property)
     runs += 1
     tally.add(verdict, input.family_size())
     if verdict == :failed and not tally.has_failure {
@@ -489,13 +490,11 @@ fn run_size<E>(
 // The property is only ever called here, so that claims can count its calls.
 internal fn run_once<E>(
   edit input: Input,
-  runs_before: Int,
   property: fn(edit Input, Part) -> Verdict fails E,
 ) -> Verdict fails E {
   claim identical(input.schema, old input.schema) and input.size() == (old input).size()
   claim input.run_start == old input.run_start
 
-  input.stamp_run(runs_before)
   root = input.root()
   property(edit input, root)
 }
