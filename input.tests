@@ -130,6 +130,20 @@ test "searches that only differ in their anchors are told apart" {
   }) == foreign_part
 }
 
+test "searches that only differ in their cache sizes are told apart" {
+  sim.allow_panics(1)
+  limits = Limits { max_size: 1, max_runs: 1 }
+  _ = tasks.isolated(() => explore(up_to(9), limits, (_, digit) => {
+    _ = explore(up_to(9), Limits { ..limits, cache_size: 1 }, (edit inner, _) => {
+      Verdict.of(inner.number(digit) < 5)
+    })
+
+    :passed
+  })) catch _ {}
+
+  expect runtime.last_stop()?.message == foreign_part
+}
+
 test "a search that has gone back is told from one that hasn't, or that has no starting size" {
   sim.allow_panics(1)
   limits = Limits { start_size: 2, max_size: 2 }

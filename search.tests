@@ -122,6 +122,37 @@ test "a property can take each value whole" {
     == ["leaf", "fork(leaf, leaf)", "fork(leaf, fork(leaf, leaf))", "fork(fork(leaf, leaf), leaf)"]
 }
 
+// Searches lists of digits with a property that reads no digit, and fails on two items.
+fn refuse_two_items(before_failing: fn(edit Input, Part)) -> Report {
+  explore(lists(9), Limits { max_size: 9 }, (edit input, list) => {
+    var items = 0, rest = list
+    while input.is_a(rest, "cons") {
+      items += 1
+      rest = input.field(rest, "tail")
+    }
+
+    if items != 2 { return :passed }
+    before_failing(edit input, list)
+    :failed
+  })
+}
+
+test "following a list to its end doesn't fill in its items" {
+  report = refuse_two_items((_, _) => {})
+  expect report.runs == 3
+  expect "{report}".lines().last()
+    == "Refuted by cons(0, cons(0, nil)), of size 5. Only cons(_, cons(_, nil)) was inspected."
+}
+
+test "reading the whole value before failing takes a run for each value that fails" {
+  report = refuse_two_items((edit input, list) => { _ = input.value(list) })
+  expect report.runs == 102
+  expect "{report}".lines().last_items(2) == [
+    "size 5: 0 passed, 100 failed, 0 discarded, in 100 runs",
+    "Refuted by cons(0, cons(0, nil)), of size 5.",
+  ]
+}
+
 test "a property only holds if some value passed" {
   expect explore(lists(1), Limits { max_size: 9 }, sorted_only).outcome == :held
   expect explore(lists(1), Limits { max_size: 9 }, (_, _) => :discarded).outcome == :vacuous

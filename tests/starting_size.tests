@@ -1,7 +1,8 @@
 // Searches that are given a starting size, as a user of the package would write them.
 
 import smallfirst {
-  Input, Limits, Part, Report, Schema, Verdict, explore, growing_numbers, list_of, numbers,
+  Input, Limits, Part, Report, Schema, Verdict, alternative, choice, explore, growing_numbers,
+  list_of, numbers, record,
 }
 
 const nothing_tested = "Nothing was tested, as no value passed or failed."
@@ -73,7 +74,7 @@ test "a finite type ends the search, which doesn't say that it covered the whole
   expect "{report}".ends_with("\nHeld. Covered 8 values, from size 4 up to size 5.")
 
   // Here no value was skipped.
-  box = smallfirst.record("Box", [("bit", "Bit")])
+  box = record("Box", [("bit", "Bit")])
   boxes = Schema.new("Box", [box, growing_numbers("Bit", 0, 1)])
   (_, whole) = read_each(boxes, Limits { start_size: 2, max_size: 100 })
   expect "{whole}".ends_with("\nHeld. Covered 2 values, from size 2 up to size 3.")
@@ -169,7 +170,93 @@ test "a failure that isn't known to be smallest is reported, but not as a counte
 }
 
 test "going back over sizes with no values needs no budget" {
-  boxes = Schema.new("Box", [smallfirst.record("Box", [("bit", "Bit")]), numbers("Bit", 0, 1)])
+  boxes = Schema.new("Box", [record("Box", [("bit", "Bit")]), numbers("Bit", 0, 1)])
   report = explore(boxes, Limits { start_size: 2, max_size: 2, max_runs: 1 }, (_, _) => :failed)
   expect report.outcome is :refuted(found) and "{found.value}" == "Box(0)"
+}
+
+test "a smaller counterexample is shown though the budget cuts its size short" {
+  limits = Limits { start_size: 5, max_size: 5, max_runs: 8 }
+  report = explore(digit_lists(), limits, (edit input, list) => {
+    if input.is_a(list, "nil") { return :discarded }
+    Verdict.of(input.number(input.field(list, "head")) != 2)
+  })
+
+  expect report.runs == 8 and report.next_size() == 3
+  expect "{report}" == """
+    size 1: 0 passed, 0 failed, 1 discarded, in 1 run
+    size 3: cut short by the budget, not covered
+    Refuted by cons(2, nil), of size 3. Only cons(2, _) was inspected.
+    """
+}
+
+data EmptyList {}
+
+test "a property's own failure in a skipped size ends the search, with no report" {
+  var calls = 0
+  expect explore(digit_lists(), Limits { start_size: 5, max_size: 5 }, (edit input, list) => {
+    calls += 1
+    if input.is_a(list, "nil") { fail EmptyList {} }
+    :failed
+  }) fails EmptyList {}
+
+  expect calls == 2
+}
+
+test "a search from a type's only size is exhaustive if it went back, and not otherwise" {
+  pair = record("Pair", [("first", "Bit"), ("second", "Bit")])
+  pairs = Schema.new("Pair", [pair, numbers("Bit", 0, 1)])
+  (has_failure, ending) = each(
+    (true, "\nRefuted by Pair(1, 1), of size 3."),
+    (false, "\nHeld. Covered 4 values, from size 3 up to size 3."),
+  )
+
+  report = explore(pairs, Limits { start_size: 3, max_size: 9 }, (edit input, root) => {
+    if input.number(input.field(root, "first")) == 0 { return :passed }
+    Verdict.of(input.number(input.field(root, "second")) == 0 or not has_failure)
+  })
+
+  expect report.runs == 3 and "{report}".ends_with(ending) and report.is_exhaustive == has_failure
+}
+
+// The first choice for a tree is a fork, which a smallest job has no room for.
+fn jobs() -> Schema {
+  fork = alternative("fork", [("left", "Tree"), ("right", "Tree")])
+  Schema.new("Job", [
+    record("Job", [("tree", "Tree"), ("level", "Level"), ("bit", "Bit")]),
+    choice("Tree", [fork, alternative("leaf")]),
+    growing_numbers("Level", -6, -3),
+    numbers("Bit", 0, 1),
+  ])
+}
+
+test "a counterexample from a skipped size has its holes completed for that size" {
+  report = explore(jobs(), Limits { start_size: 9, max_size: 9 }, (edit input, job) => {
+    Verdict.of(input.number(input.field(job, "bit")) != 1)
+  })
+
+  expect report.runs == 4
+  expect "{report}" == """
+    size 4: 1 passed, 1 failed, 0 discarded, in 2 runs
+    Refuted by Job(leaf, -3, 1), of size 4. Only Job(_, _, 1) was inspected.
+    """
+}
+
+test "if the skipped sizes all pass, the first failure is completed for its own size" {
+  var calls = 0
+  report = explore(jobs(), Limits { start_size: 9, max_size: 9 }, (_, _) => {
+    calls += 1
+    Verdict.of(calls > 1)
+  })
+
+  expect report.runs == 6
+  expect "{report}" == """
+    size 4: 2 passed, 0 failed, 0 discarded, in 1 run
+    size 5: 2 passed, 0 failed, 0 discarded, in 1 run
+    size 6: 6 passed, 0 failed, 0 discarded, in 1 run
+    size 7: 2 passed, 0 failed, 0 discarded, in 1 run
+    size 8: 8 passed, 0 failed, 0 discarded, in 1 run
+    size 9: 0 passed, 4 failed, 0 discarded, in 1 run
+    Refuted by Job(fork(fork(leaf, leaf), leaf), -4, 0), of size 9. Only _ was inspected.
+    """
 }
