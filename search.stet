@@ -22,6 +22,16 @@ pub data Limits {
   cache_size: Size = 1 << 15,
 }
 
+// How far the runs of one size have got. It only moves down this list, and may skip to the end.
+type Progress =
+  | no_failure_yet
+  // The size's first failure has just been found, and the Input is still as that run left it.
+  | paused_at_failure
+  // The rest of the size is being run, so that its failures are counted.
+  | past_failure
+  // Every value has a verdict.
+  | complete
+
 // The verdicts so far in one size.
 type Tally {
   size: Int,
@@ -30,11 +40,7 @@ type Tally {
   failed: Nat = Nat.zero(),
   discarded: Nat = Nat.zero(),
   runs: Int = 0,
-  has_failure: Bool = false,
-  // True while the Input is still as the first run that failed left it.
-  is_paused: Bool = false,
-  // True once every value has a verdict.
-  is_complete: Bool,
+  progress: Progress,
 }
 
 // What came of running some sizes in a row.
@@ -78,15 +84,15 @@ fn Tally.cover(self) -> CoveredSize {
 spec fn Tally.is_for(self, input: Input) -> Bool {
   @size == input.size()
     and @values.value() == ways_to_fill(input.schema.types, [input.schema.root], @size)
-    and (@is_complete or @values.value() > 0)
+    and (@progress is :complete or @values.value() > 0)
 }
 
 // True of the values of a tally's size that have no verdict yet.
 spec fn Tally.awaits(self, input: Input, tree: Tree) -> Bool {
   input.family.is_about(tree)
-    and not @is_complete
+    and @progress is not :complete
     and not input.is_done_with(tree)
-    and not (@is_paused and input.stands_for(tree))
+    and not (@progress is :paused_at_failure and input.stands_for(tree))
 }
 
 // True if an Input still stands for the values of a run that failed.
@@ -233,7 +239,7 @@ internal fn run<E>(
     return Report.new(outcome, first_size, covered, none, runs, largest_size)
   }
 
-  if not tally.has_failure {
+  if tally.progress is not :paused_at_failure {
     return Report.new(:out_of_budget, first_size, covered, tally.size, runs, largest_size)
   }
 
@@ -243,7 +249,7 @@ internal fn run<E>(
     var lower_input = Input.new(hash, schema, limits.cache_size)
     lower = run_sizes(edit lower_input, 1, first_size - 1, edit runs, limits.max_runs, property)
     if lower.stopped_in is some(smaller) {
-      if not smaller.has_failure {
+      if smaller.progress is not :paused_at_failure {
         outcome = Outcome.failed_at(tally.size)
         return Report.new(outcome, 1, lower.covered, smaller.size, runs, largest_size)
       }
@@ -261,8 +267,8 @@ internal fn run<E>(
   // The size is finished so that its failures are counted. If the budget cuts it short, its first
   // failure is still a smallest one.
   run_size(edit input, edit tally, edit runs, limits.max_runs, property)
-  if tally.is_complete { covered.push(tally.cover()) }
-  cut_short = if tally.is_complete { none } else { some(tally.size) }
+  if tally.progress is :complete { covered.push(tally.cover()) }
+  cut_short = if tally.progress is :complete { none } else { some(tally.size) }
   Report.new(:refuted(found), 1, covered, cut_short, runs, largest_size)
 }
 
@@ -314,12 +320,10 @@ fn run_sizes<E>(
     tally.is_for(input)
       and tally.size == first_size + result.covered.size
       and tally.size <= last_size
-      and not tally.is_complete
-      and tally.is_paused == tally.has_failure
-      and if tally.has_failure {
-        is_at_a_failure(input)
-      } else {
-        runs == max_runs and not run_once returned :failed
+      and match tally.progress {
+        :paused_at_failure => is_at_a_failure(input)
+        :no_failure_yet => runs == max_runs and not run_once returned :failed
+        :past_failure | :complete => false
       }
   }
 
@@ -378,9 +382,10 @@ fn run_sizes<E>(
 
     values = input.start_next_size()
     proof trail.uncounted_size_has_no_values(schema, size)
-    var tally = Tally { size, is_complete: values.is_zero(), values }
+    progress = if values.is_zero() { Progress.complete } else { :no_failure_yet }
+    var tally = Tally { size, values, progress }
     run_size(edit input, edit tally, edit runs, max_runs, property)
-    if not tally.is_complete { return Sweep { covered, stopped_in: tally } }
+    if tally.progress is not :complete { return Sweep { covered, stopped_in: tally } }
 
     covered.push(tally.cover())
   }
@@ -397,7 +402,7 @@ fn run_size<E>(
   max_runs: Size?,
   property: fn(edit Input, Part) -> Verdict fails E,
 ) fails E {
-  proved require tally.is_for(input) and not (tally.is_paused and tally.is_complete)
+  proved require tally.is_for(input)
   proved require if max_runs is some(budget) { runs <= budget }
   claim if max_runs is some(budget) { run_once.calls.size <= budget - old runs }
   claim if succeeds { runs == old runs + run_once.calls.size }
@@ -405,23 +410,28 @@ fn run_size<E>(
   claim if succeeds { tally.runs == old tally.runs + run_once.calls.size }
 
   // It only leaves a size unfinished for its first failure, or a budget that's used up.
-  claim if succeeds and not tally.is_complete { runs == max_runs or tally.is_paused }
+  claim if succeeds and tally.progress is :no_failure_yet | :past_failure { runs == max_runs }
+  claim if succeeds and tally.progress is :paused_at_failure { is_at_a_failure(input) }
+  claim if succeeds and old tally.progress is :no_failure_yet {
+    tally.progress is not :past_failure
+      and (tally.progress is :paused_at_failure) == run_once returned :failed
+  }
 
-  claim if succeeds and tally.is_complete and not old tally.is_complete {
+  claim if succeeds and old tally.progress is :paused_at_failure | :past_failure {
+    tally.progress is :past_failure | :complete
+  }
+
+  claim if succeeds and old tally.progress is :complete {
+    tally.progress is :complete and not run_once returned :failed
+  }
+
+  claim if succeeds and tally.progress is :complete and old tally.progress is not :complete {
     last Input.next_family returned false
   }
 
-  claim if succeeds {
-    tally.has_failure == (old tally.has_failure or run_once returned :failed)
+  claim if succeeds and not run_once returned :failed {
+    tally.failed.value() == old tally.failed.value()
   }
-
-  claim if succeeds {
-    tally.is_paused == (tally.has_failure and not old tally.has_failure)
-  }
-
-  claim if succeeds and tally.is_paused { is_at_a_failure(input) and not tally.is_complete }
-
-  claim if succeeds and not tally.has_failure { tally.failed.value() == old tally.failed.value() }
 
   claim tally.is_for(input)
   claim identical(input.schema, old input.schema) and input.size() == (old input).size()
@@ -451,13 +461,22 @@ fn run_size<E>(
 
   claim if succeeds { Tally.add.calls.size == run_once.calls.size }
 
-  if tally.is_paused {
-    tally.is_paused = false
-    tally.is_complete = not input.next_family()
+  if tally.progress is :paused_at_failure {
+    tally.progress = if input.next_family() { :past_failure } else { :complete }
   }
 
+  // The stamp is set after the step above, which would move it on by one, and on every call, since
+  // the search may have run other sizes during a pause. From here `next_family` keeps it in step
+  // with `runs`. Setting it for each run instead makes the cheapest searches 4% slower.
   input.set_stamp(runs)
-  while not tally.is_complete and max_runs != runs {
+  while tally.progress is not :complete and max_runs != runs {
+    invariant match old tally.progress {
+      :no_failure_yet => tally.progress is :no_failure_yet | :complete
+      :paused_at_failure | :past_failure => tally.progress is :past_failure | :complete
+      :complete => tally.progress is :complete
+    }
+
+    invariant if old tally.progress is :no_failure_yet | :complete { not run_once returned :failed }
     invariant no_value_ran_twice()
     invariant every tree: Tree {
       if was_run(tree) { (old tally).awaits(old input, tree) }
@@ -477,13 +496,12 @@ fn run_size<E>(
     verdict = run_once(edit input, property)
     runs += 1
     tally.add(verdict, input.family_size())
-    if verdict == :failed and not tally.has_failure {
-      tally.has_failure = true
-      tally.is_paused = true
+    if verdict == :failed and tally.progress is :no_failure_yet {
+      tally.progress = :paused_at_failure
       return
     }
 
-    tally.is_complete = not input.next_family()
+    if not input.next_family() { tally.progress = :complete }
   }
 }
 
