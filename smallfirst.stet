@@ -124,7 +124,7 @@ pub fn explore<E>(
   claim if succeeds and result.outcome is :refuted(found) { search.is_real(schema, found) }
   claim search.no_value_ran_twice()
 
-  search.run(schema, limits, property)
+  search.check_property(schema, limits, property)
 }
 
 // True if a reader of the report would take it that no value of this size fails.
