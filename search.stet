@@ -153,46 +153,88 @@ internal fn check_property<E>(
   first_size = max(limits.start_size, 1)
 
   hash = hash_search(schema, limits)
-  var input = Input.new(hash, schema, limits.cache_size)
-  var runs = 0
-  sweep = sweep_sizes(edit input, first_size, last_size, edit runs, limits.max_runs, property)
-  var covered = sweep.covered
-  var tally = sweep.stopped_in else {
-    outcome = if covered.any(each => not each.passed.is_zero()) { Outcome.held } else { :vacuous }
-    return Report.new(outcome, first_size, covered, none, runs, largest_size)
-  }
+  var input = Input.new(hash, schema, limits.cache_size), runs = 0
+  var sweep = sweep_sizes(edit input, first_size, last_size, edit runs, limits.max_runs, property)
 
-  if tally.progress is not :paused_at_failure {
-    return Report.new(:out_of_budget, first_size, covered, tally.size, runs, largest_size)
-  }
-
-  // A size that was skipped may have a smaller counterexample. Those come before the rest of this
-  // size, which could use up the budget and leave no counterexample that's known to be smallest.
-  if first_size > 1 {
-    var lower_input = Input.new(hash, schema, limits.cache_size)
-    lower = sweep_sizes(edit lower_input, 1, first_size - 1, edit runs, limits.max_runs, property)
-    if lower.stopped_in is some(smaller) {
-      if smaller.progress is not :paused_at_failure {
-        outcome = Outcome.failed_at(tally.size)
-        return Report.new(outcome, 1, lower.covered, smaller.size, runs, largest_size)
-      }
-
-      input = lower_input
-      tally = copy smaller
-      covered = lower.covered
-    } else {
-      covered = lower.covered + covered
+  outcome: Outcome = if sweep.failed_size() is some(failed_size) {
+    // The skipped sizes come before the rest of this one, which could use up the budget and leave
+    // no counterexample that's known to be smallest.
+    if first_size > 1 {
+      lower_input = Input.new(hash, schema, limits.cache_size)
+      go_back(edit sweep, edit input, lower_input, edit runs, limits.max_runs, property)
     }
+
+    if sweep.failed_size() is none {
+      :failed_at(failed_size)
+    } else {
+      :refuted(finish_failed_size(edit sweep, edit input, edit runs, limits.max_runs, property))
+    }
+  } else {
+    outcome_with_no_failure(sweep)
   }
+
+  Report.new(
+    outcome,
+    first_size: sweep.first_size,
+    covered: sweep.covered,
+    cut_short: sweep.stopped_in?.size,
+    runs,
+    largest_size,
+  )
+}
+
+fn outcome_with_no_failure(sweep: Sweep) -> Outcome {
+  if sweep.stopped_in is not none { return :out_of_budget }
+  if sweep.covered.any(each => not each.passed.is_zero()) { :held } else { :vacuous }
+}
+
+// Sweeps the sizes that were skipped, with a new Input, so that the sweep then begins at size 1. If
+// a value fails there or the budget runs out, that sweep and its Input replace the earlier ones.
+fn go_back<E>(
+  edit sweep: Sweep,
+  edit input: Input,
+  take lower_input: Input,
+  edit runs: Int,
+  max_runs: Size?,
+  property: fn(edit Input, Part) -> Verdict fails E,
+) fails E {
+  proved require lower_input.size() == 0
+  proved require if max_runs is some(budget) { runs <= budget }
+
+  lower = sweep_sizes(edit lower_input, 1, sweep.first_size - 1, edit runs, max_runs, property)
+  if lower.stopped_in is none {
+    sweep.first_size = 1
+    sweep.covered = lower.covered + sweep.covered
+  } else {
+    sweep = lower
+    input = lower_input
+  }
+}
+
+// Returns the counterexample that a sweep stopped at, and runs the rest of its size so that the
+// failures are counted. If the budget cuts that short, the counterexample is still a smallest one.
+fn finish_failed_size<E>(
+  edit sweep: Sweep,
+  edit input: Input,
+  edit runs: Int,
+  max_runs: Size?,
+  property: fn(edit Input, Part) -> Verdict fails E,
+) -> Counterexample fails E {
+  proved require sweep.stopped_in is some(tally)
+    and tally.is_for(input)
+    and tally.progress is :paused_at_failure
+  proved require if max_runs is some(budget) { runs <= budget }
 
   found = input.counterexample()
+  var tally = sweep.stopped_in.take() else panic("a sweep stops in the size that failed")
+  settle_families(edit input, edit tally, edit runs, max_runs, property)
+  if tally.progress is :complete {
+    sweep.covered.push(tally.cover())
+  } else {
+    sweep.stopped_in = tally
+  }
 
-  // The size is finished so that its failures are counted. If the budget cuts it short, its first
-  // failure is still a smallest one.
-  settle_families(edit input, edit tally, edit runs, limits.max_runs, property)
-  if tally.progress is :complete { covered.push(tally.cover()) }
-  cut_short = if tally.progress is :complete { none } else { some(tally.size) }
-  Report.new(:refuted(found), 1, covered, cut_short, runs, largest_size)
+  found
 }
 
 // Hashes all that a search is given, by FNV-1a. A random stamp would tell even identical searches

@@ -78,10 +78,17 @@ spec fn is_at_a_failure(input: Input) -> Bool {
 
 // What came of running some sizes in a row.
 type Sweep {
-  // The sizes that were completed with no failure.
+  first_size: Size,
+  // The sizes that were completed, in order from the first.
   covered: List<CoveredSize>,
   // The size after those, if a value failed or the budget ran out in it.
   stopped_in: Tally?,
+}
+
+// Returns the size that it stopped in, if that was for a failure and not for the budget.
+fn Sweep.failed_size(self) -> Int? {
+  tally = try @stopped_in
+  if tally.progress is :paused_at_failure { tally.size } else { none }
 }
 
 // Runs one size after another with a new Input, until a value fails or the budget runs out.
@@ -104,7 +111,8 @@ fn sweep_sizes<E>(
   claim no_value_ran_twice()
 
   claim if succeeds {
-    are_in_order_and_add_up(first_size, result.covered)
+    result.first_size == first_size
+      and are_in_order_and_add_up(first_size, result.covered)
       and has_no_failure(result.covered)
       and have_right_counts(schema, result.covered)
   }
@@ -151,7 +159,7 @@ fn sweep_sizes<E>(
     }
   }
 
-  if first_size > last_size { return Sweep { covered: [], stopped_in: none } }
+  if first_size > last_size { return Sweep { first_size, covered: [], stopped_in: none } }
 
   // The smaller sizes aren't run, but the counts of the larger ones are built from theirs.
   for skipped in 1..first_size {
@@ -186,12 +194,12 @@ fn sweep_sizes<E>(
     progress = if values.is_zero() { Progress.complete } else { :no_failure_yet }
     var tally = Tally { size, values, progress }
     settle_families(edit input, edit tally, edit runs, max_runs, property)
-    if tally.progress is not :complete { return Sweep { covered, stopped_in: tally } }
+    if tally.progress is not :complete { return Sweep { first_size, covered, stopped_in: tally } }
 
     covered.push(tally.cover())
   }
 
-  Sweep { covered, stopped_in: none }
+  Sweep { first_size, covered, stopped_in: none }
 }
 
 // Runs the property on each family that a tally still awaits, and adds those runs to `runs`.
