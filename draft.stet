@@ -5,9 +5,10 @@
 part proofs/draft
 
 import ./census { Census }
-import ./family { Content, Family, Node, NodeId, case_of, show_slots }
+import ./family { Family }
 import ./fit { Fitter, Needs, no_needs }
 import ./meaning { Tree, case_at, choice_size, field_types, is_choice, is_written_as }
+import ./node { Content, Filling, Node, NodeId, can_take, case_of, fill_hole, show_slots }
 import ./schema { Field, Schema, Type }
 import ./trail as trails {
   Step, holes_of, is_hole, is_trail, is_value, parts_of, size_used, slots_of, standing,
@@ -129,17 +130,18 @@ fn Draft.fill_with_first_fit(edit self, id: NodeId, others: Needs, edit fitter: 
 
   match @schema.types[@nodes[id].type_id].shape {
     :numbers(low, _) => if fitter.can_fill(others, @room - 1) {
-      return @fill(id, :number(low), 1, [])
+      return @fill(id, Filling { content: :number(low), own_size: 1 })
     }
     :growing(range) => for size in 1..range.largest_size + 1 {
       if fitter.can_fill(others, @room - size) {
-        return @fill(id, :number(range.first_of_size(size)), size, [])
+        return @fill(id, Filling { content: :number(range.first_of_size(size)), own_size: size })
       }
     }
     :cases(cases) => for index, case in cases {
       needs = fitter.with_fields(others, case.fields)
       if fitter.can_fill(needs, @room - 1) {
-        return @fill(id, :case(index, @nodes.size), 1, case.fields)
+        content = Content.case(index, @nodes.size)
+        return @fill(id, Filling { content, own_size: 1, fields: case.fields })
       }
     }
   }
@@ -147,26 +149,15 @@ fn Draft.fill_with_first_fit(edit self, id: NodeId, others: Needs, edit fitter: 
   panic("a family always has a value, so each of its holes has a choice that fits")
 }
 
-fn Draft.fill(edit self, id: NodeId, content: Content, own_size: Size, fields: [Field]) {
-  spec step = Step { node: id, choice: content.choice() else 0 }
-
+fn Draft.fill(edit self, id: NodeId, filling: Filling) {
   require @nodes[id].content is :hole
-  proved require can_take(@schema.types, @nodes, id, content, own_size, fields)
-  claim @nodes.size == old @nodes.size + fields.size and @room == old @room - own_size
-  claim @hole_count() == (old self).hole_count() - 1 + fields.size
+  proved require can_take(@schema.types, @nodes, id, filling)
+  claim @nodes.size == old @nodes.size + filling.fields.size
+  claim @room == old @room - filling.own_size
+  claim @hole_count() == (old self).hole_count() - 1 + filling.fields.size
 
-  @nodes[id].content = content
-  spec before = @nodes
-  for at, field in fields {
-    invariant @nodes.size == before.size + at and @nodes[..before.size] == before
-    invariant @nodes.count(node => node.content is :hole) == (old self).hole_count() - 1 + at
-
-    @nodes.push(Node { type_id: field.type_id })
-  }
-
+  fill_hole(edit @nodes, edit @room, edit @trail, id, filling)
   @filled.push(id)
-  @trail = proof_only(@trail + [step])
-  @room -= own_size
 }
 
 // Returns the value, with an alternative named `_` for each hole.

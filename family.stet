@@ -14,27 +14,11 @@ import ./growing { GrowingRange }
 import ./meaning {
   Tree, case_types, choice_size, field_types, growing_size, grows_before, is_choice, ways_to_fill,
 }
+import ./node { Content, Filling, Node, NodeId, can_take, fill_hole, show_slots }
 import ./schema { Case, Field, Schema, Type, TypeId }
 import ./trail as trails {
   Slot, Step, are_unused, choice_at, holes_beside, holes_of, is_between, is_hole, is_trail,
   is_value, leads_to_values, size_used, slots_of, standing, type_at, ways_to_finish,
-}
-
-// A position in a Family's nodes.
-internal type NodeId = Size
-
-// A case's fields are consecutive nodes.
-internal type Content = hole | number(Int) | case(Size, NodeId)
-internal data Node { type_id: TypeId, content: Content = :hole }
-
-internal fn case_of(schema: Schema, node: Node) -> read Case {
-  from schema
-
-  described = schema.types[node.type_id]
-  match (described.shape, node.content) {
-    (:cases(cases), :case(index, _)) => cases[index]
-    else => panic("{described.name} is a number, and has no alternatives or fields")
-  }
 }
 
 // What's needed to undo a fill, or to make it differently.
@@ -43,7 +27,6 @@ type Fill { node: NodeId, nodes_before: Size, room_before: Int, other_holes: Bag
 internal type Family {
   // Its size is the size of the family's values.
   internal readonly census: Census,
-  // The first node is the whole value.
   internal readonly nodes: List<Node>,
   // In the order that they were made.
   fills: List<Fill>,
@@ -265,7 +248,7 @@ fn Family.fill_with_choice_after(edit self, previous: Content, fill: Fill) -> Bo
         skipping_unused_choices(@census.schema, @census.size, @trail, tried, step)
       }
 
-      @commit(fill, :number(number), 1, [], fill.other_holes)
+      @commit(fill, Filling { content: :number(number), own_size: 1 }, fill.other_holes)
       true
     }
     :growing(range) => {
@@ -278,7 +261,7 @@ fn Family.fill_with_choice_after(edit self, previous: Content, fill: Fill) -> Bo
         skipping_unused_choices(@census.schema, @census.size, @trail, tried, step)
       }
 
-      @commit(fill, :number(number), size, [], fill.other_holes)
+      @commit(fill, Filling { content: :number(number), own_size: size }, fill.other_holes)
       true
     }
     :cases(cases) => {
@@ -304,7 +287,15 @@ fn Family.fill_with_choice_after(edit self, previous: Content, fill: Fill) -> Bo
         }
 
         proof skipping_unused_choices(@census.schema, @census.size, @trail, tried, step)
-        @commit(fill, :case(index, fill.nodes_before), 1, cases[index].fields, holes)
+        @commit(
+          fill,
+          Filling {
+            content: :case(index, fill.nodes_before),
+            own_size: 1,
+            fields: cases[index].fields,
+          },
+          holes,
+        )
         return true
       }
 
@@ -348,31 +339,16 @@ fn Family.next_that_fits(
   none
 }
 
-fn Family.commit(
-  edit self,
-  fill: Fill,
-  content: Content,
-  own_size: Size,
-  fields: [Field],
-  holes: BagId,
-) {
-  spec step = Step { node: fill.node, choice: content.choice() else 0 }
-  proved require can_commit(@census, @trail, fill, content, fields)
-  proved require own_size
-    == choice_size(@census.schema.types, type_at(@census.schema, @trail, fill.node), step.choice)
+// Makes a fill, after which the family's holes are those in the bag `holes`.
+fn Family.commit(edit self, fill: Fill, filling: Filling, holes: BagId) {
+  spec step = filling.step_at(fill.node)
+
+  proved require is_fill_after(@census, @trail, fill)
+  proved require can_take(@census.schema.types, @nodes, fill.node, filling)
   proved require leads_to_values(@census.schema, @census.size, @trail + [step])
   claim @trail == old @trail + [step] and @holes == holes and identical(@census, old @census)
 
-  @nodes[fill.node].content = content
-  spec filled = @nodes
-  for at, field in fields {
-    invariant @nodes.size == filled.size + at and @nodes[..filled.size] == filled
-
-    @nodes.push(Node { type_id: field.type_id })
-  }
-
+  fill_hole(edit @nodes, edit @room, edit @trail, fill.node, filling)
   @fills.push(fill)
-  @trail = proof_only(@trail + [step])
   @holes = holes
-  @room -= own_size
 }

@@ -5,8 +5,9 @@ part proofs/input
 import big { Nat }
 import random
 import ./draft { Draft }
-import ./family { Family, NodeId, case_of }
+import ./family { Family }
 import ./meaning { Tree, case_at, is_written_as, ways_to_fill }
+import ./node { NodeId, case_of, shows_slot }
 import ./report { Counterexample }
 import ./schema { Case, Schema }
 import ./trail { Step, parts_of, standing, ways_to_finish }

@@ -6,26 +6,6 @@ spec fn are_nodes_of(ids: [NodeId], trail: [Step]) -> Bool {
   ids.size == trail.size and every at in 0..ids.size { ids[at] == trail[at].node }
 }
 
-// True if this is one of a node's choices, with its own size and fields.
-spec fn can_take(
-  types: [Type],
-  nodes: [Node],
-  id: Int,
-  content: Content,
-  own_size: Int,
-  fields: [Field],
-) -> Bool {
-  choice = content.choice() else return false
-  if not 0 <= id < nodes.size { return false }
-
-  type_id = nodes[id].type_id
-  content.suits(types, type_id)
-    and is_choice(types, type_id, choice)
-    and own_size == choice_size(types, type_id, choice)
-    and fields.map(field => Int(field.type_id)) == field_types(types, type_id, choice)
-    and if content is :case(_, first_field) { first_field == nodes.size } else { true }
-}
-
 proof fn holes_are_counted(types: [Type], nodes: [Node], slots: [trails.Slot]) {
   require show_slots(types, nodes, slots)
   claim holes_of(slots).size == nodes.count(node => node.content is :hole)

@@ -2,30 +2,6 @@
 
 part of family
 
-internal spec fn Content.choice(self) -> Int? {
-  match self {
-    :hole => none
-    :number(number) => number
-    :case(index, _) => index
-  }
-}
-
-internal spec fn Content.suits(self, types: [Type], type_id: Int) -> Bool {
-  is_number = 0 <= type_id < types.size and types[type_id].shape is not :cases(_)
-  self is :hole or (self is :number(_)) == is_number
-}
-
-internal spec fn shows_slot(types: [Type], node: Node, slot: Slot) -> Bool {
-  node.type_id == slot.type_id
-    and node.content.choice() == slot.choice
-    and node.content.suits(types, slot.type_id)
-    and if node.content is :case(_, first_field) { first_field == slot.first_field } else { true }
-}
-
-internal spec fn show_slots(types: [Type], nodes: [Node], slots: [Slot]) -> Bool {
-  nodes.size == slots.size and every id in 0..nodes.size { shows_slot(types, nodes[id], slots[id]) }
-}
-
 // True if a fill is of one of the holes that a trail leaves.
 spec fn is_fill_after(census: Census, trail: [Step], fill: Fill) -> Bool {
   slots = slots_of(census.schema, trail)
@@ -51,21 +27,6 @@ spec fn can_retry(census: Census, trail: [Step], fill: Fill, previous: Content) 
     } else {
       true
     }
-}
-
-spec fn can_commit(
-  census: Census,
-  trail: [Step],
-  fill: Fill,
-  content: Content,
-  fields: [Field],
-) -> Bool {
-  choice = content.choice() else return false
-  if not can_retry(census, trail, fill, content) { return false }
-
-  type_id = slots_of(census.schema, trail)[fill.node].type_id
-  fields.map(field => Int(field.type_id)) == field_types(census.schema.types, type_id, choice)
-    and if content is :case(_, first_field) { first_field == fill.nodes_before } else { true }
 }
 
 // True if a value is behind a trail's family, or is within it and has a choice at a node that's no

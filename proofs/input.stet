@@ -39,7 +39,7 @@ proof fn nodes_show_each_value(input: Input, tree: Tree, node: Int) {
   (types, slots) = (input.schema.types, trail.slots_of(input.schema, input.family.trail))
   trail.value_within_fits(input.schema, input.size(), input.family.trail, tree)
   trail.fields_have_their_slots(input.schema, input.family.trail, node)
-  prove family.shows_slot(types, input.family.nodes[node], slots[node])
+  prove shows_slot(types, input.family.nodes[node], slots[node])
   prove meaning.has_type(types, slots[node].type_id, input.at_node(tree, node))
 }
 
