@@ -15,7 +15,7 @@ import ./meaning {
   Tree, case_types, choice_size, field_types, growing_size, grows_before, is_choice, ways_to_fill,
 }
 import ./node { Content, Filling, Node, NodeId, can_take, fill_hole, show_slots }
-import ./schema { Case, Field, Schema, Type, TypeId }
+import ./schema { Case, Field, Schema, Shape, Type, TypeId }
 import ./trail as trails {
   Slot, Step, are_unused, choice_at, holes_beside, holes_of, is_between, is_hole, is_trail,
   is_value, leads_to_values, size_used, slots_of, standing, type_at, ways_to_finish,
@@ -210,99 +210,84 @@ fn Family.clear_out_bags(edit self) {
 // Gives a hole the first choice after `previous` that leaves the family with some value. Returns
 // false if there's none.
 fn Family.fill_with_choice_after(edit self, previous: Content, fill: Fill) -> Bool {
-  spec tried = previous.choice()
   proved require can_retry(@census, @trail, fill, previous)
-  claim if result {
-    @knows_its_holes()
-      and @trail.size == old @trail.size + 1
-      and @trail[..@trail.size - 1] == old @trail
-      and @trail[@trail.size - 1].node == fill.node
-  } else {
-    @trail == old @trail
-  }
+  claim @has_moved_on(old @trail, previous, fill, result)
 
-  // The choices that it skips have no values.
-  claim every tree: Tree {
-    if @is_about(tree) {
-      has_been_tried(@census.schema, tree, old @trail, fill.node, tried)
-        == if result {
-          standing(@census.schema, tree, @trail) is :behind
-        } else {
-          standing(@census.schema, tree, @trail) is not :ahead
-        }
-    }
-  }
-
-  proof trails.values_have_only_choices(@census.schema, @census.size, @trail, fill.node)
+  // Each of these calls `commit` itself. Having them return a Filling for one call here makes the
+  // cheapest searches 5% slower.
   types = @census.schema.types[..]
   match types[@nodes[fill.node].type_id].shape {
-    :numbers(low, high) => {
-      // Plain numbers all have one size, and a hole has some choice that fits, so they all do.
-      if previous == :number(high) { return false }
-      number = if previous is :number(last) { last + 1 } else { low }
-      spec step = Step { node: fill.node, choice: number }
-      proof {
-        prove meaning.has_a_value(types, @nodes[fill.node].type_id)
-        trails.every_number_fits(@census.schema, @census.size, @trail, step)
-        trails.step_swaps_a_hole_for_its_fields(@census.schema, @trail, step)
-        skipping_unused_choices(@census.schema, @census.size, @trail, tried, step)
-      }
-
-      @commit(fill, Filling { content: :number(number), own_size: 1 }, fill.other_holes)
-      true
-    }
-    :growing(range) => {
-      found = @next_that_fits(range, previous, fill.other_holes)
-      proof numbers_that_dont_fit_are_unused(@census, @trail, fill, range, tried, number_in(found))
-      (number, size) = found else return false
-      spec step = Step { node: fill.node, choice: number }
-      proof {
-        fitting_number_leaves_values(@census, @trail, fill, range.anchors, number)
-        skipping_unused_choices(@census.schema, @census.size, @trail, tried, step)
-      }
-
-      @commit(fill, Filling { content: :number(number), own_size: size }, fill.other_holes)
-      true
-    }
-    :cases(cases) => {
-      first = if previous is :case(last, _) { last + 1 } else { 0 }
-      for index in first..cases.size {
-        invariant identical(@census.schema, old @census.schema) and @census.size == old @census.size
-        invariant @census.keeps_bags_of(old @census)
-        invariant are_unused(@census.schema, @census.size, @trail, fill.node, tried, index)
-
-        holes = @census.with_fields(fill.other_holes, cases[index])
-        spec step = Step { node: fill.node, choice: index }
-        proof {
-          kept_bags_follow_the_trail(@census, old @census, @fills, @trail)
-          trails.step_swaps_a_hole_for_its_fields(@census.schema, @trail, step)
-          prove @census.is_bag_of(holes, holes_of(slots_of(@census.schema, @trail + [step])))
-          bag_counts_the_family(@census, holes, @trail + [step])
-          prove is_trail(@census.schema, @trail + [step])
-        }
-
-        if not @census.can_fill(holes, @room - 1) {
-          proof trails.uncounted_choice_is_unused(@census.schema, @census.size, @trail, step)
-          continue
-        }
-
-        proof skipping_unused_choices(@census.schema, @census.size, @trail, tried, step)
-        @commit(
-          fill,
-          Filling {
-            content: :case(index, fill.nodes_before),
-            own_size: 1,
-            fields: cases[index].fields,
-          },
-          holes,
-        )
-        return true
-      }
-
-      proof kept_bags_follow_the_trail(@census, old @census, @fills, @trail)
-      false
-    }
+    :numbers(low, high) => @fill_with_plain_number(low, high, previous, fill)
+    :growing(range) => @fill_with_growing_number(range, previous, fill)
+    :cases(cases) => @fill_with_case(cases, previous, fill)
   }
+}
+
+// Plain numbers all have one size, and a hole has some choice that fits, so they all do.
+fn Family.fill_with_plain_number(
+  edit self,
+  low: Int,
+  high: Int,
+  previous: Content,
+  fill: Fill,
+) -> Bool {
+  proved require can_retry(@census, @trail, fill, previous)
+  proved require @shape_at(fill.node) is :numbers(first, last) and first == low and last == high
+  claim @has_moved_on(old @trail, previous, fill, result)
+
+  proof trails.values_have_only_choices(@census.schema, @census.size, @trail, fill.node)
+  if previous == :number(high) { return false }
+  number = if previous is :number(last) { last + 1 } else { low }
+  proof plain_number_leaves_values(@census, @trail, fill, number)
+  proof skipping_unused_choices(@census, @trail, fill, previous, number)
+  @commit(fill, Filling { content: :number(number), own_size: 1 }, fill.other_holes)
+  true
+}
+
+fn Family.fill_with_growing_number(
+  edit self,
+  range: GrowingRange,
+  previous: Content,
+  fill: Fill,
+) -> Bool {
+  proved require can_retry(@census, @trail, fill, previous)
+  proved require @shape_at(fill.node) is :growing(own) and identical(own.value, range)
+  claim @has_moved_on(old @trail, previous, fill, result)
+
+  found = @next_that_fits(range, previous, fill.other_holes)
+  proof numbers_that_dont_fit_are_unused(@census, @trail, fill, range, previous, number_in(found))
+  (number, own_size) = found else return false
+  proof fitting_number_leaves_values(@census, @trail, fill, range.anchors, number)
+  proof skipping_unused_choices(@census, @trail, fill, previous, number)
+  @commit(fill, Filling { content: :number(number), own_size }, fill.other_holes)
+  true
+}
+
+fn Family.fill_with_case(edit self, cases: [Case], previous: Content, fill: Fill) -> Bool {
+  proved require can_retry(@census, @trail, fill, previous)
+  proved require @shape_at(fill.node) is :cases(own) and own == cases
+  claim @has_moved_on(old @trail, previous, fill, result)
+
+  proof trails.values_have_only_choices(@census.schema, @census.size, @trail, fill.node)
+  first = if previous is :case(last, _) { last + 1 } else { 0 }
+  for index in first..cases.size {
+    invariant identical(@census.schema, old @census.schema) and @census.size == old @census.size
+    invariant @census.keeps_bags_of(old @census)
+    invariant are_unused(@census.schema, @census.size, @trail, fill.node, previous.choice(), index)
+
+    holes = @census.with_fields(fill.other_holes, cases[index])
+    proof kept_bags_follow_the_trail(@census, old @census, @fills, @trail)
+    proof bag_says_if_a_case_is_used(@census, @trail, fill, index, holes)
+    if not @census.can_fill(holes, @room - 1) { continue }
+
+    proof skipping_unused_choices(@census, @trail, fill, previous, index)
+    content = Content.case(index, fill.nodes_before)
+    @commit(fill, Filling { content, own_size: 1, fields: cases[index].fields }, holes)
+    return true
+  }
+
+  proof kept_bags_follow_the_trail(@census, old @census, @fills, @trail)
+  false
 }
 
 // Returns the first number after `previous` that leaves the other holes some room that they can

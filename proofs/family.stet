@@ -29,6 +29,10 @@ spec fn can_retry(census: Census, trail: [Step], fill: Fill, previous: Content) 
     }
 }
 
+spec fn Family.shape_at(self, node: Int) -> Shape? {
+  (try @census.schema.types.get(type_at(@census.schema, @trail, node))).shape
+}
+
 // True if a value is behind a trail's family, or is within it and has a choice at a node that's no
 // later than `previous`.
 spec fn has_been_tried(
@@ -44,20 +48,104 @@ spec fn has_been_tried(
       and not is_between(schema.types, type_at(schema, trail, node), previous, own, none))
 }
 
-proof fn skipping_unused_choices(
-  schema: Schema,
-  size: Int,
-  trail: [Step],
-  previous: Int?,
-  step: Step,
-) {
-  require is_between(schema.types, type_at(schema, trail, step.node), previous, step.choice, none)
-  require are_unused(schema, size, trail, step.node, previous, step.choice)
-  claim every tree: Tree {
-    if is_value(schema, size, tree) {
-      has_been_tried(schema, tree, trail, step.node, previous)
-        == (standing(schema, tree, trail + [step]) is :behind)
+// True if a trail has gained a choice after `previous` for a fill's hole, or else is as it was.
+spec fn Family.has_moved_on(
+  self,
+  earlier: [Step],
+  previous: Content,
+  fill: Fill,
+  is_filled: Bool,
+) -> Bool {
+  has_right_trail = if is_filled {
+    @knows_its_holes()
+      and @trail.size == earlier.size + 1
+      and @trail[..@trail.size - 1] == earlier
+      and @trail[@trail.size - 1].node == fill.node
+  } else {
+    @trail == earlier
+  }
+
+  // The choices that were skipped have no values.
+  has_right_trail and every tree: Tree {
+    if @is_about(tree) {
+      has_been_tried(@census.schema, tree, earlier, fill.node, previous.choice())
+        == if is_filled {
+          standing(@census.schema, tree, @trail) is :behind
+        } else {
+          standing(@census.schema, tree, @trail) is not :ahead
+        }
     }
+  }
+}
+
+proof fn skipping_unused_choices(
+  census: Census,
+  trail: [Step],
+  fill: Fill,
+  previous: Content,
+  choice: Int,
+) {
+  spec schema = census.schema
+  spec tried = previous.choice()
+
+  require is_between(schema.types, type_at(schema, trail, fill.node), tried, choice, none)
+  require are_unused(schema, census.size, trail, fill.node, tried, choice)
+
+  claim every tree: Tree {
+    if is_value(schema, census.size, tree) {
+      has_been_tried(schema, tree, trail, fill.node, tried)
+        == (standing(schema, tree, trail + [Step { node: fill.node, choice }]) is :behind)
+    }
+  }
+}
+
+proof fn plain_number_leaves_values(census: Census, trail: [Step], fill: Fill, number: Int) {
+  spec schema = census.schema
+  spec step = Step { node: fill.node, choice: number }
+
+  require is_fill_after(census, trail, fill), leads_to_values(schema, census.size, trail)
+  require schema.types.get(type_at(schema, trail, fill.node)) is some(each)
+    and each.shape is :numbers(_, _)
+
+  claim leads_to_values(schema, census.size, trail + [step])
+  claim census.is_bag_of(fill.other_holes, holes_of(slots_of(schema, trail + [step])))
+
+  trails.every_number_fits(schema, census.size, trail, step)
+  trails.step_swaps_a_hole_for_its_fields(schema, trail, step)
+}
+
+// The bag that has a case's fields in place of the hole counts the values that take that case.
+proof fn bag_says_if_a_case_is_used(
+  census: Census,
+  trail: [Step],
+  fill: Fill,
+  index: Int,
+  holes: Int,
+) {
+  spec schema = census.schema
+  spec step = Step { node: fill.node, choice: index }
+  spec ways = ways_to_fill(schema.types, census.holes_in(holes), fill.room_before - 1)
+
+  require is_trail(schema, trail), is_fill_after(census, trail, fill)
+  require meaning.case_at(schema.types, type_at(schema, trail, fill.node), index) is some(case)
+    and census.is_bag_of(holes, census.holes_in(fill.other_holes) + case_types(case))
+
+  claim census.is_bag_of(holes, holes_of(slots_of(schema, trail + [step])))
+  claim ways == ways_to_finish(schema, census.size, trail + [step])
+  claim every tree: Tree {
+    if ways == 0
+        and is_value(schema, census.size, tree)
+        and standing(schema, tree, trail) is :within {
+      choice_at(tree, trail, fill.node) != index
+    }
+  }
+
+  trails.step_swaps_a_hole_for_its_fields(schema, trail, step)
+  prove census.is_bag_of(holes, holes_of(slots_of(schema, trail + [step])))
+  bag_counts_the_family(census, holes, trail + [step])
+  prove is_trail(schema, trail + [step])
+  if ways == 0 {
+    trails.uncounted_choice_is_unused(schema, census.size, trail, step)
   }
 }
 
@@ -121,7 +209,7 @@ proof fn numbers_that_dont_fit_are_unused(
   trail: [Step],
   fill: Fill,
   range: GrowingRange,
-  previous: Int?,
+  previous: Content,
   next: Int?,
 ) {
   spec schema = census.schema
@@ -131,9 +219,9 @@ proof fn numbers_that_dont_fit_are_unused(
   require meaning.anchors_of(schema.types, type_id) == range.anchors
   require meaning.first_choice(schema.types, type_id) == range.low,
     meaning.last_choice(schema.types, type_id) == range.high
-  require is_next_to_fit(census, fill.other_holes, fill.room_before, range, previous, next)
+  require is_next_to_fit(census, fill.other_holes, fill.room_before, range, previous.choice(), next)
 
-  claim are_unused(schema, census.size, trail, fill.node, previous, next)
+  claim are_unused(schema, census.size, trail, fill.node, previous.choice(), next)
 
   trails.values_have_only_choices(schema, census.size, trail, fill.node)
   prove every tree: Tree {
