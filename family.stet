@@ -33,8 +33,9 @@ internal type Family {
   holes: BagId,
   // How much of the size is left for the holes.
   internal readonly room: Int,
-  // The census's bags are cleared out when it has more than this many.
-  max_bags: Int,
+  // The census's bags are cleared out when it has more than this many. It starts as the size in the
+  // search's Limits, and is raised if one run needs more.
+  cache_size: Int,
   // The choice that each fill made.
   internal readonly trail: ProofOnly<List<Step>> = proof_only([]),
 }
@@ -56,13 +57,13 @@ internal spec fn Family.is_about(self, tree: Tree) -> Bool {
 }
 
 // Starts at size 0, which has no values.
-internal fn Family.new(schema: Schema, max_bags: Size) -> Family {
+internal fn Family.new(schema: Schema, cache_size: Size) -> Family {
   claim identical(result.census.schema, schema) and result.census.size == 0
   claim result.knows_its_holes() and result.trail == []
 
   var census = Census.new(schema)
   holes = census.with_hole(no_holes, schema.root)
-  Family { census, nodes: [Node { type_id: schema.root }], fills: [], holes, room: 0, max_bags }
+  Family { census, nodes: [Node { type_id: schema.root }], fills: [], holes, room: 0, cache_size }
 }
 
 // Moves on to the next size, with nothing filled in, and returns how many values it has.
@@ -152,7 +153,7 @@ internal fn Family.next(edit self) -> Bool {
     }
   }
 
-  if @census.bag_count() > @max_bags { @clear_out_bags() }
+  if @census.bag_count() > @cache_size { @clear_out_bags() }
 
   while not @fills.is_empty() {
     invariant every tree: Tree {
@@ -171,13 +172,13 @@ internal fn Family.next(edit self) -> Bool {
   false
 }
 
-// Returns what the node held, and the fill. The caller has to set `holes`.
+// Returns what the node held, and the fill. It leaves `holes` for `next` to set.
 fn Family.undo_last_fill(edit self) -> (Content, Fill) {
   claim result.0.choice() is some(choice)
     and old @trail == @trail + [Step { node: result.1.node, choice }]
   claim can_retry(@census, @trail, result.1, result.0)
 
-  fill = @fills.pop() else panic("each caller checks that there's a fill")
+  fill = @fills.pop() else panic("`next` checks that there's a fill")
   @trail = proof_only(@trail[..@fills.size])
   @nodes.truncate(fill.nodes_before)
   @room = fill.room_before
@@ -204,7 +205,7 @@ fn Family.clear_out_bags(edit self) {
   @holes = ids[@fills.size]
 
   // If the bags in use nearly fill the cache, it would otherwise be cleared after every run.
-  @max_bags = max(@max_bags, 2 * @census.bag_count())
+  @cache_size = max(@cache_size, 2 * @census.bag_count())
 }
 
 // Gives a hole the first choice after `previous` that leaves the family with some value. Returns

@@ -60,7 +60,7 @@ internal type GrowingRange {
   claim are_anchors(@low, @high, @anchors) and 1 <= @largest_size <= 65
   claim is_rising(@anchors, @rising) and are_zones(@low, @high, @anchors, @zones)
   claim skips_no_wider_zone(@zones, @next_wider, 0)
-  claim has_none_larger(@low, @high, @anchors, @largest_size)
+  claim has_no_larger_number(@low, @high, @anchors, @largest_size)
 
 internal spec fn GrowingRange.has(self, number: Int) -> Bool { @low <= number <= @high }
 
@@ -74,7 +74,7 @@ internal spec fn are_anchors(low: Int, high: Int, anchors: [Int]) -> Bool {
     }
 }
 
-internal spec fn has_none_larger(low: Int, high: Int, anchors: [Int], size: Int) -> Bool {
+internal spec fn has_no_larger_number(low: Int, high: Int, anchors: [Int], size: Int) -> Bool {
   every number in low..high + 1 { growing_size(anchors, number) <= size }
 }
 

@@ -164,10 +164,10 @@ pub fn Input.value(edit self, part: Part) -> Value {
 }
 
 // Starts at size 0, which has no values.
-internal fn Input.new(search: SearchHash, schema: Schema, max_bags: Size) -> Input {
+internal fn Input.new(search: SearchHash, schema: Schema, cache_size: Size) -> Input {
   claim identical(result.schema, schema) and result.size() == 0
 
-  Input { search, schema, family: Family.new(schema, max_bags) }
+  Input { search, schema, family: Family.new(schema, cache_size) }
 }
 
 // Moves on to the next size, with nothing filled in, and returns how many values it has.

@@ -80,34 +80,44 @@ fn refusal(root: Str, definitions: [Definition]) -> SchemaError? {
   none
 }
 
-// A type's alternatives, as the types of their fields. One of three types names the others by
-// these.
+// The three types that a description has.
 type Name = a | b | c
-type Draft = List<List<Name>>
+
+// A type's alternatives, as the types of their fields.
+type Outline = List<List<Name>>
 
 // If a type has a value, it has one in which no type is inside itself.
-fn can_be_finished(drafts: [Draft], name: Name, outer: [Name] = []) -> Bool {
-  not outer.has(name) and drafts[Int(name)].any(fields => {
-    fields.all(field => can_be_finished(drafts, field, outer + [name]))
+fn can_be_finished(outlines: [Outline], name: Name, outer: [Name] = []) -> Bool {
+  not outer.has(name) and outlines[Int(name)].any(fields => {
+    fields.all(field => can_be_finished(outlines, field, outer + [name]))
   })
 }
 
-fn define(name: Name, draft: Draft) -> Definition {
-  choice(name.name, List.filled_by(draft.size, index => Alternative {
+fn define(name: Name, outline: Outline) -> Definition {
+  choice(name.name, List.filled_by(outline.size, index => Alternative {
     name: "{index}",
-    fields: List.filled_by(draft[index].size, at => ("{at}", copy draft[index][at].name)),
+    fields: List.filled_by(outline[index].size, at => ("{at}", copy outline[index][at].name)),
   }))
 }
 
 test "well-named types are accepted exactly when each has a value, whichever is the root" {
-  forms: List<Draft> = [[], [[]], [[:a]], [[:b]], [[:c]], [[:b, :c]], [[:a], [:c]], [[:b, :a], []]]
+  forms: List<Outline> = [
+    [],
+    [[]],
+    [[:a]],
+    [[:b]],
+    [[:c]],
+    [[:b, :c]],
+    [[:a], [:c]],
+    [[:b, :a], []],
+  ]
   root = each(Name.all)
   for a in forms {
     for b in forms {
       for c in forms {
-        drafts = [a, b, c]
-        empty = Name.all.first_where(name => not can_be_finished(drafts, name))
-        expect refusal(root.name, Name.all.map(name => define(name, drafts[Int(name)])))
+        outlines = [a, b, c]
+        empty = Name.all.first_where(name => not can_be_finished(outlines, name))
+        expect refusal(root.name, Name.all.map(name => define(name, outlines[Int(name)])))
           == empty.map(name => SchemaError.no_values(name.name))
       }
     }
