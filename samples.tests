@@ -1,12 +1,19 @@
-// Types and properties that several files of tests use.
+// Types, properties and helpers that several files of tests use.
 
+import runtime
+import tasks
 import ./smallfirst {
-  Definition, Input, Part, Schema, alternative, choice, list_of, numbers, record,
+  Definition, Input, Part, Schema, alternative, choice, growing_numbers, list_of, numbers, record,
 }
 
 // Lists of the numbers from 0 to `high`. One with n items has size 2n + 1.
 pub fn lists(high: Int) -> Schema {
   Schema.new("List", [list_of("List", "Item"), numbers("Item", 0, high)])
+}
+
+// The numbers from 0 to 9, as a growing range.
+pub fn growing_from(anchors: [Int]) -> Schema {
+  Schema.new("N", [growing_numbers("N", 0, 9, anchors)])
 }
 
 // Binary trees. One with n forks has size 2n + 1.
@@ -48,4 +55,14 @@ pub fn count_set(edit input: Input, root: Part, options: Size) -> Int {
   }
 
   set
+}
+
+// Returns the message that an action panics with, or none if it doesn't. The message is as it's
+// written in the source, since a stop's details hold no values.
+pub fn panic_of<T, E: Copy>(action: concurrent fn() -> T fails E) -> Text? {
+  tasks.isolated(() => { _ = action() }) catch tasks.StopReport(_) {
+    return runtime.last_stop()?.message else "stopped with no message"
+  }
+
+  none
 }
