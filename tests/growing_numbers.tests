@@ -1,8 +1,7 @@
 // Searches of growing ranges, as a user of the package would write them.
 
-import smallfirst {
-  Input, Limits, Part, Report, Schema, Verdict, explore, growing_numbers, list_of, numbers, record,
-}
+import smallfirst { Limits, Report, Schema, Verdict, explore, growing_numbers, numbers, record }
+import ./searches { check_sums, read_each }
 
 const min_int = Int.min_value()
 const max_int = Int.max_value()
@@ -12,53 +11,31 @@ fn just(low: Int, high: Int, anchors: [Int] = []) -> Schema {
   Schema.new("N", [growing_numbers("N", low, high, anchors)])
 }
 
-// Returns the numbers that a property sees, in order, and the report.
-fn read_each(schema: Schema) -> (List<Int>, Report) {
-  var seen = List<Int>()
-  report = explore(schema, limits, (edit input, root) => {
-    seen.push(input.number(root))
-    :passed
-  })
-
-  (seen, report)
+fn read_numbers(schema: Schema) -> (List<Int>, Report) {
+  read_each(schema, limits, (edit input, root) => input.number(root))
 }
 
 fn values_by_size(report: Report) -> Text { report.covered.map(each => "{each.values}").join(" ") }
 
 test "with no anchors given, numbers grow from the one that's nearest to zero" {
-  (seen, report) = read_each(just(-5, 9))
+  (seen, report) = read_numbers(just(-5, 9))
   expect seen == [0, 1, -1, 2, -2, 3, -3, 4, -4, 5, -5, 6, 7, 8, 9]
   expect values_by_size(report) == "1 2 4 6 2"
   expect "{report}".ends_with("\nHeld. Covered 15 values, the whole type.")
 
-  (negatives, their_report) = read_each(just(-6, -3))
+  (negatives, their_report) = read_numbers(just(-6, -3))
   expect negatives == [-3, -4, -5, -6] and values_by_size(their_report) == "1 1 2"
-  expect read_each(just(3, 6)).0 == [3, 4, 5, 6]
+  expect read_numbers(just(3, 6)).0 == [3, 4, 5, 6]
 }
 
 test "anchors take turns as they're listed, and the first gets a number that's halfway" {
-  (seen, report) = read_each(just(0, 10, [10, 0]))
+  (seen, report) = read_numbers(just(0, 10, [10, 0]))
   expect seen == [10, 0, 9, 1, 8, 2, 7, 3, 6, 4, 5] and values_by_size(report) == "2 2 4 3"
-  expect read_each(just(0, 8, [6, 2])).0 == [6, 2, 7, 5, 3, 1, 8, 4, 0]
-}
-
-fn sum_is_at_least_first(edit input: Input, list: Part) -> Verdict {
-  var items = List<Int>(), rest = list
-  while input.is_a(rest, "cons") {
-    items.push(input.number(input.field(rest, "head")))
-    rest = input.field(rest, "tail")
-  }
-
-  Verdict.of(items.is_empty() or items.sum() >= items[0])
-}
-
-fn check_sums(max_runs: Size?) -> Text {
-  lists = Schema.new("List", [list_of("List", "Item"), growing_numbers("Item", -1000, 1000)])
-  "{explore(lists, Limits { ..limits, max_runs }, sum_is_at_least_first)}"
+  expect read_numbers(just(0, 8, [6, 2])).0 == [6, 2, 7, 5, 3, 1, 8, 4, 0]
 }
 
 test "a wide range doesn't swamp a search" {
-  expect check_sums(none) == """
+  expect "{check_sums()}" == """
     size 1: 1 passed, 0 failed, 0 discarded, in 1 run
     size 3: 1 passed, 0 failed, 0 discarded, in 1 run
     size 4: 2 passed, 0 failed, 0 discarded, in 2 runs
@@ -70,8 +47,12 @@ test "a wide range doesn't swamp a search" {
 
 test "the budget follows the sizes of growing numbers" {
   cut_short = "\nsize 6: cut short by the budget, not covered\n"
-  expect check_sums(10).ends_with("{cut_short}Out of budget. Covered 9 values, up to size 5.")
-  expect check_sums(11).ends_with("{cut_short}Refuted by cons(0, cons(-1, nil)), of size 6.")
+  expect "{check_sums(max_runs: 10)}".ends_with(
+    "{cut_short}Out of budget. Covered 9 values, up to size 5."
+  )
+  expect "{check_sums(max_runs: 11)}".ends_with(
+    "{cut_short}Refuted by cons(0, cons(-1, nil)), of size 6."
+  )
 }
 
 test "every Int is covered in 65 runs if the number isn't read" {

@@ -1,9 +1,10 @@
 // Searches that are given a starting size, as a user of the package would write them.
 
 import smallfirst {
-  Input, Limits, Part, Report, Schema, Verdict, alternative, choice, explore, growing_numbers,
-  list_of, numbers, record,
+  Limits, Report, Schema, Verdict, alternative, choice, explore, growing_numbers, list_of, numbers,
+  record,
 }
+import ./searches { check_sums, read_each }
 
 const nothing_tested = "Nothing was tested, as no value passed or failed."
 
@@ -13,23 +14,16 @@ fn digit_lists() -> Schema {
 
 fn small_range() -> Schema { Schema.new("N", [growing_numbers("N", -5, 9)]) }
 
-// Returns the values that a property sees, in order, and the report.
-fn read_each(schema: Schema, limits: Limits) -> (List<Text>, Report) {
-  var seen = List<Text>()
-  report = explore(schema, limits, (edit input, root) => {
-    seen.push("{input.value(root)}")
-    :passed
-  })
-
-  (seen, report)
+fn read_values(schema: Schema, limits: Limits) -> (List<Text>, Report) {
+  read_each(schema, limits, (edit input, root) => "{input.value(root)}")
 }
 
-fn read_digit_lists(limits: Limits) -> Report { read_each(digit_lists(), limits).1 }
+fn read_digit_lists(limits: Limits) -> Report { read_values(digit_lists(), limits).1 }
 
 test "a search begins at its starting size, and its report names both ends" {
   (start_size, max_size, sizes) = each((5, 7, "5 6 7"), (4, 8, "4 5 6 7 8"))
   max_runs: Size? = if each(true, false) { none } else { 1100 }
-  (seen, report) = read_each(digit_lists(), Limits { start_size, max_size, max_runs })
+  (seen, report) = read_values(digit_lists(), Limits { start_size, max_size, max_runs })
   expect seen.size == 1100 and report.runs == 1100 and report.first_size == start_size
   expect report.covered.map(each => "{each.size}").join(" ") == sizes
   expect "{report}" == """
@@ -69,14 +63,14 @@ test "the budget is only spent from the starting size on" {
 }
 
 test "a finite type ends the search, which doesn't say that it covered the whole type" {
-  (seen, report) = read_each(small_range(), Limits { start_size: 4, max_size: 100 })
+  (seen, report) = read_values(small_range(), Limits { start_size: 4, max_size: 100 })
   expect seen.join(" ") == "4 -4 5 -5 6 7 8 9" and not report.is_exhaustive
   expect "{report}".ends_with("\nHeld. Covered 8 values, from size 4 up to size 5.")
 
   // Here no value was skipped.
   box = record("Box", [("bit", "Bit")])
   boxes = Schema.new("Box", [box, growing_numbers("Bit", 0, 1)])
-  (_, whole) = read_each(boxes, Limits { start_size: 2, max_size: 100 })
+  (_, whole) = read_values(boxes, Limits { start_size: 2, max_size: 100 })
   expect "{whole}".ends_with("\nHeld. Covered 2 values, from size 2 up to size 3.")
   expect not whole.is_exhaustive
 }
@@ -89,7 +83,7 @@ test "a start beyond the limit or the largest value tests nothing, and doesn't c
     (digit_lists(), 1 << 56, (1 << 56) - 1),
   )
 
-  (seen, report) = read_each(schema, Limits { start_size, max_size })
+  (seen, report) = read_values(schema, Limits { start_size, max_size })
   expect seen.is_empty() and report.outcome == :vacuous and not report.is_exhaustive
   expect "{report}" == "{nothing_tested} Covered 0 values." and report.next_size() == start_size
 }
@@ -114,21 +108,6 @@ test "going on from a report leaves no gap and repeats no completed size" {
   first = read_digit_lists(each(Limits { max_size: 5 }, Limits { max_size: 7, max_runs: 50 }))
   second = read_digit_lists(Limits { start_size: first.next_size(), max_size: 7 })
   expect first.covered + second.covered == read_digit_lists(Limits { max_size: 7 }).covered
-}
-
-fn sum_is_at_least_first(edit input: Input, list: Part) -> Verdict {
-  var items = List<Int>(), rest = list
-  while input.is_a(rest, "cons") {
-    items.push(input.number(input.field(rest, "head")))
-    rest = input.field(rest, "tail")
-  }
-
-  Verdict.of(items.is_empty() or items.sum() >= items[0])
-}
-
-fn check_sums(start_size: Size, max_runs: Size? = none) -> Report {
-  lists = Schema.new("List", [list_of("List", "Item"), growing_numbers("Item", -1000, 1000)])
-  explore(lists, Limits { start_size, max_size: 100, max_runs }, sum_is_at_least_first)
 }
 
 const smallest_sum = "\nRefuted by cons(0, cons(-1, nil)), of size 6."
