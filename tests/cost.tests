@@ -4,7 +4,7 @@
 import random
 import runtime
 import smallfirst { Limits, Report, Verdict, explore }
-import ./sketches { Sketch, random_growing_types, random_types, to_schema }
+import ./sketches { Sketch, random_types, to_schema }
 
 // A little more than it takes to choose and write one alternative of a small type.
 const steps_for_each_part = 1000
@@ -37,7 +37,7 @@ fn in_a_grid(types: [Sketch], rows: Size, columns: Size) -> List<Sketch> {
 // shown has more room than its holes need.
 fn compare_costs(seed: u64, always_fails: Bool) {
   var rng = random.new(seed)
-  cell = if rng.below(2) == 0 { random_growing_types(edit rng, 40) } else { random_types(edit rng) }
+  cell = random_types(edit rng, :either, max_width: 40)
   schema = to_schema(in_a_grid(cell, 1 + rng.below(10), 1 + rng.below(10)))
   limits = Limits { start_size: 1 + rng.below(150), max_size: 200 }
 

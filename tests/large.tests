@@ -6,10 +6,10 @@
 
 import big { Nat }
 import random
-import smallfirst { Limits, Report, Value, Verdict }
+import smallfirst { Input, Limits, Part, Report, Value, Verdict }
 import ./sketches {
-  Sketch, Trial, choices_in, look_in_input, look_in_value, pattern_of, random_growing_types,
-  random_property, random_types, to_schema,
+  Ranges, Sketch, Trial, choices_in, look_in_input, look_in_value, pattern_of, random_property,
+  random_types, to_schema,
 }
 
 const max_size = 40
@@ -90,24 +90,54 @@ fn has_type(types: [Sketch], id: Int, value: Value) -> Bool {
   }
 }
 
-fn check_large_search(seed: u64, has_growing: Bool = false) -> Report {
+// Some random types, and a random property that looks at only a few places in a value.
+data Subject { types: List<Sketch>, property_seed: u64, max_looks: Int }
+
+fn random_subject(edit rng: random.Rng, ranges: Ranges) -> Subject {
+  types = random_types(edit rng, ranges, max_width: 300)
+  Subject { types, property_seed: u64(rng.below(1 << 40)), max_looks: rng.below(7) }
+}
+
+// Searches, and returns the runs and the report. After the random property has had its look,
+// `judge` is given that one's verdict and the number of earlier runs, and gives the real verdict.
+fn Subject.search(
+  self,
+  limits: Limits,
+  judge: fn(edit Input, Part, Verdict, Int) -> Verdict,
+) -> (List<Trial>, Report) {
+  var runs = List<Trial>()
+  report = smallfirst.explore(to_schema(@types), limits, (edit input, root) => {
+    trial = random_property(
+      @types,
+      @property_seed,
+      place => look_in_input(edit input, root, @types, place),
+      @max_looks,
+    )
+    verdict = judge(edit input, root, trial.verdict, runs.size)
+    runs.push(Trial { ..trial, verdict })
+    verdict
+  })
+
+  (runs, report)
+}
+
+fn leniently(verdict: Verdict) -> Verdict {
+  if verdict == :failed { :discarded } else { verdict }
+}
+
+fn check_large_search(seed: u64, ranges: Ranges) -> Report {
   var rng = random.new(seed)
-  types = if has_growing { random_growing_types(edit rng, 300) } else { random_types(edit rng) }
-  (property, max_looks) = (u64(rng.below(1 << 40)), rng.below(7))
+  subject = random_subject(edit rng, ranges)
   limits = Limits { max_size, max_runs: 500, cache_size: if rng.below(2) == 0 { 0 } else { 99 } }
 
   // The early failures are held back, or few searches would get far.
   lenient_runs = rng.below(500)
-  var runs = List<Trial>()
-  report = smallfirst.explore(to_schema(types), limits, (edit input, root) => {
-    var run =
-      random_property(types, property, at => look_in_input(edit input, root, types, at), max_looks)
-    if run.verdict == :failed and runs.size < lenient_runs { run.verdict = :discarded }
-    if runs.size == lenient_runs { run.verdict = :failed }
-    runs.push(run)
-    run.verdict
+  (runs, report) = subject.search(limits, (_, _, verdict, earlier_runs) => {
+    if earlier_runs < lenient_runs { return leniently(verdict) }
+    if earlier_runs == lenient_runs { :failed } else { verdict }
   })
 
+  types = subject.types
   values = count_values(types)
   var rows = Map<List<Int>, Counts>(), done = 0
   for run in runs {
@@ -147,46 +177,43 @@ fn check_large_search(seed: u64, has_growing: Bool = false) -> Report {
 
 test "the runs of a large size reach each of its values once, and are counted rightly" (seed: u64) {
   set_time_limit(120s)
-  expect check_large_search(seed).covered.size <= max_size
+  expect check_large_search(seed, :plain).covered.size <= max_size
 }
 
 test "that holds in some fixed cases, which reach large sizes and counts beyond 64 bits" {
   set_time_limit(120s)
-  reports = List.filled_by(300, seed => check_large_search(u64(seed)))
+  reports = List.filled_by(300, seed => check_large_search(u64(seed), :plain))
   expect reports.count(report => report.values_covered().to_u64() is none) >= 3
   expect reports.count(report => report.outcome is :refuted(found) and found.size >= 20) >= 10
 }
 
 test "it holds with growing ranges" (seed: u64) {
   set_time_limit(120s)
-  expect check_large_search(seed, has_growing: true).covered.size <= max_size
+  expect check_large_search(seed, :growing).covered.size <= max_size
 }
 
 test "it holds in some fixed cases with growing ranges, which reach large sizes" {
   set_time_limit(120s)
-  reports = List.filled_by(400, seed => check_large_search(u64(seed), has_growing: true))
+  reports = List.filled_by(400, seed => check_large_search(u64(seed), :growing))
   expect reports.count(report => report.values_covered().to_u64() is none) >= 3
   expect reports.count(report => report.outcome is :refuted(found) and found.size >= 20) >= 5
+}
+
+fn search_leniently(subject: Subject, limits: Limits) -> (List<Trial>, Report) {
+  subject.search(limits, (_, _, verdict, _) => leniently(verdict))
 }
 
 test "each size has the same counts and runs as in a search from size 1" (seed: u64) {
   set_time_limit(120s)
   var rng = random.new(seed)
-  types = if rng.below(2) == 0 {
-    random_growing_types(edit rng, 300)
-  } else {
-    random_types(edit rng)
-  }
-
-  (property, max_looks) = (u64(rng.below(1 << 40)), rng.below(7))
-  (all_runs, whole) =
-    search_leniently(types, property, max_looks, Limits { max_size, max_runs: 500 })
+  subject = random_subject(edit rng, :either)
+  (all_runs, whole) = search_leniently(subject, Limits { max_size, max_runs: 500 })
 
   skipped = rng.below(whole.covered.size + 1)
   saved = whole.covered[..skipped].sum(each => each.runs)
   cache_size = if rng.below(2) == 0 { 0 } else { 99 }
   limits = Limits { start_size: skipped + 1, max_size, max_runs: 500 - saved, cache_size }
-  (runs, report) = search_leniently(types, property, max_looks, limits)
+  (runs, report) = search_leniently(subject, limits)
   expect runs == all_runs[saved..] and report.covered == whole.covered[skipped..]
   expect report.cut_short == whole.cut_short
 }
@@ -195,28 +222,18 @@ test "each size has the same counts and runs as in a search from size 1" (seed: 
 // here fails by its count of runs, so its holes usually have more room than they need.
 fn compare_with_reading_it_all(seed: u64) -> Report {
   var rng = random.new(seed)
-  types = if rng.below(2) == 0 {
-    random_growing_types(edit rng, 300)
-  } else {
-    random_types(edit rng)
-  }
-
-  (property, max_looks, failing_run) = (u64(rng.below(1 << 40)), rng.below(7), 1 + rng.below(100))
+  subject = random_subject(edit rng, :either)
+  failing_run = 1 + rng.below(100)
   limits = Limits { max_size, max_runs: failing_run }
   var whole: Value? = none
   reports = [false, true].map(reads_it_all => {
-    var runs = 0
-    smallfirst.explore(to_schema(types), limits, (edit input, root) => {
-      _ = random_property(
-        types,
-        property,
-        at => look_in_input(edit input, root, types, at),
-        max_looks,
-      )
-      runs += 1
-      if runs == failing_run and reads_it_all { whole = input.value(root) }
-      Verdict.of(runs < failing_run)
+    (_, report) = subject.search(limits, (edit input, root, _, earlier_runs) => {
+      if earlier_runs + 1 < failing_run { return :passed }
+      if reads_it_all { whole = input.value(root) }
+      :failed
     })
+
+    report
   })
 
   expect whole == if reports[0].outcome is :refuted(found) { some(found.value) } else { none }
@@ -233,26 +250,4 @@ test "they do in some fixed cases, which leave many values to choose from" {
   outcomes = List.filled_by(500, seed => compare_with_reading_it_all(u64(seed)).outcome)
   expect outcomes.count(each => each is :refuted(found) and found.family_size.bit_length() > 10)
     >= 30
-}
-
-// Searches with a random property whose failures are discarded. Returns its runs and the report.
-fn search_leniently(
-  types: [Sketch],
-  property: u64,
-  max_looks: Int,
-  limits: Limits,
-) -> (List<Trial>, Report) {
-  var runs = List<Trial>()
-  report = smallfirst.explore(to_schema(types), limits, (edit input, root) => {
-    run = random_property(
-      types,
-      property,
-      at => look_in_input(edit input, root, types, at),
-      max_looks,
-    )
-    runs.push(run)
-    if run.verdict == :failed { Verdict.discarded } else { run.verdict }
-  })
-
-  (runs, report)
 }

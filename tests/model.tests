@@ -4,8 +4,8 @@
 import random
 import smallfirst { Limits, Outcome, Report, Value, Verdict }
 import ./sketches {
-  Sketch, Trial, choices_in, look_in_input, look_in_value, pattern_of, random_growing_types,
-  random_property, random_types, to_schema,
+  Ranges, Sketch, Trial, choices_in, look_in_input, look_in_value, pattern_of, random_property,
+  random_types, to_schema,
 }
 
 fn all_values(types: [Sketch], id: Int, size: Int) -> List<Value> {
@@ -185,9 +185,9 @@ fn compare(types: [Sketch], seed: u64, levels: [Level], limits: Limits) -> Repor
 
 // Compares them with no budget, with budgets around what's needed, and with the smallest cache.
 // Returns the reports.
-fn compare_for_seed(seed: u64, has_growing: Bool = false, has_start: Bool = false) -> List<Report> {
+fn compare_for_seed(seed: u64, ranges: Ranges, has_start: Bool = false) -> List<Report> {
   var rng = random.new(seed)
-  types = if has_growing { random_growing_types(edit rng, 12) } else { random_types(edit rng) }
+  types = random_types(edit rng, ranges, max_width: 12)
   property = u64(rng.below(1 << 40))
   wanted_start = if has_start { 2 + rng.below(6) } else { 1 }
   levels = plain_search(types, property, wanted_start)
@@ -201,12 +201,12 @@ fn compare_for_seed(seed: u64, has_growing: Bool = false, has_start: Bool = fals
 
 test "the package agrees with a plain search" (seed: u64) {
   set_time_limit(120s)
-  expect compare_for_seed(seed).size == 5
+  expect compare_for_seed(seed, :plain).size == 5
 }
 
 test "they agree on some fixed cases, which reach every outcome" {
   set_time_limit(120s)
-  reports = List.filled_by(300, seed => compare_for_seed(u64(seed))).flat_map(each => each)
+  reports = List.filled_by(300, seed => compare_for_seed(u64(seed), :plain)).flat_map(each => each)
   outcomes = reports.map(report => report.outcome)
   expect outcomes.count(outcome => outcome is :refuted(found) and found.size >= 5) >= 20
   expect outcomes.has(:held) and outcomes.has(:vacuous) and outcomes.has(:out_of_budget)
@@ -219,14 +219,13 @@ test "they agree on some fixed cases, which reach every outcome" {
 
 test "they agree on types with growing ranges" (seed: u64) {
   set_time_limit(120s)
-  expect compare_for_seed(seed, has_growing: true).size == 5
+  expect compare_for_seed(seed, :growing).size == 5
 }
 
 test "they agree on some fixed cases with growing ranges, which reach every outcome" {
   set_time_limit(120s)
-  reports = List
-    .filled_by(2000, seed => compare_for_seed(u64(seed), has_growing: true))
-    .flat_map(each => each)
+  reports =
+    List.filled_by(2000, seed => compare_for_seed(u64(seed), :growing)).flat_map(each => each)
   outcomes = reports.map(report => report.outcome)
   expect outcomes.has(:held) and outcomes.has(:vacuous) and outcomes.has(:out_of_budget)
   expect reports.count(report => report.is_exhaustive) >= 20
@@ -234,15 +233,16 @@ test "they agree on some fixed cases with growing ranges, which reach every outc
   expect outcomes.count(each => each is :refuted(found) and found.family_size.to_u64() != 1) >= 20
 }
 
-test "they agree when there's a starting size" (seed: u64, has_growing: Bool) {
+test "they agree when there's a starting size" (seed: u64, ranges: Ranges) {
   set_time_limit(120s)
-  expect compare_for_seed(seed, has_growing, has_start: true).size == 5
+  expect compare_for_seed(seed, ranges, has_start: true).size == 5
 }
 
 test "they agree on some fixed cases with a starting size, which reach every outcome" {
   set_time_limit(120s)
+  ranges = [Ranges.growing, :plain]
   reports = List
-    .filled_by(1000, seed => compare_for_seed(u64(seed), seed % 2 == 0, has_start: true))
+    .filled_by(1000, seed => compare_for_seed(u64(seed), ranges[seed % 2], has_start: true))
     .flat_map(each => each)
   outcomes = reports.map(report => report.outcome)
   expect outcomes.has(:held) and outcomes.has(:vacuous) and outcomes.has(:out_of_budget)

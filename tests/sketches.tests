@@ -6,7 +6,21 @@ import smallfirst { Input, Part, Schema, Value, Verdict }
 // A type's name is its position, as are an alternative's and a field's. The first type is the root.
 pub type Sketch = range(Int, Int) | growing(Int, Int, List<Int>) | choice(List<List<Int>>)
 
-pub fn random_types(edit rng: random.Rng) -> List<Sketch> {
+// Which kind of ranges some random types have. With `:either`, that's drawn too.
+pub type Ranges = plain | growing | either
+
+// A growing range is up to `max_width` wide, and a plain one is never more than 3.
+pub fn random_types(edit rng: random.Rng, ranges: Ranges, max_width: Int) -> List<Sketch> {
+  has_growing = match ranges {
+    :plain => false
+    :growing => true
+    :either => rng.below(2) == 0
+  }
+
+  if has_growing { random_growing_types(edit rng, max_width) } else { random_plain_types(edit rng) }
+}
+
+fn random_plain_types(edit rng: random.Rng) -> List<Sketch> {
   total = 1 + rng.below(4)
   var types = List<Sketch>()
   for id in 0..total {
@@ -35,9 +49,9 @@ pub fn random_types(edit rng: random.Rng) -> List<Sketch> {
 }
 
 // Some random types, in which most of the ranges grow, and are up to `max_width` wide.
-pub fn random_growing_types(edit rng: random.Rng, max_width: Int) -> List<Sketch> {
-  var types = random_types(edit rng)
-  while not types.any(sketch => sketch is :range(_, _)) { types = random_types(edit rng) }
+fn random_growing_types(edit rng: random.Rng, max_width: Int) -> List<Sketch> {
+  var types = random_plain_types(edit rng)
+  while not types.any(sketch => sketch is :range(_, _)) { types = random_plain_types(edit rng) }
 
   for edit sketch in types {
     if sketch is not :range(_, _) or rng.below(4) == 0 { continue }
