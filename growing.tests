@@ -68,7 +68,7 @@ fn expect_the_rules(low: Int, high: Int, anchors: [Int]) {
   }
 }
 
-test "every way to put up to three anchors in a small range follows the rules" {
+test "a small range has the right sizes and order, wherever up to three anchors are put" {
   (low, width) = (each(min_int, -4, max_int - 9), each(0..10))
   high = low + width
   for a in low..=high {
@@ -78,7 +78,12 @@ test "every way to put up to three anchors in a small range follows the rules" {
   }
 }
 
-test "any anchors follow the rules" (first: u8, others: List<u8>, before: u8, after: u8) {
+test "a range with any anchors has the sizes and the order that the rules give" (
+  first: u8,
+  others: List<u8>,
+  before: u8,
+  after: u8,
+) {
   anchors = Set.of([first].list() + others).keys().map(anchor => Int(anchor))
   (lowest, highest) = (anchors.min() else first, anchors.max() else first)
   expect_the_rules(lowest - before, highest + after, anchors)

@@ -1,7 +1,7 @@
 import sim
 import system { FakeLog, FakeStdout }
 
-test "the demo prints what README.md shows" {
+test "the demo of finding a panic prints what README.md shows" {
   sim.allow_panics(1)
   var stdout = FakeStdout.new()
   code = with Console = edit stdout, Log = FakeLog.new() { main() }

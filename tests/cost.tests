@@ -67,4 +67,6 @@ test "a failure costs about what passing does, and a little for each part that's
   compare_costs(seed, always_fails)
 }
 
-test "it does when 28 holes share 89 of spare room" { compare_costs(10304659866607452249, false) }
+test "a failure costs about what passing does when its 28 holes share 89 of spare room" {
+  compare_costs(10304659866607452249, false)
+}

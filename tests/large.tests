@@ -125,7 +125,8 @@ fn leniently(verdict: Verdict) -> Verdict {
   if verdict == :failed { :discarded } else { verdict }
 }
 
-fn check_large_search(seed: u64, ranges: Ranges) -> Report {
+// Checks the runs and the counts of one random search against a separate count. Returns its report.
+fn expect_each_value_once(seed: u64, ranges: Ranges) -> Report {
   var rng = random.new(seed)
   subject = random_subject(edit rng, ranges)
   limits = Limits { max_size, max_runs: 500, cache_size: if rng.below(2) == 0 { 0 } else { 99 } }
@@ -136,6 +137,8 @@ fn check_large_search(seed: u64, ranges: Ranges) -> Report {
     if earlier_runs < lenient_runs { return leniently(verdict) }
     if earlier_runs == lenient_runs { :failed } else { verdict }
   })
+
+  expect report.covered.size <= max_size
 
   types = subject.types
   values = count_values(types)
@@ -177,24 +180,24 @@ fn check_large_search(seed: u64, ranges: Ranges) -> Report {
 
 test "the runs of a large size reach each of its values once, and are counted rightly" (seed: u64) {
   set_time_limit(120s)
-  expect check_large_search(seed, :plain).covered.size <= max_size
+  _ = expect_each_value_once(seed, :plain)
 }
 
-test "that holds in some fixed cases, which reach large sizes and counts beyond 64 bits" {
+test "each value is reached once in fixed searches of large sizes, with counts beyond 64 bits" {
   set_time_limit(120s)
-  reports = List.filled_by(300, seed => check_large_search(u64(seed), :plain))
+  reports = List.filled_by(300, seed => expect_each_value_once(u64(seed), :plain))
   expect reports.count(report => report.values_covered().to_u64() is none) >= 3
   expect reports.count(report => report.outcome is :refuted(found) and found.size >= 20) >= 10
 }
 
-test "it holds with growing ranges" (seed: u64) {
+test "the runs of a large size reach each value once when its ranges grow" (seed: u64) {
   set_time_limit(120s)
-  expect check_large_search(seed, :growing).covered.size <= max_size
+  _ = expect_each_value_once(seed, :growing)
 }
 
-test "it holds in some fixed cases with growing ranges, which reach large sizes" {
+test "each value is reached once in fixed searches of growing ranges, which get to large sizes" {
   set_time_limit(120s)
-  reports = List.filled_by(400, seed => check_large_search(u64(seed), :growing))
+  reports = List.filled_by(400, seed => expect_each_value_once(u64(seed), :growing))
   expect reports.count(report => report.values_covered().to_u64() is none) >= 3
   expect reports.count(report => report.outcome is :refuted(found) and found.size >= 20) >= 5
 }
@@ -203,7 +206,9 @@ fn search_leniently(subject: Subject, limits: Limits) -> (List<Trial>, Report) {
   subject.search(limits, (_, _, verdict, _) => leniently(verdict))
 }
 
-test "each size has the same counts and runs as in a search from size 1" (seed: u64) {
+test "a starting size leaves each size with the counts and runs that it has from size 1" (
+  seed: u64,
+) {
   set_time_limit(120s)
   var rng = random.new(seed)
   subject = random_subject(edit rng, :either)
@@ -220,7 +225,7 @@ test "each size has the same counts and runs as in a search from size 1" (seed: 
 
 // A property that reads a whole value gets the first choices that fit, from left to right. The one
 // here fails by its count of runs, so its holes usually have more room than they need.
-fn compare_with_reading_it_all(seed: u64) -> Report {
+fn expect_holes_as_if_read(seed: u64) -> Report {
   var rng = random.new(seed)
   subject = random_subject(edit rng, :either)
   failing_run = 1 + rng.below(100)
@@ -237,17 +242,18 @@ fn compare_with_reading_it_all(seed: u64) -> Report {
   })
 
   expect whole == if reports[0].outcome is :refuted(found) { some(found.value) } else { none }
+  expect reports[0].covered.size <= max_size
   reports[0]
 }
 
 test "a counterexample's holes get what reading them would have given" (seed: u64) {
   set_time_limit(120s)
-  expect compare_with_reading_it_all(seed).covered.size <= max_size
+  _ = expect_holes_as_if_read(seed)
 }
 
-test "they do in some fixed cases, which leave many values to choose from" {
+test "a counterexample's holes get what reading would give, in fixed cases with many choices" {
   set_time_limit(120s)
-  outcomes = List.filled_by(500, seed => compare_with_reading_it_all(u64(seed)).outcome)
+  outcomes = List.filled_by(500, seed => expect_holes_as_if_read(u64(seed)).outcome)
   expect outcomes.count(each => each is :refuted(found) and found.family_size.bit_length() > 10)
     >= 30
 }

@@ -183,9 +183,9 @@ fn compare(types: [Sketch], seed: u64, levels: [Level], limits: Limits) -> Repor
   report
 }
 
-// Compares them with no budget, with budgets around what's needed, and with the smallest cache.
-// Returns the reports.
-fn compare_for_seed(seed: u64, ranges: Ranges, has_start: Bool = false) -> List<Report> {
+// Compares the package with the plain search, for one random type and property. It does so with no
+// budget, with budgets around what's needed, and with the smallest cache. Returns the reports.
+fn expect_agreement(seed: u64, ranges: Ranges, has_start: Bool = false) -> List<Report> {
   var rng = random.new(seed)
   types = random_types(edit rng, ranges, max_width: 12)
   property = u64(rng.below(1 << 40))
@@ -201,12 +201,12 @@ fn compare_for_seed(seed: u64, ranges: Ranges, has_start: Bool = false) -> List<
 
 test "the package agrees with a plain search" (seed: u64) {
   set_time_limit(120s)
-  expect compare_for_seed(seed, :plain).size == 5
+  _ = expect_agreement(seed, :plain)
 }
 
-test "they agree on some fixed cases, which reach every outcome" {
+test "the package agrees with a plain search on fixed cases that reach every outcome" {
   set_time_limit(120s)
-  reports = List.filled_by(300, seed => compare_for_seed(u64(seed), :plain)).flat_map(each => each)
+  reports = List.filled_by(300, seed => expect_agreement(u64(seed), :plain)).flat_map(each => each)
   outcomes = reports.map(report => report.outcome)
   expect outcomes.count(outcome => outcome is :refuted(found) and found.size >= 5) >= 20
   expect outcomes.has(:held) and outcomes.has(:vacuous) and outcomes.has(:out_of_budget)
@@ -217,15 +217,15 @@ test "they agree on some fixed cases, which reach every outcome" {
   expect outcomes.count(each => each is :refuted(found) and found.family_size.to_u64() != 1) >= 20
 }
 
-test "they agree on types with growing ranges" (seed: u64) {
+test "the package agrees with a plain search on growing ranges" (seed: u64) {
   set_time_limit(120s)
-  expect compare_for_seed(seed, :growing).size == 5
+  _ = expect_agreement(seed, :growing)
 }
 
-test "they agree on some fixed cases with growing ranges, which reach every outcome" {
+test "the package agrees with a plain search on fixed growing ranges that reach every outcome" {
   set_time_limit(120s)
   reports =
-    List.filled_by(2000, seed => compare_for_seed(u64(seed), :growing)).flat_map(each => each)
+    List.filled_by(2000, seed => expect_agreement(u64(seed), :growing)).flat_map(each => each)
   outcomes = reports.map(report => report.outcome)
   expect outcomes.has(:held) and outcomes.has(:vacuous) and outcomes.has(:out_of_budget)
   expect reports.count(report => report.is_exhaustive) >= 20
@@ -233,16 +233,19 @@ test "they agree on some fixed cases with growing ranges, which reach every outc
   expect outcomes.count(each => each is :refuted(found) and found.family_size.to_u64() != 1) >= 20
 }
 
-test "they agree when there's a starting size" (seed: u64, ranges: Ranges) {
+test "the package agrees with a plain search when there's a starting size" (
+  seed: u64,
+  ranges: Ranges,
+) {
   set_time_limit(120s)
-  expect compare_for_seed(seed, ranges, has_start: true).size == 5
+  _ = expect_agreement(seed, ranges, has_start: true)
 }
 
-test "they agree on some fixed cases with a starting size, which reach every outcome" {
+test "the package agrees with a plain search on fixed starting sizes that reach every outcome" {
   set_time_limit(120s)
   ranges = [Ranges.growing, :plain]
   reports = List
-    .filled_by(1000, seed => compare_for_seed(u64(seed), ranges[seed % 2], has_start: true))
+    .filled_by(1000, seed => expect_agreement(u64(seed), ranges[seed % 2], has_start: true))
     .flat_map(each => each)
   outcomes = reports.map(report => report.outcome)
   expect outcomes.has(:held) and outcomes.has(:vacuous) and outcomes.has(:out_of_budget)
