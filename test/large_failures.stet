@@ -1,5 +1,5 @@
-// Checks that a failure among very large values is reported, in 10 seconds and 2 GB for each
-// search.
+// Checks that a failure among very large or very deep values is reported, in 10 seconds and 2 GB
+// for each search.
 
 import big { Nat }
 import smallfirst {
@@ -7,21 +7,10 @@ import smallfirst {
   explore, numbers, record,
 }
 import tasks
+import ./checking
 
-// Says whether a search takes so many runs and has these last lines, and logs why if it doesn't.
 fn reports(runs: Int, ending: Str, search: concurrent fn() -> Report fails SchemaError) -> Bool {
-  limits = tasks.Limits { cpu: :total(10s), memory: 2_000_000_000 }
-  (seen_runs, text) = tasks.isolated(limits, f: () => {
-    report = search()
-    (report.runs, "\n{report}")
-  }) catch tasks.StopReport(stop) {
-    Log.line("no report ({stop}), where it should end: {ending.first_bytes(80)}")
-    return false
-  }
-
-  if seen_runs == runs and text.ends_with("\n{ending}") { return true }
-  Log.line("{seen_runs} runs, and not {runs}, or it doesn't end: {ending.first_bytes(80)}")
-  false
+  checking.reports(runs, ending, search, tasks.Limits { cpu: :total(10s), memory: 2_000_000_000 })
 }
 
 fn only(size: Size, max_runs: Size? = none) -> Limits {
@@ -71,7 +60,12 @@ fn finds_a_small_tree(is_fork_first: Bool) -> Bool {
   })
 }
 
-fn finds_a_short_chain() -> Bool {
+// These all start at a size whose one value is a million levels deep, and don't show that value.
+fn passes_over_a_long_chain() -> Bool {
+  held = reports(1, "Held. Covered 1 value, from size 1000000 up to size 1000000.", () => {
+    explore(chains(), only(1_000_000), (_, _) => :passed)
+  })
+
   unread = reports(2, "Refuted by end, of size 1. Only _ was inspected.", () => {
     explore(chains(), only(1_000_000), (_, _) => :failed)
   })
@@ -86,26 +80,23 @@ fn finds_a_short_chain() -> Bool {
     explore(chains(), only(1_000_000), fail_at_the_end)
   })
 
-  unread and unsettled and followed
+  held and unread and unsettled and followed
 }
 
-// Only the first run fails, so the chain that's shown is as long as the starting size. The others
-// read nothing, since following every shorter chain would take hours.
-fn shows_a_long_chain(is_followed: Bool) -> Bool {
-  size = 1_000_000
+// Only the run of this size fails, so that chain is the one that's shown. The other runs read
+// nothing, since following every shorter chain would take hours.
+fn shows_a_long_chain(size: Size, limits: Limits, is_followed: Bool) -> Bool {
   chain = "{"link(".repeat(size - 1)}end{")".repeat(size - 1)}"
   unread = if is_followed { "" } else { " Only _ was inspected." }
+
+  // Each size has one value, and so takes one run.
+  failing_run = size - limits.start_size + 1
   reports(size, "Refuted by {chain}, of size {size}.{unread}", () => {
     var runs = 0
-    explore(chains(), only(size), (edit input, root) => {
+    explore(chains(), limits, (edit input, root) => {
       runs += 1
-      if runs > 1 {
-        :passed
-      } else if is_followed {
-        fail_at_the_end(edit input, root)
-      } else {
-        :failed
-      }
+      if runs != failing_run { return :passed }
+      if is_followed { fail_at_the_end(edit input, root) } else { :failed }
     })
   })
 }
@@ -153,9 +144,14 @@ fn main() -> u8 {
     finds_a_small_expression(),
     finds_a_small_tree(is_fork_first: true),
     finds_a_small_tree(is_fork_first: false),
-    finds_a_short_chain(),
-    shows_a_long_chain(is_followed: true),
-    shows_a_long_chain(is_followed: false),
+    passes_over_a_long_chain(),
+    shows_a_long_chain(50_000, Limits { max_size: 50_000 }, is_followed: false),
+    shows_a_long_chain(1_000_000, only(1_000_000), is_followed: true),
+    shows_a_long_chain(
+      1_000_000,
+      Limits { start_size: 1_000_000, max_size: 2_000_000 },
+      is_followed: false,
+    ),
     shows_an_image([("Image", 256), ("Row", 256)], size: 65_793, bits: 65_536),
     shows_an_image([("Image", 100), ("Row", 100), ("Pixel", 3)], size: 40_101, bits: 30_000),
   ]
