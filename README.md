@@ -1,14 +1,21 @@
 # smallfirst
 
-Checks a property on **every** value of a type up to a size, smallest first. A value starts as a
-hole, and only the parts that your property inspects are filled in, so one run settles all the
-values that differ only elsewhere. You get a smallest counterexample, or the exact number of values
-that were covered.
+This is a Stet package for testing. You describe a type and write a *property*, which is a function
+that says whether your code is right for one value. The package checks it on **every** value up to a
+size, smallest first. You get a smallest counterexample, or the exact number of values that were
+covered. Most bugs show up on tiny inputs, and trying all of those gives a firmer answer than
+sampling does.
 
-Add it to a project with `stet add PATH/TO/THIS/FOLDER local/smallfirst`.
+It doesn't have to build each value. A value starts as a *hole*, and only the parts that your
+property inspects are filled in. A *run* is one call of your property, and its verdict settles all
+the values of that size that differ only in the parts that it left alone.
+
+## A first search
+Add the package to your project with `stet add PATH/TO/THIS/FOLDER local/smallfirst`. Then save this
+program as first.stet, and run it with `stet run first.stet`.
 
 ```stet
-import local/smallfirst { Input, Limits, Part, Schema, Verdict, list_of, numbers }
+import local/smallfirst { Input, Limits, Part, Schema, Verdict, explore, list_of, numbers }
 
 // This property is false: "a list that begins with 0 never has 7 second".
 fn no_seven_after_zero(edit input: Input, list: Part) -> Verdict {
@@ -17,11 +24,10 @@ fn no_seven_after_zero(edit input: Input, list: Part) -> Verdict {
   Verdict.of(input.is_a(rest, "nil") or input.number(input.field(rest, "head")) != 7)
 }
 
-fn main() -> u8 {
+fn main() {
   lists = Schema.new("List", [list_of("List", "Digit"), numbers("Digit", 0, 9)])
-  report = smallfirst.explore(lists, Limits { max_size: 20, max_runs: 1000 }, no_seven_after_zero)
+  report = explore(lists, Limits { max_size: 20, max_runs: 1000 }, no_seven_after_zero)
   Console.print("{report}")
-  if report.outcome is :held { 0 } else { 1 }
 }
 ```
 ```text
@@ -30,13 +36,28 @@ size 3: 1 passed, 0 failed, 9 discarded, in 10 runs
 size 5: 9 passed, 1 failed, 90 discarded, in 19 runs
 Refuted by cons(0, cons(7, nil)), of size 5. Only cons(0, cons(7, _)) was inspected.
 ```
-In a test, write `expect report.outcome == :held`. [demo/main.stet](demo/main.stet) is a fuller
-example, which finds a bug in a binary search, and then covers 11 trillion inputs of the mended one
-in 73,741 runs. Build it with `stet build demo/main.stet -o tmp/demo`.
+A value's **size** is the sum over its alternatives and numbers, and isn't its depth. An alternative
+such as `cons` or `nil` counts 1, and so does a plain number, so size 5 has the 100 lists of two
+digits. They took only 19 runs, since the property never read the second digit unless the first
+was 0.
+
+`explore` takes the type, the limits and the property. In a test, follow it with
+`expect report.outcome == :held`. These are the limits, and only the first is required:
+
+| Field of `Limits` | What it sets |
+|-|-|
+| `max_size` | The largest size to check |
+| `max_runs` | The *budget*, which is the most runs to make over all sizes. Without it, there's none |
+| `start_size` | The size to begin at. See [Going on from a report](#going-on-from-a-report) |
+| `cache_size` | How much to remember while counting values. See [Speed and memory](#speed-and-memory) |
+
+The examples on this page are also in demo/, so in this folder you can type
+`stet run demo/first.stet`. [demo/main.stet](demo/main.stet) is a fuller one. It finds a bug in a
+binary search, and then covers 11 trillion inputs of the mended one in 73,741 runs.
 
 ## Describing a type
-`Schema.new(root, definitions)` takes the name of the type to search, and any of these. They may
-name themselves and each other, in any order.
+`Schema.new(root, definitions)` takes the name of the type to search, and a list of definitions.
+They may name themselves and each other, in any order.
 
 | Definition | Its values |
 |-|-|
@@ -44,14 +65,52 @@ name themselves and each other, in any order.
 | `record("Point", [("x", "Digit"), ("y", "Digit")])` | One alternative, named `Point` |
 | `list_of("List", "Digit")` | `nil`, or `cons` with a `head` and a `tail` |
 | `numbers("Digit", 0, 9)` | 0 to 9, including both. A wide range costs nothing until it's inspected |
-| `growing_numbers("Age", 0, 120, anchors: [18, 65])` | 0 to 120, with those near an anchor first. See below |
+| `growing_numbers("Age", 0, 120, anchors: [18, 65])` | 0 to 120, with those near an anchor first. See [Growing numbers](#growing-numbers) |
 
 It fails with a `SchemaError` if a name is unknown or repeated, a type has no finite value, or an
-anchor is outside its range or repeated.
+anchor is outside its range or repeated. `smallfirst.count(schema, size)` says how many values have
+a size, without searching them.
 
-A value's **size** is the sum over its alternatives and numbers. An alternative or a plain number
-counts 1, so `cons(7, nil)` has size 3. `smallfirst.count(schema, size)` says how many values have
-that size.
+## Writing a property
+A property gets an `Input`, which answers questions about the value, and the `Part` that stands for
+the whole value. It returns `:passed`, `:failed`, or `:discarded` if it doesn't apply to this value.
+`Verdict.of(condition)` gives one of the first two.
+
+| Call | What it returns | What it fills in |
+|-|-|-|
+| `input.name(part)`, `input.is_a(part, "cons")` | The part's alternative, or whether it's that one | The part, but not its fields |
+| `input.field(part, "head")` | The Part for a field | The same |
+| `input.number(part)` | A number | The part |
+| `input.value(part)` | A whole `Value` | Everything in the part |
+
+- **Return as soon as you know the answer.** Each thing that you leave uninspected saves runs.
+- **The verdict has to depend only on what you inspected,** and not on a clock or an earlier run,
+  because it's applied to values that were never built. Nothing checks this.
+- **A panic or a failure in the property ends the search, with no report.** A misspelled alternative
+  or field is a panic. If a failure should be a counterexample, catch it and return `:failed`. You
+  can [do that for a panic too](#finding-the-value-that-makes-your-code-panic).
+- **A Part only works with the Input that it came from.** A property may run a search of its own,
+  and it's a panic to give a Part to the other search's Input. But two searches with the same schema
+  and limits can't be told apart while they're at the same size and have made the same number of
+  runs, as in their first run, and a mix-up there can end in a false `:held`. So give an inner
+  search different limits, if only another `cache_size`.
+
+## Reading the report
+A printed report has a line for each completed size that has values, and then the outcome. When a
+value fails, the search finishes that size if the budget allows, and starts no larger one.
+
+| `report.outcome` | Meaning |
+|-|-|
+| `:refuted(found)` | `found.value` fails, and nothing smaller does. `found.pattern` shows what was inspected, and `found.family_size` counts the values of that size that fit it |
+| `:held` | Every size from the start up to `max_size` was covered. Nothing failed, and something passed |
+| `:vacuous` | Those sizes were covered, but had no values or all were discarded |
+| `:out_of_budget` | The property was called `max_runs` times, and nothing had failed yet |
+| `:failed_at(size)` | A value of that size failed, but the budget ran out below the starting size. See [Going on from a report](#going-on-from-a-report) |
+
+`report.covered` has the `values`, `passed`, `failed` and `discarded` counts of each completed size,
+as `big.Nat`s, and `report.values_covered()` is the total of their values. `report.cut_short` is the
+size that the budget ran out in, which is in neither. `report.runs` counts all of the runs, and
+`report.is_exhaustive` says that the type has no values outside the completed sizes.
 
 ## Growing numbers
 In a growing range, the simple numbers are small, and so come first. Its **anchors** are the numbers
@@ -64,7 +123,7 @@ that you think simplest. If you give none, its one anchor is its number that's n
   order begins 0, 1, -1, 2, -2.
 - A property reads one as it does a plain number, and one that isn't read costs no extra run.
 
-This is [demo/overflow.stet](demo/overflow.stet), which `stet run demo/overflow.stet` runs:
+This is [demo/overflow.stet](demo/overflow.stet):
 ```stet
 import local/smallfirst { Input, Limits, Part, Schema, Verdict, growing_numbers, record }
 
@@ -98,79 +157,6 @@ For lists of -1000 to 1000, it takes 21 runs to refute "the sum is at least the 
 when every number has to be tried in every value up to `max_size`. Growing numbers share the size
 with the rest of the value, so those far from an anchor may be beyond `max_size` or the budget, and
 `:held` says nothing of them.
-
-## Writing a property
-It gets an `Input` and the `Part` that stands for the whole value, and returns `:passed`, `:failed`
-or `:discarded` (it doesn't apply to this value).
-
-| Call | What it returns | What it fills in |
-|-|-|-|
-| `input.name(part)`, `input.is_a(part, "cons")` | The part's alternative, or whether it's that one | The part, but not its fields |
-| `input.field(part, "head")` | The Part for a field | The same |
-| `input.number(part)` | A number | The part |
-| `input.value(part)` | A whole `Value` | Everything in the part |
-
-- **Return as soon as you know the answer.** Each thing that you leave uninspected saves runs.
-- **The verdict has to depend only on what you inspected,** and not on a clock or an earlier run,
-  because it's applied to values that were never built. Nothing checks this.
-- A property may run a search of its own, but a Part only works with the Input that it came from,
-  and it's a panic to give it to another. Two searches with the same schema and the same limits
-  can't be told apart while they're at the same size and have made the same number of runs, as in
-  their first run, and a mix-up there can end in a false `:held`. So give an inner search different
-  limits, if only another `cache_size`.
-- A misspelled alternative or field is a panic. A panic or a failure in the property ends the search
-  with no report, so catch a failure and return `:failed` if it should be a counterexample. The next
-  section does that for a panic.
-
-## Finding the value that makes your code panic
-Read what the code needs from the Input first, then call the code in `tasks.isolated`, and return
-`:failed` if it was stopped. It's your program that uses `tasks`, so the package needs no access.
-This is [demo/panicking.stet](demo/panicking.stet), which `stet run demo/panicking.stet` runs:
-```stet
-import local/smallfirst { Input, Limits, Part, Schema, Verdict, explore, list_of, numbers }
-import tasks
-
-// The code under test, which divides by zero if it's given 7.
-fn share(item: Int) -> Int { 100 / (item - 7) }
-
-fn second_item_has_a_share(edit input: Input, list: Part) -> Verdict {
-  if input.is_a(list, "nil") { return :discarded }
-  rest = input.field(list, "tail")
-  if input.is_a(rest, "nil") { return :discarded }
-
-  // The Input can't be read in isolation, so what the code needs is read first.
-  second = input.number(input.field(rest, "head"))
-  _ = tasks.isolated(() => share(second)) catch tasks.StopReport(_) { return :failed }
-  :passed
-}
-
-fn main() {
-  lists = Schema.new("List", [list_of("List", "Digit"), numbers("Digit", 0, 9)])
-  Console.print("{explore(lists, Limits { max_size: 9 }, second_item_has_a_share)}")
-}
-```
-```text
-size 1: 0 passed, 0 failed, 1 discarded, in 1 run
-size 3: 0 passed, 0 failed, 10 discarded, in 1 run
-size 5: 90 passed, 10 failed, 0 discarded, in 10 runs
-Refuted by cons(0, cons(7, nil)), of size 5. Only cons(_, cons(7, _)) was inspected.
-```
-Each panic is also logged to standard error, with its line. If the code needs the whole value, read
-it with `input.value`. In a test, first call `sim.allow_panics(n)`, or the panic fails the test.
-
-## Reading the report
-| `report.outcome` | Meaning |
-|-|-|
-| `:refuted(found)` | `found.value` fails, and nothing smaller does. `found.pattern` shows what was inspected, and `found.family_size` counts the values of that size that fit it |
-| `:held` | Every size from the start up to `max_size` was covered. Nothing failed, and something passed |
-| `:vacuous` | Those sizes were covered, but had no values or all were discarded |
-| `:out_of_budget` | The property was called `max_runs` times, and nothing had failed yet |
-| `:failed_at(size)` | A value of that size failed, but the budget ran out below the starting size. See below |
-
-`report.covered` has the `values`, `passed`, `failed` and `discarded` counts of each completed size,
-as `big.Nat`s, and `report.values_covered()` is their total. `report.cut_short` is the size that the
-budget ran out in, which is in neither. `report.is_exhaustive` says that the type has no other
-values.
 
 ## Going on from a report
 Give `Limits` a `start_size`, and the search begins there. 0 and 1 are the same as giving none.
@@ -224,110 +210,132 @@ value may not be a smallest one. Printing it inspects all of it, so each value t
 a run. So set `max_runs`, and for a very large value, print only the parts that the property has
 read.
 
-## Speed
-A built program makes about 2 million runs a second on trees of size 29 that it inspects in full,
-and counts trees up to size 2,000 in under 0.1 s. The budget limits runs and not counting, which
-takes time in proportion to at least the square of `max_size` for a type that branches. So give an
-endless type a `max_size` that you mean. Every definition is counted, so for sizes in the thousands,
-leave out those that the root doesn't use. A starting size saves the runs of the smaller sizes, but
-they're still counted.
+## Finding the value that makes your code panic
+Read what the code needs from the Input first, then call the code in `tasks.isolated`, and return
+`:failed` if it was stopped. It's your program that uses `tasks`, so the package needs no access.
+This is [demo/panicking.stet](demo/panicking.stet):
+```stet
+import local/smallfirst { Input, Limits, Part, Schema, Verdict, explore, list_of, numbers }
+import tasks
 
-A failure costs about what the same runs would if they passed, plus writing out the one
-counterexample that's shown. A search that goes back counts the smaller sizes a second time, which
-can double the time and memory that counting takes. A property that depends on more than its Input,
-such as one that only fails in its first call, can make the counterexample slower to complete.
+// The code under test, which divides by zero if it's given 7.
+fn share(item: Int) -> Int { 100 / (item - 7) }
 
-A size is finished even after a value has failed, so set `max_runs` if you inspect a wide range.
-That goes for a growing one too, whose numbers double with each size.
+fn second_item_has_a_share(edit input: Input, list: Part) -> Verdict {
+  if input.is_a(list, "nil") { return :discarded }
+  rest = input.field(list, "tail")
+  if input.is_a(rest, "nil") { return :discarded }
 
-A growing range's width costs nothing in itself, and 200,000 anchors have been tried. A search of
-one that reads its number makes about 25 million runs a second. Thousands of anchors that are listed
-with ever wider gaps can slow that, to 2 microseconds a run for the first 2,000 squares.
+  // The Input can't be read in isolation, so what the code needs is read first.
+  second = input.number(input.field(rest, "head"))
+  _ = tasks.isolated(() => share(second)) catch tasks.StopReport(_) { return :failed }
+  :passed
+}
 
-`Limits.cache_size` trades memory for speed on schemas with many types. **Raise it** if a search is
-slow and its runs leave many different combinations of types unread, as with a record of optional
-fields. 14 optional fields with a type each, up to size 60, take 25 seconds with the default of
-32,768, and 3 with a cache size of 10 million.
+fn main() {
+  lists = Schema.new("List", [list_of("List", "Digit"), numbers("Digit", 0, 9)])
+  Console.print("{explore(lists, Limits { max_size: 9 }, second_item_has_a_share)}")
+}
+```
+```text
+size 1: 0 passed, 0 failed, 1 discarded, in 1 run
+size 3: 0 passed, 0 failed, 10 discarded, in 1 run
+size 5: 90 passed, 10 failed, 0 discarded, in 10 runs
+Refuted by cons(0, cons(7, nil)), of size 5. Only cons(_, cons(7, _)) was inspected.
+```
+Each panic is also logged to standard error, with its line. If the code needs the whole value, read
+it with `input.value`. In a test, first call `sim.allow_panics(n)`, or the panic fails the test.
 
-The counts that one run needs are always kept. They take about 50 MB for a record of 400 fields with
-a type each, 900 MB to walk a list of 1,000 bytes without reading them, and 1.4 GB for a record of
-256 records of 256 bits. A counterexample is built and printed at any depth, and a million levels
-have been tried. `input.value` recurses, and can run out of stack at a few hundred thousand.
+## Speed and memory
+A built program makes millions of runs a second if the property is cheap. `stet run` doesn't
+optimize, so use `stet build` for a long search.
 
-## What's proved, and what isn't
-A *run* is one call of your property. It *stands for* every value of the current size that agrees
-with the parts that it filled in, and its verdict goes to all of them.
+- **Set `max_runs` if you inspect a wide range,** since a size is finished even after a value has
+  failed. That goes for a growing range too, whose numbers double with each size.
+- **Give an endless type a `max_size` that you mean.** The budget limits runs, and not the counting
+  of values. For a type that branches, counting takes time in proportion to at least the square of
+  `max_size`. The sizes below a starting size are counted too.
+- **For sizes in the thousands, leave out the definitions that the root doesn't use,** since every
+  definition is counted.
+- **Raise `cache_size` if a search is slow and its runs leave many different combinations of types
+  unread.** It trades memory for speed, and never changes a report. Take a record of 14 optional
+  fields with a type each, which each hold a growing number from 0 to 1,000,000. Up to size 60, it
+  takes 25 seconds with the default of 32,768, and 3 with a cache size of 10 million. If the fields
+  hold plain digits, it takes 0.1 seconds as it is.
 
-**Proved,** for every schema, starting size, limit and budget, with plain and growing ranges alike:
-- **No smaller counterexample exists,** even below the starting size. Every smaller value had a run
-  that stood for it, and that run didn't fail.
-- **The counterexample is real.** It's a whole value of the type, it has the stated size, and a run
-  that stood for it failed.
-- **No value is missed or run twice.** In a completed size, exactly one run stood for each value.
-  If the outcome is `:held` or `:vacuous`, that goes for every value from the starting size up to
-  `max_size`.
+These are the limits to know of:
+- **A large value that's left unread takes a lot of memory,** whatever `cache_size` is, because the
+  counts that one run needs are always kept. It takes 900 MB to walk a list of 1,000 bytes without
+  reading them, and 1.4 GB to search a record of 256 records of 256 bits.
+- **`input.value` can run out of stack** at a few hundred thousand levels, since it recurses. A
+  counterexample is built and printed at any depth.
+- **A failure can cost more than passing.** It's about the same, plus writing out the
+  counterexample, unless the search goes back. That counts the smaller sizes again, which can double
+  counting's time and memory. A property that depends on more than its Input, such as one that only
+  fails in its first call, can also make the counterexample slower to complete.
+- **Thousands of anchors can slow each run,** if they're listed with ever wider gaps. A growing
+  range's width costs nothing in itself.
+
+## What's proved, and what's only tested
+A run *stands for* every value of its size that agrees with the parts that it filled in. These are
+**proved** for every schema, starting size, limit and budget, with plain and growing ranges alike:
+- **The counterexample is real, and none is smaller.** It's a whole value of the type and of the
+  stated size, and a run that stood for it failed. Every smaller value, even below the starting
+  size, had a run that didn't fail.
+- **No value is missed or run twice.** Exactly one run stood for each value of a completed size. For
+  `:held` and `:vacuous`, that goes for every value from the starting size up to `max_size`. If
+  `is_exhaustive` is true, the type has no other values.
 - **No failure is lost or made up.** The outcome is `:refuted` or `:failed_at` exactly when a run
   failed. It's only `:failed_at` if a run of that size failed, and the budget then ran out below the
   starting size.
-- **If nothing fails, no run is below the starting size.**
 - **The budget holds.** The `runs` that `explore` reports are the calls that your property counts
   for itself, and are never more than `max_runs`. A size is only cut short when the whole budget is
-  used.
-- **The search writes out one counterexample if it's refuted, and none otherwise.**
-- The completed sizes go up one by one from the starting size, or from 1 if a value failed. A size
-  that was cut short is never among them.
-- What `is_a`, `name`, `field`, `number` and `value` answer is true of every value that the run
-  stands for.
-- `count` and each completed size's `values` are right, whatever `cache_size` is. So is the number
-  of values that each run stands for.
-- **Every number of a growing range is counted exactly once, at its own size,** however its anchors
-  lie. No run is spent on a number that can't be part of a value of the current size.
-- If `is_exhaustive` is true, the type has no value outside the completed sizes.
-- `:held` means that some completed size has a `passed` count above 0, and `:vacuous` that none has.
-  That count is only tested, so it isn't proved that `:held` means that a run passed.
-- Every type in a Schema has a finite value, even one that the root never uses.
+  used, and is then never among the completed sizes.
+- **The Input's answers are true** of every value that the run stands for.
+- **The counts of values are right,** whatever `cache_size` is. That covers `count`, each completed
+  size's `values`, and how many values each run stands for. Every number of a growing range is
+  counted once, at its own size, and no run is spent on one that can't fit the current size.
+- **The completed sizes go up one by one,** from the starting size, or from 1 if a value failed. If
+  nothing fails, no run is below the starting size.
 
-**Where the proofs stop:**
+It's also proved that only a refuted search writes out a counterexample, and just one, and that
+every type in a Schema has a finite value.
+
+**The proofs have these limits:**
+- A verdict only holds for the values that its run stands for if your property depends on nothing
+  but the Input's answers. It may ask anything in any order, and then give any verdict or fail. A
+  property that runs a search of its own is only tested.
 - They're about searches that return a report. It isn't proved that a search ends, is quick or
   doesn't crash.
-- A run's verdict only holds for the values that it stands for if your property depends on nothing
-  but the Input's answers. That's up to you.
-- They cover a property that asks anything about any of its Parts, in any order, and then gives any
-  verdict or fails. One that runs a search of its own is only tested.
-- They start from the Schema. That it matches your definitions is only tested, and that includes
-  the anchor that a growing range gets if you give none.
+- They start from the Schema. That it matches your definitions is only tested, including the anchor
+  that a growing range gets if you give none.
 - A count is "right" if it equals a simple formula, `ways_to_fill` in meaning.stet. That's proved to
-  be 0 just when there are no values. That it's the number that you'd get by listing the values is
-  only tested.
+  be 0 just when there are no values. That it's the number you'd get by listing them is only tested.
+- `:held` is proved to mean that some completed size has a `passed` count above 0, and `:vacuous`
+  that none has. That count is only tested, so it isn't proved that `:held` means that a run passed.
 
-**Checked on every call,** with a panic if it fails:
-- A size's passed, failed and discarded counts add up to its number of values.
-- A Part comes from this Input. That compares a 64-bit hash of the schema, the limits, the size and
-  the number of runs, and so has the exception given above.
+Two rules are **checked on every call,** with a panic if they fail. A size's passed, failed and
+discarded counts add up to its number of values. A Part comes from this Input, which is judged by a
+64-bit hash, and has the exception given under [Writing a property](#writing-a-property).
 
-**Only tested:**
-- The `passed`, `failed` and `discarded` totals in a report, and `values_covered()`.
-- That a size has the same totals and runs, whatever size the search started at.
-- That going on from `next_size()` skips no size, and repeats no completed one.
-- That only what's inspected is filled in, and the order of the runs. For growing numbers, the step
-  from one to the next is proved to follow the order above, and the order of whole runs is tested.
-- Which of the smallest counterexamples is reported, including the growing numbers in it that
-  weren't inspected, and its `pattern` and `family_size`.
-- That a failure costs about what passing does, and that a counterexample's holes always have a
-  choice that fits. If one didn't, that would be a panic.
-- That two searches are told apart whenever they're at different sizes or runs.
-- That the time and memory of a search don't depend on the width of a growing range.
-- That `is_exhaustive` is true whenever it could be, and that a good description is accepted.
-- That the cache stays near `cache_size`, or near what one run needs if that's more.
-- Which refusal a bad description gets, and what's printed.
+These are **only tested:**
+- The report's `passed`, `failed` and `discarded` totals, `values_covered()`, and what's printed.
+- Which smallest counterexample is shown, with its `pattern` and `family_size`, and that its holes
+  always have a choice that fits. If one didn't, that would be a panic.
+- That only what's inspected is filled in, and the order of the runs.
+- That a size has the same totals and runs from any starting size, and that going on from
+  `next_size()` skips no size and repeats no completed one.
+- That `is_exhaustive` is true whenever it could be, and that two searches are told apart whenever
+  they're at different sizes or runs.
+- That a good description is accepted, and which refusal a bad one gets.
+- What a failure and a wide growing range cost, and that the cache stays near `cache_size`, or near
+  what one run needs if that's more.
 
-tests/model.tests compares whole searches with a plain one that builds and tries each value, on
-random types, properties, budgets and starting sizes, up to size 9. tests/large.tests checks each
-run against a separate count, and compares searches that have a starting size with those from size
-1, up to size 40. Both do so with growing ranges and without. growing.tests checks the sizes and
-order of small ranges against the rules, and tests/cost.tests compares the steps of failing and
-passing searches. The scripts in test/ run the widest and deepest searches and failures, and check
-that keeping a Part, or copying or swapping an Input, doesn't compile.
+The main tests use random types, properties and limits. They compare whole searches with a plain one
+that tries each value, up to size 9, and check each run against a separate count, up to size 40.
 
-To read the proofs, start with the claims on `explore`. meaning.stet and trail.stet define their
-terms, proved.stet has the stand-in for your property, and the lemmas are in proofs/.
+To read the claims, start with `explore` in smallfirst.stet, and then `check_property` in
+search.stet, which it calls. The claims about lost failures, `is_exhaustive`, each size's `values`
+and writing out one counterexample are only on that one. proved.stet ties the runs to your
+property's own calls, and the other claims are on `count`, `Report`, `Input`, `Family`,
+`GrowingRange` and `Schema`. [AGENTS.md](AGENTS.md) says what each file is for.
