@@ -164,10 +164,16 @@ internal fn check_property<E>(
       go_back(edit sweep, edit input, lower_input, edit runs, limits.max_runs, property)
     }
 
+    prove sweep.first_size == 1 and are_in_order_and_add_up(1, sweep.covered)
+    prove has_no_failure(sweep.covered) and have_right_counts(schema, sweep.covered)
     if sweep.failed_size() is none {
       :failed_at(failed_size)
     } else {
-      :refuted(finish_failed_size(edit sweep, edit input, edit runs, limits.max_runs, property))
+      prove is_at_a_failure(input) and identical(input.schema, schema)
+      found = input.counterexample()
+      prove is_real(schema, found)
+      finish_failed_size(edit sweep, edit input, edit runs, limits.max_runs, property)
+      :refuted(found)
     }
   } else {
     outcome_with_no_failure(sweep)
@@ -211,21 +217,20 @@ fn go_back<E>(
   }
 }
 
-// Returns the counterexample that a sweep stopped at, and runs the rest of its size so that the
-// failures are counted. If the budget cuts that short, the counterexample is still a smallest one.
+// Runs the rest of the size that a sweep stopped in, so that its failures are counted. If the
+// budget cuts it short, its first failure is still a smallest one.
 fn finish_failed_size<E>(
   edit sweep: Sweep,
   edit input: Input,
   edit runs: Int,
   max_runs: Size?,
   property: fn(edit Input, Part) -> Verdict fails E,
-) -> Counterexample fails E {
+) fails E {
   proved require sweep.stopped_in is some(tally)
     and tally.is_for(input)
     and tally.progress is :paused_at_failure
   proved require if max_runs is some(budget) { runs <= budget }
 
-  found = input.counterexample()
   var tally = sweep.stopped_in.take() else panic("a sweep stops in the size that failed")
   settle_families(edit input, edit tally, edit runs, max_runs, property)
   if tally.progress is :complete {
@@ -233,8 +238,6 @@ fn finish_failed_size<E>(
   } else {
     sweep.stopped_in = tally
   }
-
-  found
 }
 
 // Hashes all that a search is given, by FNV-1a. A random stamp would tell even identical searches

@@ -194,6 +194,9 @@ fn sweep_sizes<E>(
     progress = if values.is_zero() { Progress.complete } else { :no_failure_yet }
     var tally = Tally { size, values, progress }
     settle_families(edit input, edit tally, edit runs, max_runs, property)
+    prove tally.progress is not :past_failure
+    prove (tally.progress is :paused_at_failure) == run_once returned :failed
+    prove tally.progress is :paused_at_failure or tally.failed.value() == 0
     if tally.progress is not :complete { return Sweep { first_size, covered, stopped_in: tally } }
 
     covered.push(tally.cover())
@@ -238,8 +241,8 @@ fn settle_families<E>(
     last Input.next_family returned false
   }
 
-  claim if succeeds and not run_once returned :failed {
-    tally.failed.value() == old tally.failed.value()
+  claim if succeeds and old tally.progress is :no_failure_yet | :complete {
+    tally.progress is :paused_at_failure or tally.failed.value() == old tally.failed.value()
   }
 
   claim tally.is_for(input)
