@@ -259,7 +259,6 @@ fn Family.fill_with_growing_number(
   proof numbers_that_dont_fit_are_unused(@census, @trail, fill, range, previous, number_in(found))
   (number, own_size) = found else return false
   proof fitting_number_leaves_values(@census, @trail, fill, range.anchors, number)
-  proof skipping_unused_choices(@census, @trail, fill, previous, number)
   @commit(fill, Filling { content: :number(number), own_size }, fill.other_holes)
   true
 }

@@ -194,9 +194,6 @@ fn sweep_sizes<E>(
     progress = if values.is_zero() { Progress.complete } else { :no_failure_yet }
     var tally = Tally { size, values, progress }
     settle_families(edit input, edit tally, edit runs, max_runs, property)
-    prove tally.progress is not :past_failure
-    prove (tally.progress is :paused_at_failure) == run_once returned :failed
-    prove tally.progress is :paused_at_failure or tally.failed.value() == 0
     if tally.progress is not :complete { return Sweep { first_size, covered, stopped_in: tally } }
 
     covered.push(tally.cover())

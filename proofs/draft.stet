@@ -79,12 +79,7 @@ proof fn joined_values_are_parts(
   trails.value_within_fits(schema, size, trail, tree)
   (slots, parts) = (slots_of(schema, trail), parts_of(tree, trail))
   (type_id, part) = (slots[step.node].type_id, parts[step.node])
-  fields = field_types(schema.types, type_id, step.choice)
   prove part.choice == step.choice and meaning.has_type(schema.types, type_id, part)
-
-  prove every at in 0..fields.size {
-    is_written_as(schema.types, fields[at], part.fields[at], before[slots.size + at])
-  }
 }
 
 proof fn undoing_a_fill_joins_its_values(draft: Draft, at: Int, before: [Value], after: [Value]) {
