@@ -7,11 +7,11 @@ part proofs/draft
 import ./census { Census }
 import ./family { Family }
 import ./fit { Fitter, Needs, no_needs }
-import ./meaning { Tree, case_at, choice_size, field_types, is_choice, is_written_as }
+import ./meaning { Tree, case_at, is_written_as }
 import ./node { Content, Filling, Node, NodeId, can_take, case_of, fill_hole, show_slots }
-import ./schema { Field, Schema, Type }
+import ./schema { Schema, Type }
 import ./trail as trails {
-  Step, holes_of, is_hole, is_trail, is_value, parts_of, size_used, slots_of, standing,
+  Step, holes_of, is_trail, is_value, parts_of, size_used, slots_of, standing,
 }
 import ./value { Value }
 

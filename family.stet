@@ -11,14 +11,12 @@ part proofs/family
 import big { Nat }
 import ./census { BagId, Census, first_bag_is_empty, no_holes }
 import ./growing { GrowingRange }
-import ./meaning {
-  Tree, case_types, choice_size, field_types, growing_size, grows_before, is_choice, ways_to_fill,
-}
+import ./meaning { Tree, case_types, growing_size, grows_before, is_choice, ways_to_fill }
 import ./node { Content, Filling, Node, NodeId, can_take, fill_hole, show_slots }
-import ./schema { Case, Field, Schema, Shape, Type, TypeId }
+import ./schema { Case, Schema, Shape }
 import ./trail as trails {
-  Slot, Step, are_unused, choice_at, holes_beside, holes_of, is_between, is_hole, is_trail,
-  is_value, leads_to_values, size_used, slots_of, standing, type_at, ways_to_finish,
+  Step, are_unused, choice_at, holes_beside, holes_of, is_between, is_hole, is_trail, is_value,
+  leads_to_values, size_used, slots_of, standing, type_at, ways_to_finish,
 }
 
 // What's needed to undo a fill, or to make it differently.
